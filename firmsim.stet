@@ -1,0 +1,1 @@
+// Evolves a fictional economy, and reports on it as badly as real businesses do.

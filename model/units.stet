@@ -12,3 +12,6 @@ pub type Month = Int
 
 // The staff of one workplace. The limit is far above any real one, and keeps totals within an Int.
 pub type Employees = Int where 1 <= it <= 1_000_000_000
+
+// A place where a workplace stands. Unlike an identifier, it can pass to a later tenant.
+pub type Address = distinct Int

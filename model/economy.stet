@@ -1,0 +1,211 @@
+// The true state of the economy, and every way in which it can change. Nothing here is random.
+//
+// An identifier is a position in a list that only grows, so what has closed keeps its record.
+
+import ./history { Event, FirmEnd, FirmStart, IndustryChange, Resize, Site }
+import ./main_industry { Jobs, MainIndustry, Period }
+import ./units { Address, Employees, FirmId, IndustryId, Month, WorkplaceId }
+
+// Once it has closed, it keeps its last owner and staff.
+pub data Workplace {
+  owner: FirmId,
+  industry: IndustryId,
+  address: Address,
+  employees: Employees,
+  opened: Month,
+  closed: Month? = none,
+}
+
+pub data Firm {
+  main_industry: MainIndustry,
+  started: Month,
+  ended: Month? = none,
+  workplaces: List<WorkplaceId> = [],
+}
+
+// What it takes to open a workplace.
+pub data Opening { industry: IndustryId, address: Address, employees: Employees }
+
+pub type Economy {
+  pub readonly month: Month = 0,
+  pub readonly firms: List<Firm> = [],
+  pub readonly workplaces: List<Workplace> = [],
+  // What has happened since `take_events` was last called.
+  pub readonly events: List<Event> = [],
+}
+  // Every open workplace has an open firm as its owner, which lists it.
+  claim every at, workplace in @workplaces {
+    if workplace.closed is none {
+      0 <= Int(workplace.owner) < @firms.size
+        and @firms[Int(workplace.owner)].ended is none
+        and @firms[Int(workplace.owner)].workplaces.has(WorkplaceId(at))
+    }
+  }
+  // No other firm lists it, and no firm lists it twice.
+  claim every at, firm in @firms {
+    every id in firm.workplaces {
+      0 <= Int(id) < @workplaces.size
+        and @workplaces[Int(id)].closed is none
+        and Int(@workplaces[Int(id)].owner) == at
+    }
+  }
+  claim every firm in @firms { has_no_repeats(firm.workplaces) }
+  claim every method { keeps_identities(old self, self) }
+
+spec fn has_no_repeats(ids: [WorkplaceId]) -> Bool {
+  every j in 0..ids.size {
+    every i in 0..j { ids[i] != ids[j] }
+  }
+}
+
+// Every identifier still names the same firm or workplace, and what had closed stays closed.
+spec fn keeps_identities(was: Economy, now: Economy) -> Bool {
+  was.firms.size <= now.firms.size
+    and was.workplaces.size <= now.workplaces.size
+    and every at, firm in was.firms {
+      now.firms[at].started == firm.started
+        and (firm.ended is none or now.firms[at].ended == firm.ended)
+    }
+    and every at, workplace in was.workplaces {
+      now.workplaces[at].opened == workplace.opened
+        and now.workplaces[at].address == workplace.address
+        and now.workplaces[at].industry == workplace.industry
+        and (workplace.closed is none or now.workplaces[at] == workplace)
+    }
+}
+
+pub fn Economy.new() -> Economy { Economy {} }
+
+pub fn Economy.firm(self, id: FirmId) -> read Firm { @firms[Int(id)] }
+
+pub fn Economy.workplace(self, id: WorkplaceId) -> Workplace { @workplaces[Int(id)] }
+
+pub fn Economy.has_open_firm(self, id: FirmId) -> Bool {
+  0 <= Int(id) < @firms.size and @firms[Int(id)].ended is none
+}
+
+pub fn Economy.has_open_workplace(self, id: WorkplaceId) -> Bool {
+  0 <= Int(id) < @workplaces.size and @workplaces[Int(id)].closed is none
+}
+
+pub fn Economy.site(self, id: WorkplaceId) -> Site {
+  Workplace { owner, industry, address, employees, .. } = @workplace(id)
+  Site { workplace: id, owner, industry, address, employees }
+}
+
+fn Economy.jobs_at(self, ids: [WorkplaceId]) -> List<Jobs> {
+  ids.map(id => Jobs { industry: @workplace(id).industry, employees: @workplace(id).employees })
+}
+
+pub fn Economy.take_events(edit self) -> List<Event> { replace(edit @events, []) }
+
+// Founds a firm with its first workplace.
+pub fn Economy.found_firm(edit self, opening: Opening) -> FirmId {
+  claim Int(result) == old @firms.size and @has_open_firm(result)
+
+  firm = @start_firm([Jobs { industry: opening.industry, employees: opening.employees }])
+  _ = @open_workplace(firm, opening)
+  firm
+}
+
+pub fn Economy.open_workplace(edit self, owner: FirmId, opening: Opening) -> WorkplaceId {
+  require @has_open_firm(owner)
+  claim Int(result) == old @workplaces.size and @has_open_workplace(result)
+  claim @has_open_firm(owner)
+
+  Opening { industry, address, employees } = opening
+  id = WorkplaceId(@workplaces.size)
+  @workplaces.push(Workplace { owner, industry, address, employees, opened: @month })
+  @firms[Int(owner)].workplaces.push(id)
+  @events.push(:workplace_opened(@site(id)))
+  id
+}
+
+pub fn Economy.resize(edit self, id: WorkplaceId, employees: Employees) {
+  require @has_open_workplace(id)
+
+  from = replace(edit @workplaces[Int(id)].employees, employees)
+  if from != employees {
+    @events.push(:workplace_resized(Resize { site: @site(id), from }))
+  }
+}
+
+// Closes one of a firm's workplaces. Returns false if it's the last, which only closes with the
+// firm.
+pub fn Economy.close_branch(edit self, id: WorkplaceId) -> Bool {
+  require @has_open_workplace(id)
+
+  if @firm(@workplace(id).owner).workplaces.size == 1 { return false }
+  @close_workplace(id)
+  true
+}
+
+// Closes a firm and all of its workplaces.
+pub fn Economy.close_firm(edit self, firm: FirmId) {
+  require @has_open_firm(firm)
+
+  while @firm(firm).workplaces.last() is some(id) {
+    invariant keeps_identities(old self, self) and @has_open_firm(firm)
+
+    @close_workplace(id)
+  }
+
+  @end_firm(firm)
+}
+
+// Reviews the main industry of every open firm, and moves on to the next month.
+pub fn Economy.end_month(edit self, period: Period) {
+  for at in 0..@firms.size {
+    invariant keeps_identities(old self, self)
+
+    if @has_open_firm(FirmId(at)) { @review_industry(FirmId(at), period) }
+  }
+
+  @month += 1
+}
+
+fn Economy.review_industry(edit self, firm: FirmId, period: Period) {
+  require @has_open_firm(firm)
+
+  leader = main_industry.leader(@jobs_at(@firm(firm).workplaces))
+  from = @firm(firm).main_industry.current
+  @firms[Int(firm)].main_industry.review(leader, period)
+  to = @firm(firm).main_industry.current
+  if to != from {
+    @events.push(:industry_changed(IndustryChange { firm, from, to }))
+  }
+}
+
+// Adds a firm with no workplaces. The caller gives it those that `jobs` describes.
+fn Economy.start_firm(edit self, jobs: [Jobs]) -> FirmId {
+  firm = FirmId(@firms.size)
+  main = MainIndustry.new(jobs)
+  @firms.push(Firm { main_industry: main, started: @month })
+  @events.push(:firm_started(FirmStart { firm, industry: main.current }))
+  firm
+}
+
+fn Economy.end_firm(edit self, firm: FirmId) {
+  require @has_open_firm(firm) and @firm(firm).workplaces.is_empty()
+
+  @firms[Int(firm)].ended = @month
+  @events.push(:firm_ended(FirmEnd { firm, industry: @firm(firm).main_industry.current }))
+}
+
+fn Economy.close_workplace(edit self, id: WorkplaceId) {
+  require @has_open_workplace(id)
+
+  remove_workplace(edit @firms[Int(@workplace(id).owner)].workplaces, id)
+  @workplaces[Int(id)].closed = @month
+  @events.push(:workplace_closed(@site(id)))
+}
+
+// Searches from the end, so that emptying a list from its end takes linear time.
+fn remove_workplace(edit ids: List<WorkplaceId>, id: WorkplaceId) {
+  proved require has_no_repeats(ids)
+  claim has_no_repeats(ids)
+  claim every other: WorkplaceId { ids.has(other) == (other != id and (old ids).has(other)) }
+
+  at = ids.find_last_where(each => each == id) else panic("an owner lists its workplaces")
+  ids.swap_remove(at)
+}

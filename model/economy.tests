@@ -1,0 +1,64 @@
+const retail = IndustryId(0)
+const baking = IndustryId(1)
+
+fn opening(industry: IndustryId, employees: Employees) -> Opening {
+  Opening { industry, address: Address(7), employees }
+}
+
+fn shop(workplace: Int, owner: FirmId, employees: Employees) -> Site {
+  Site {
+    workplace: WorkplaceId(workplace),
+    owner,
+    industry: retail,
+    address: Address(7),
+    employees,
+  }
+}
+
+test "a firm's whole life is in the history" {
+  var economy = Economy.new()
+  firm = economy.found_firm(opening(retail, 3))
+  branch = economy.open_workplace(firm, opening(retail, 5))
+  economy.resize(branch, 6)
+  economy.resize(branch, 6)
+  economy.close_firm(firm)
+  expect economy.take_events() == [
+    :firm_started(FirmStart { firm, industry: retail }),
+    :workplace_opened(shop(0, firm, 3)),
+    :workplace_opened(shop(1, firm, 5)),
+    :workplace_resized(Resize { site: shop(1, firm, 6), from: 5 }),
+    :workplace_closed(shop(1, firm, 6)),
+    :workplace_closed(shop(0, firm, 3)),
+    :firm_ended(FirmEnd { firm, industry: retail }),
+  ]
+  expect economy.take_events().is_empty()
+}
+
+test "a closed firm's identifiers aren't given out again" {
+  var economy = Economy.new()
+  economy.close_firm(economy.found_firm(opening(retail, 3)))
+  expect economy.found_firm(opening(retail, 3)) == FirmId(1)
+  expect economy.firm(FirmId(1)).workplaces == [WorkplaceId(1)]
+  expect economy.firm(FirmId(0)).ended == 0 and economy.workplace(WorkplaceId(0)).closed == 0
+}
+
+test "a firm's last workplace doesn't close as a branch" {
+  var economy = Economy.new()
+  firm = economy.found_firm(opening(retail, 3))
+  branch = economy.open_workplace(firm, opening(retail, 5))
+  expect economy.close_branch(WorkplaceId(0))
+  expect not economy.close_branch(branch)
+  expect economy.firm(firm).workplaces == [branch]
+}
+
+test "a shop that opens a larger bakery becomes a baker after the period" {
+  var economy = Economy.new()
+  firm = economy.found_firm(opening(retail, 3))
+  _ = economy.open_workplace(firm, opening(baking, 4))
+  _ = economy.take_events()
+  economy.end_month(2)
+  expect economy.take_events().is_empty()
+  economy.end_month(2)
+  expect economy.take_events()
+    == [:industry_changed(IndustryChange { firm, from: retail, to: baking })]
+}

@@ -2,8 +2,10 @@
 //
 // An identifier is a position in a list that only grows, so what has closed keeps its record.
 
-import ./history { Event, FirmEnd, FirmStart, IndustryChange, Resize, Site }
+import ./history { Event, FirmEnd, FirmStart, IndustryChange, ParentChange, Resize, Site }
 import ./main_industry { Jobs, MainIndustry, Period }
+import ./ownership { Ownership }
+import ./rosters { has_no_repeats }
 import ./units { Address, Employees, FirmId, IndustryId, Month, WorkplaceId }
 
 // Once it has closed, it keeps its last owner and staff.
@@ -30,6 +32,7 @@ pub type Economy {
   pub readonly month: Month = 0,
   pub readonly firms: List<Firm> = [],
   pub readonly workplaces: List<Workplace> = [],
+  pub readonly ownership: Ownership = Ownership.new(),
   // What has happened since `take_events` was last called.
   pub readonly events: List<Event> = [],
 }
@@ -50,13 +53,14 @@ pub type Economy {
     }
   }
   claim every firm in @firms { has_no_repeats(firm.workplaces) }
-  claim every method { keeps_identities(old self, self) }
-
-spec fn has_no_repeats(ids: [WorkplaceId]) -> Bool {
-  every j in 0..ids.size {
-    every i in 0..j { ids[i] != ids[j] }
+  // A firm that has ended neither owns nor is owned.
+  claim @ownership.members.size == @firms.size
+  claim every at, member in @ownership.members {
+    if member.parent is some(parent) {
+      @firms[at].ended is none and @firms[Int(parent)].ended is none
+    }
   }
-}
+  claim every method { keeps_identities(old self, self) }
 
 // Every identifier still names the same firm or workplace, and what had closed stays closed.
 spec fn keeps_identities(was: Economy, now: Economy) -> Bool {
@@ -140,7 +144,7 @@ pub fn Economy.close_branch(edit self, id: WorkplaceId) -> Bool {
   true
 }
 
-// Closes a firm and all of its workplaces.
+// Closes a firm and all of its workplaces. Its subsidiaries pass to its parent, if it has one.
 pub fn Economy.close_firm(edit self, firm: FirmId) {
   require @has_open_firm(firm)
 
@@ -150,7 +154,18 @@ pub fn Economy.close_firm(edit self, firm: FirmId) {
     @close_workplace(id)
   }
 
+  @pass_on_subsidiaries(firm, @ownership.parent(firm))
   @end_firm(firm)
+}
+
+// Makes the target a subsidiary of the buyer. Returns false, and changes nothing, if it already is
+// one, or if the buyer is the target or is owned by it.
+pub fn Economy.acquire(edit self, buyer: FirmId, target: FirmId) -> Bool {
+  require @has_open_firm(buyer) and @has_open_firm(target)
+  claim @workplaces == old @workplaces
+  claim if result { @ownership.parent(target) == buyer }
+
+  @ownership.parent(target) != buyer and @set_parent(target, buyer)
 }
 
 // Reviews the main industry of every open firm, and moves on to the next month.
@@ -181,31 +196,40 @@ fn Economy.start_firm(edit self, jobs: [Jobs]) -> FirmId {
   firm = FirmId(@firms.size)
   main = MainIndustry.new(jobs)
   @firms.push(Firm { main_industry: main, started: @month })
+  @ownership.add_firm()
   @events.push(:firm_started(FirmStart { firm, industry: main.current }))
   firm
 }
 
 fn Economy.end_firm(edit self, firm: FirmId) {
   require @has_open_firm(firm) and @firm(firm).workplaces.is_empty()
+  require @ownership.subsidiaries(firm).is_empty()
 
+  if @ownership.parent(firm) is not none { _ = @set_parent(firm, none) }
   @firms[Int(firm)].ended = @month
   @events.push(:firm_ended(FirmEnd { firm, industry: @firm(firm).main_industry.current }))
+}
+
+// Returns false, and changes nothing, if that would make a loop.
+fn Economy.set_parent(edit self, firm: FirmId, parent: FirmId?) -> Bool {
+  require @has_open_firm(firm)
+  require if parent is some(owner) { @has_open_firm(owner) }
+
+  if not @ownership.set_parent(firm, parent) { return false }
+  @events.push(:parent_changed(ParentChange { firm, parent }))
+  true
+}
+
+fn Economy.pass_on_subsidiaries(edit self, firm: FirmId, heir: FirmId?) {
+  while @ownership.subsidiaries(firm).last() is some(subsidiary) {
+    if not @set_parent(subsidiary, heir) { panic("a firm's heir is never its subsidiary") }
+  }
 }
 
 fn Economy.close_workplace(edit self, id: WorkplaceId) {
   require @has_open_workplace(id)
 
-  remove_workplace(edit @firms[Int(@workplace(id).owner)].workplaces, id)
+  rosters.remove(edit @firms[Int(@workplace(id).owner)].workplaces, id)
   @workplaces[Int(id)].closed = @month
   @events.push(:workplace_closed(@site(id)))
-}
-
-// Searches from the end, so that emptying a list from its end takes linear time.
-fn remove_workplace(edit ids: List<WorkplaceId>, id: WorkplaceId) {
-  proved require has_no_repeats(ids)
-  claim has_no_repeats(ids)
-  claim every other: WorkplaceId { ids.has(other) == (other != id and (old ids).has(other)) }
-
-  at = ids.find_last_where(each => each == id) else panic("an owner lists its workplaces")
-  ids.swap_remove(at)
 }

@@ -62,3 +62,37 @@ test "a shop that opens a larger bakery becomes a baker after the period" {
   expect economy.take_events()
     == [:industry_changed(IndustryChange { firm, from: retail, to: baking })]
 }
+
+// Returns an economy in which the first firm owns the second, and the second owns the third.
+fn group_of_three() -> (Economy, FirmId, FirmId, FirmId) {
+  var economy = Economy.new()
+  head = economy.found_firm(opening(retail, 1))
+  middle = economy.found_firm(opening(retail, 2))
+  bottom = economy.found_firm(opening(retail, 3))
+  expect economy.acquire(middle, bottom) and economy.acquire(head, middle)
+  _ = economy.take_events()
+  (economy, head, middle, bottom)
+}
+
+test "a firm can't acquire itself or any of its owners" {
+  var (economy, head, middle, bottom) = group_of_three()
+  expect not economy.acquire(bottom, each(head, middle, bottom))
+  expect economy.ownership.chain_from(bottom) == [bottom, middle, head]
+  expect economy.take_events().is_empty()
+}
+
+test "an acquired subsidiary leaves its former parent" {
+  var (economy, head, middle, bottom) = group_of_three()
+  expect economy.acquire(head, bottom)
+  expect not economy.acquire(head, bottom)
+  expect economy.ownership.subsidiaries(middle).is_empty()
+  expect economy.take_events() == [:parent_changed(ParentChange { firm: bottom, parent: head })]
+}
+
+test "a closed firm's subsidiaries pass to its parent, or become independent" {
+  var (economy, head, middle, bottom) = group_of_three()
+  economy.close_firm(middle)
+  expect economy.ownership.subsidiaries(head) == [bottom]
+  economy.close_firm(head)
+  expect economy.ownership.parent(bottom) is none
+}

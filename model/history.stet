@@ -6,6 +6,7 @@ pub type Event =
   | firm_started(FirmStart)
   | firm_ended(FirmEnd)
   | industry_changed(IndustryChange)
+  | parent_changed(ParentChange)
   | workplace_opened(Site)
   | workplace_closed(Site)
   | workplace_resized(Resize)
@@ -13,6 +14,9 @@ pub type Event =
 pub data FirmStart { firm: FirmId, industry: IndustryId }
 pub data FirmEnd { firm: FirmId, industry: IndustryId }
 pub data IndustryChange { firm: FirmId, from: IndustryId, to: IndustryId }
+
+// With no parent, the firm is now independent.
+pub data ParentChange { firm: FirmId, parent: FirmId? }
 
 // A workplace, as an event left it.
 pub data Site {

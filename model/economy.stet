@@ -2,7 +2,11 @@
 //
 // An identifier is a position in a list that only grows, so what has closed keeps its record.
 
-import ./history { Event, FirmEnd, FirmStart, IndustryChange, ParentChange, Resize, Site }
+part deals
+
+import ./history {
+  Deal, Event, FirmEnd, FirmStart, IndustryChange, Move, ParentChange, Resize, Site, Succession,
+}
 import ./main_industry { Jobs, MainIndustry, Period }
 import ./ownership { Ownership }
 import ./rosters { has_no_repeats }
@@ -23,6 +27,7 @@ pub data Firm {
   started: Month,
   ended: Month? = none,
   workplaces: List<WorkplaceId> = [],
+  successors: List<Succession> = [],
 }
 
 // What it takes to open a workplace.
@@ -107,7 +112,10 @@ pub fn Economy.take_events(edit self) -> List<Event> { replace(edit @events, [])
 pub fn Economy.found_firm(edit self, opening: Opening) -> FirmId {
   claim Int(result) == old @firms.size and @has_open_firm(result)
 
-  firm = @start_firm([Jobs { industry: opening.industry, employees: opening.employees }])
+  firm = @start_firm(
+    [Jobs { industry: opening.industry, employees: opening.employees }],
+    predecessor: none,
+  )
   _ = @open_workplace(firm, opening)
   firm
 }
@@ -155,17 +163,7 @@ pub fn Economy.close_firm(edit self, firm: FirmId) {
   }
 
   @pass_on_subsidiaries(firm, @ownership.parent(firm))
-  @end_firm(firm)
-}
-
-// Makes the target a subsidiary of the buyer. Returns false, and changes nothing, if it already is
-// one, or if the buyer is the target or is owned by it.
-pub fn Economy.acquire(edit self, buyer: FirmId, target: FirmId) -> Bool {
-  require @has_open_firm(buyer) and @has_open_firm(target)
-  claim @workplaces == old @workplaces
-  claim if result { @ownership.parent(target) == buyer }
-
-  @ownership.parent(target) != buyer and @set_parent(target, buyer)
+  @end_firm(firm, successor: none)
 }
 
 // Reviews the main industry of every open firm, and moves on to the next month.
@@ -192,22 +190,26 @@ fn Economy.review_industry(edit self, firm: FirmId, period: Period) {
 }
 
 // Adds a firm with no workplaces. The caller gives it those that `jobs` describes.
-fn Economy.start_firm(edit self, jobs: [Jobs]) -> FirmId {
+fn Economy.start_firm(edit self, jobs: [Jobs], predecessor: FirmId?) -> FirmId {
   firm = FirmId(@firms.size)
   main = MainIndustry.new(jobs)
   @firms.push(Firm { main_industry: main, started: @month })
   @ownership.add_firm()
-  @events.push(:firm_started(FirmStart { firm, industry: main.current }))
+  @events.push(:firm_started(FirmStart { firm, industry: main.current, predecessor }))
   firm
 }
 
-fn Economy.end_firm(edit self, firm: FirmId) {
+fn Economy.end_firm(edit self, firm: FirmId, successor: FirmId?) {
   require @has_open_firm(firm) and @firm(firm).workplaces.is_empty()
   require @ownership.subsidiaries(firm).is_empty()
 
   if @ownership.parent(firm) is not none { _ = @set_parent(firm, none) }
   @firms[Int(firm)].ended = @month
-  @events.push(:firm_ended(FirmEnd { firm, industry: @firm(firm).main_industry.current }))
+  @events.push(:firm_ended(FirmEnd {
+    firm,
+    industry: @firm(firm).main_industry.current,
+    successor,
+  }))
 }
 
 // Returns false, and changes nothing, if that would make a loop.

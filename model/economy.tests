@@ -96,3 +96,49 @@ test "a closed firm's subsidiaries pass to its parent, or become independent" {
   economy.close_firm(head)
   expect economy.ownership.parent(bottom) is none
 }
+
+test "a merger moves the target's workplaces and subsidiaries, and links it to the buyer" {
+  var (economy, head, middle, bottom) = group_of_three()
+  buyer = economy.found_firm(opening(baking, 9))
+  _ = economy.take_events()
+  expect economy.merge(buyer, middle)
+
+  link = Succession { month: 0, deal: :merger, predecessor: middle, successor: buyer }
+  expect economy.take_events() == [
+    :workplace_moved(Move { site: shop(1, buyer, 2), from: middle }),
+    :firm_succeeded(link),
+    :parent_changed(ParentChange { firm: bottom, parent: buyer }),
+    :parent_changed(ParentChange { firm: middle, parent: none }),
+    :firm_ended(FirmEnd { firm: middle, industry: retail, successor: buyer }),
+  ]
+  expect economy.firm(middle).successors == [link]
+  expect economy.ownership.subsidiaries(head).is_empty()
+}
+
+test "a firm can absorb its subsidiary, but not itself or an owner" {
+  var (economy, head, middle, bottom) = group_of_three()
+  expect not economy.merge(bottom, each(head, middle, bottom))
+  expect economy.merge(head, middle)
+  expect economy.ownership.subsidiaries(head) == [bottom]
+}
+
+test "a shop that changes owners is the same workplace under a new firm" {
+  var (economy, _, middle, bottom) = group_of_three()
+  buyer = economy.buy_out(middle)
+  expect economy.site(WorkplaceId(1)) == shop(1, buyer, 2)
+  expect economy.ownership.chain_from(bottom) == [bottom, buyer]
+  expect economy.events[0]
+    == :firm_started(FirmStart { firm: buyer, industry: retail, predecessor: middle })
+}
+
+test "a spin-off starts in its own industry, and the old firm waits for the period" {
+  var economy = Economy.new()
+  firm = economy.found_firm(opening(retail, 5))
+  _ = economy.open_workplace(firm, opening(baking, 2))
+  offshoot = economy.spin_off(firm, [WorkplaceId(0)])
+  expect economy.firm(offshoot).main_industry.current == retail
+  economy.end_month(2)
+  expect economy.firm(firm).main_industry.current == retail
+  economy.end_month(2)
+  expect economy.firm(firm).main_industry.current == baking
+}

@@ -1,18 +1,32 @@
 // The events of the true history. Replayed in order, they rebuild the economy.
 
-import ./units { Address, Employees, FirmId, IndustryId, WorkplaceId }
+import ./units { Address, Employees, FirmId, IndustryId, Month, WorkplaceId }
 
 pub type Event =
   | firm_started(FirmStart)
   | firm_ended(FirmEnd)
+  | firm_succeeded(Succession)
   | industry_changed(IndustryChange)
   | parent_changed(ParentChange)
   | workplace_opened(Site)
   | workplace_closed(Site)
   | workplace_resized(Resize)
+  | workplace_moved(Move)
 
-pub data FirmStart { firm: FirmId, industry: IndustryId }
-pub data FirmEnd { firm: FirmId, industry: IndustryId }
+// With no predecessor, it's a true birth.
+pub data FirmStart { firm: FirmId, industry: IndustryId, predecessor: FirmId? = none }
+
+// With no successor, it's a true death.
+pub data FirmEnd { firm: FirmId, industry: IndustryId, successor: FirmId? = none }
+
+pub type Deal =
+  | merger    // An existing firm absorbed the predecessor.
+  | buyout    // A new firm replaced the predecessor, as when a shop changes owners.
+  | spin_off  // A new firm took some of the predecessor's workplaces, and both carry on.
+
+// Links a firm to one that took over some or all of its workplaces.
+pub data Succession { month: Month, deal: Deal, predecessor: FirmId, successor: FirmId }
+
 pub data IndustryChange { firm: FirmId, from: IndustryId, to: IndustryId }
 
 // With no parent, the firm is now independent.
@@ -28,3 +42,4 @@ pub data Site {
 }
 
 pub data Resize { site: Site, from: Employees }
+pub data Move { site: Site, from: FirmId }

@@ -1,0 +1,125 @@
+// Takeovers and splits. They change who owns a workplace, and nothing else about it.
+
+part of economy
+
+pub spec fn Economy.employment(self) -> Int {
+  @workplaces.sum(workplace => if workplace.closed is none { workplace.employees } else { 0 })
+}
+
+// The workplaces in `ids` now belong to `owner`, and nothing else about any workplace has changed.
+spec fn only_moved(was: Economy, now: Economy, ids: [WorkplaceId], owner: FirmId) -> Bool {
+  now.workplaces.size == was.workplaces.size and every at, workplace in was.workplaces {
+    now.workplaces[at]
+      == if ids.has(WorkplaceId(at)) { Workplace { ..workplace, owner } } else { workplace }
+  }
+}
+
+// The predecessor's record has gained just this link.
+spec fn is_linked(
+  was: Economy,
+  now: Economy,
+  deal: Deal,
+  predecessor: FirmId,
+  successor: FirmId,
+) -> Bool {
+  now.firms[Int(predecessor)].successors
+    == was.firms[Int(predecessor)].successors
+      + [Succession { month: was.month, deal, predecessor, successor }]
+}
+
+// Makes the target a subsidiary of the buyer. Returns false, and changes nothing, if it already is
+// one, or if the buyer is the target or is owned by it.
+pub fn Economy.acquire(edit self, buyer: FirmId, target: FirmId) -> Bool {
+  require @has_open_firm(buyer) and @has_open_firm(target)
+  claim @workplaces == old @workplaces
+  claim @employment() == (old self).employment()
+  claim if result { @ownership.parent(target) == buyer }
+
+  @ownership.parent(target) != buyer and @set_parent(target, buyer)
+}
+
+// Ends the target, and gives its workplaces and subsidiaries to the buyer. Returns false, and
+// changes nothing, if the buyer is the target or is owned by it.
+pub fn Economy.merge(edit self, buyer: FirmId, target: FirmId) -> Bool {
+  require @has_open_firm(buyer) and @has_open_firm(target)
+  claim @employment() == (old self).employment()
+  claim result or identical(self, old self)
+  claim if result {
+    only_moved(old self, self, (old self).firm(target).workplaces, buyer)
+      and is_linked(old self, self, :merger, target, buyer)
+      and not @has_open_firm(target)
+  }
+
+  if @ownership.chain_from(buyer).has(target) { return false }
+  @absorb(buyer, target, :merger)
+  true
+}
+
+// Replaces a firm with a new, independent one, and returns that.
+pub fn Economy.buy_out(edit self, target: FirmId) -> FirmId {
+  require @has_open_firm(target)
+  claim @employment() == (old self).employment()
+  claim Int(result) == old @firms.size and not @has_open_firm(target)
+  claim only_moved(old self, self, (old self).firm(target).workplaces, result)
+  claim is_linked(old self, self, :buyout, target, result)
+
+  buyer = @start_firm(@jobs_at(@firm(target).workplaces), predecessor: target)
+  @absorb(buyer, target, :buyout)
+  buyer
+}
+
+// Moves some of a firm's workplaces, but not all, to a new, independent firm, and returns that.
+pub fn Economy.spin_off(edit self, firm: FirmId, ids: [WorkplaceId]) -> FirmId {
+  require @has_open_firm(firm) and 0 < ids.size < @firm(firm).workplaces.size
+  claim @employment() == (old self).employment()
+  claim Int(result) == old @firms.size and @has_open_firm(firm)
+  claim only_moved(old self, self, ids, result)
+  claim is_linked(old self, self, :spin_off, firm, result)
+
+  offshoot = @start_firm(@jobs_at(ids), predecessor: firm)
+  @hand_over(ids, firm, offshoot, :spin_off)
+  offshoot
+}
+
+fn Economy.absorb(edit self, buyer: FirmId, target: FirmId, deal: Deal) {
+  require @has_open_firm(buyer) and @has_open_firm(target)
+  claim @employment() == (old self).employment()
+  claim only_moved(old self, self, (old self).firm(target).workplaces, buyer)
+  claim is_linked(old self, self, deal, target, buyer)
+  claim not @has_open_firm(target)
+
+  @hand_over(@firm(target).workplaces, target, buyer, deal)
+  @pass_on_subsidiaries(target, buyer)
+  @end_firm(target, successor: buyer)
+}
+
+// This is the only way for workplaces to change owners, so none does without a link.
+fn Economy.hand_over(edit self, ids: [WorkplaceId], from: FirmId, to: FirmId, deal: Deal) {
+  require @has_open_firm(from) and @has_open_firm(to)
+  claim @employment() == (old self).employment()
+  claim only_moved(old self, self, ids, to)
+  claim is_linked(old self, self, deal, from, to)
+  claim @has_open_firm(from)
+
+  for at, id in reverse ids {
+    invariant keeps_identities(old self, self) and @has_open_firm(from) and @has_open_firm(to)
+    invariant @employment() == (old self).employment()
+    invariant only_moved(old self, self, ids[at..], to)
+    invariant @firm(from).successors == (old self).firm(from).successors
+
+    @move_workplace(id, from, to)
+  }
+
+  link = Succession { month: @month, deal, predecessor: from, successor: to }
+  @firms[Int(from)].successors.push(link)
+  @events.push(:firm_succeeded(link))
+}
+
+fn Economy.move_workplace(edit self, id: WorkplaceId, from: FirmId, to: FirmId) {
+  require @has_open_workplace(id) and @workplace(id).owner == from and @has_open_firm(to)
+
+  rosters.remove(edit @firms[Int(from)].workplaces, id)
+  @firms[Int(to)].workplaces.push(id)
+  @workplaces[Int(id)].owner = to
+  @events.push(:workplace_moved(Move { site: @site(id), from }))
+}

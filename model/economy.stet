@@ -66,6 +66,7 @@ pub type Economy {
     }
   }
   claim every method { keeps_identities(old self, self) }
+  claim every method except [end_month, review_industry] { keeps_industries(old self, self) }
 
 // Every identifier still names the same firm or workplace, and what had closed stays closed.
 spec fn keeps_identities(was: Economy, now: Economy) -> Bool {
@@ -81,6 +82,11 @@ spec fn keeps_identities(was: Economy, now: Economy) -> Bool {
         and now.workplaces[at].industry == workplace.industry
         and (workplace.closed is none or now.workplaces[at] == workplace)
     }
+}
+
+// No firm's main industry has changed, and nor has its record of which industries have led.
+spec fn keeps_industries(was: Economy, now: Economy) -> Bool {
+  every at, firm in was.firms { identical(now.firms[at].main_industry, firm.main_industry) }
 }
 
 pub fn Economy.new() -> Economy { Economy {} }
@@ -158,6 +164,7 @@ pub fn Economy.close_firm(edit self, firm: FirmId) {
 
   while @firm(firm).workplaces.last() is some(id) {
     invariant keeps_identities(old self, self) and @has_open_firm(firm)
+    invariant keeps_industries(old self, self)
 
     @close_workplace(id)
   }
@@ -166,10 +173,27 @@ pub fn Economy.close_firm(edit self, firm: FirmId) {
   @end_firm(firm, successor: none)
 }
 
+spec fn was_reviewed(was: Economy, now: Economy, at: Int, period: Int) -> Bool {
+  firm = was.firms[at]
+  if firm.ended is not none { return identical(now.firms[at], firm) }
+  jobs = firm.workplaces.map(id => Jobs {
+    industry: was.workplaces[Int(id)].industry,
+    employees: was.workplaces[Int(id)].employees,
+  })
+
+  main_industry.follows(firm.main_industry, now.firms[at].main_industry, jobs, period)
+}
+
 // Reviews the main industry of every open firm, and moves on to the next month.
 pub fn Economy.end_month(edit self, period: Period) {
+  claim @firms.size == old @firms.size and @workplaces == old @workplaces
+  claim every at in 0..@firms.size { was_reviewed(old self, self, at, period) }
+
   for at in 0..@firms.size {
     invariant keeps_identities(old self, self)
+    invariant @firms.size == old @firms.size and @workplaces == old @workplaces
+    invariant every done in 0..at { was_reviewed(old self, self, done, period) }
+    invariant every left in at..@firms.size { identical(@firms[left], (old @firms)[left]) }
 
     if @has_open_firm(FirmId(at)) { @review_industry(FirmId(at), period) }
   }
@@ -179,10 +203,11 @@ pub fn Economy.end_month(edit self, period: Period) {
 
 fn Economy.review_industry(edit self, firm: FirmId, period: Period) {
   require @has_open_firm(firm)
+  claim was_reviewed(old self, self, Int(firm), period)
 
-  leader = main_industry.leader(@jobs_at(@firm(firm).workplaces))
+  jobs = @jobs_at(@firm(firm).workplaces)
   from = @firm(firm).main_industry.current
-  @firms[Int(firm)].main_industry.review(leader, period)
+  @firms[Int(firm)].main_industry.review(jobs, period)
   to = @firm(firm).main_industry.current
   if to != from {
     @events.push(:industry_changed(IndustryChange { firm, from, to }))

@@ -62,7 +62,7 @@ fn largest(jobs: [Jobs]) -> Largest {
 }
 
 // Returns the industry that leads, if one does.
-pub fn leader(jobs: [Jobs]) -> IndustryId? {
+fn leader(jobs: [Jobs]) -> IndustryId? {
   require jobs.size > 0
   claim every industry: IndustryId { (result == industry) == leads(jobs, industry) }
 
@@ -101,16 +101,25 @@ pub spec fn has_led(leaders: [IndustryId?], industry: IndustryId, period: Int) -
     and every month in leaders.size - period..leaders.size { leaders[month] == industry }
 }
 
+// One month has passed, which ended with these jobs. Its leader is on record, and the main industry
+// has changed neither early nor late.
+pub spec fn follows(was: MainIndustry, now: MainIndustry, jobs: [Jobs], period: Int) -> Bool {
+  months = was.leaders.size
+  now.leaders.size == months + 1
+    and now.leaders[..months] == was.leaders
+    and every industry: IndustryId { (now.leaders[months] == industry) == leads(jobs, industry) }
+    and (now.current == was.current or has_led(now.leaders, now.current, period))
+    and every industry: IndustryId {
+      if has_led(now.leaders, industry, period) { now.current == industry }
+    }
+}
+
 // Records the leader at the end of a month, and follows it if it has led for long enough.
-pub fn MainIndustry.review(edit self, month_leader: IndustryId?, period: Period) {
-  claim @leaders == old @leaders + [month_leader]
+pub fn MainIndustry.review(edit self, jobs: [Jobs], period: Period) {
+  require jobs.size > 0
+  claim follows(old self, self, jobs, period)
 
-  // It never changes early, and never late.
-  claim @current == old @current or has_led(@leaders, @current, period)
-  claim if month_leader is some(industry) and has_led(@leaders, industry, period) {
-    @current == industry
-  }
-
+  month_leader = leader(jobs)
   @streak = if month_leader == @latest_leader { @streak + 1 } else { 1 }
   @latest_leader = month_leader
   @leaders = proof_only(@leaders + [month_leader])

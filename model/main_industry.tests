@@ -7,7 +7,12 @@ fn staff(industry: IndustryId, employees: Employees) -> Jobs { Jobs { industry, 
 // Returns a retailer's main industry after months that had these leaders.
 fn after(leaders: [IndustryId?], period: Period) -> IndustryId {
   var main = MainIndustry.new([staff(retail, 1)])
-  for each_leader in leaders { main.review(each_leader, period) }
+  for each_leader in leaders {
+    var jobs: List<Jobs> = [staff(retail, 2), staff(baking, 2)]
+    if each_leader is some(industry) { jobs.push(staff(industry, 3)) }
+    main.review(jobs, period)
+  }
+
   main.current
 }
 

@@ -1,0 +1,95 @@
+// What the harness supplies. Every rate is a chance per month, from 0 to 1.
+
+import ./units { Employees }
+
+pub data Industry {
+  // The number of firms in month 0, and the mean size of those firms and of their workplaces.
+  firms: Int,
+  mean_workplaces: F64 = 1.0,
+  mean_employees: F64 = 1.0,
+
+  // The mean staff of a workplace that opens later.
+  mean_new_employees: F64 = 1.0,
+  // No workplace of this industry grows beyond this.
+  max_employees: Int,
+  // A workplace's mean relative growth in a month, and the standard deviation of its logarithm.
+  growth: F64 = 0.0,
+  volatility: F64 = 0.0,
+
+  // These rates are per firm, by its main industry. In a takeover, that firm is the target.
+  birth: F64 = 0.0,
+  death: F64 = 0.0,
+  merger: F64 = 0.0,
+  acquisition: F64 = 0.0,
+  buyout: F64 = 0.0,
+  spin_off: F64 = 0.0,
+
+  // These rates are per workplace, by its own industry.
+  branch_opening: F64 = 0.0,
+  branch_closure: F64 = 0.0,
+
+  // The chance that a buyer, or a new branch's industry, is drawn from the whole economy.
+  diversification: F64 = 0.0,
+  // The chance that a new workplace takes the address that its industry vacated last.
+  address_reuse: F64 = 0.0,
+}
+
+pub data Settings {
+  seed: u64,
+  industries: List<Industry>,
+  // For how many months in a row another industry has to lead before a firm is reclassified.
+  main_industry_months: Int,
+}
+
+pub data InvalidSetting { name: Text, requirement: Text }
+
+pub fn Settings.validate(self) fails InvalidSetting {
+  demand(not @industries.is_empty(), "industries", "must not be empty")
+  demand(@main_industry_months >= 1, "main_industry_months", "must be at least 1")
+  for at, industry in @industries { industry.validate("industries[{at}]") }
+}
+
+fn Industry.validate(self, name: Str) fails InvalidSetting {
+  demand(@firms >= 0, "{name}.firms", "must not be negative")
+  demand(
+    Employees.of(@max_employees) is not none,
+    "{name}.max_employees",
+    "must be from 1 to 1000000000",
+  )
+  demand(
+    @mean_workplaces >= 1.0 and @mean_workplaces.is_finite(),
+    "{name}.mean_workplaces",
+    "must be finite and at least 1",
+  )
+  for (field, mean) in [
+    ("mean_employees", @mean_employees),
+    ("mean_new_employees", @mean_new_employees),
+  ] {
+    demand(1.0 <= mean <= F64(@max_employees), "{name}.{field}", "must be from 1 to max_employees")
+  }
+
+  demand(-1.0 <= @growth <= 1.0, "{name}.growth", "must be from -1 to 1")
+  demand_fractions(name, [
+    ("volatility", @volatility),
+    ("birth", @birth),
+    ("death", @death),
+    ("merger", @merger),
+    ("acquisition", @acquisition),
+    ("buyout", @buyout),
+    ("spin_off", @spin_off),
+    ("branch_opening", @branch_opening),
+    ("branch_closure", @branch_closure),
+    ("diversification", @diversification),
+    ("address_reuse", @address_reuse),
+  ])
+}
+
+fn demand_fractions(name: Str, fields: [(Str, F64)]) fails InvalidSetting {
+  for (field, value) in fields {
+    demand(0.0 <= value <= 1.0, "{name}.{field}", "must be from 0 to 1")
+  }
+}
+
+fn demand(holds: Bool, name: Str, requirement: Str) fails InvalidSetting {
+  if not holds { fail InvalidSetting { name, requirement } }
+}

@@ -1,0 +1,203 @@
+// Draws what happens each month from the industries' rates, and has the economy carry it out.
+
+import random { Rng }
+import ./economy { Economy, Opening }
+import ./history { Event }
+import ./main_industry { Period }
+import ./settings { Industry, Settings }
+import ./units { Address, Employees, FirmId, IndustryId, WorkplaceId }
+
+pub type Market {
+  industries: List<Industry>,
+  period: Period,
+  rng: Rng,
+  next_address: Address = 0,
+  // Each industry's vacant addresses, with the latest last.
+  vacancies: List<List<Address>>,
+}
+
+type Action =
+  | birth(IndustryId)
+  | death(FirmId)
+  | merger(FirmId)
+  | acquisition(FirmId)
+  | buyout(FirmId)
+  | spin_off(FirmId)
+  | branch_opening(WorkplaceId)
+  | branch_closure(WorkplaceId)
+
+// The firms that were open when the month began.
+type Buyers { all: List<FirmId>, by_industry: List<List<FirmId>> }
+
+// The settings have to be valid.
+pub fn Market.new(settings: Settings, take rng: Rng) -> Market {
+  Market {
+    industries: settings.industries,
+    period: settings.main_industry_months,
+    rng,
+    vacancies: settings.industries.map(_ => List<Address>()),
+  }
+}
+
+// Runs the economy's next month, and returns its events. Month 0 only sets up the first firms.
+pub fn Market.run_month(edit self, edit economy: Economy) -> List<Event> {
+  if economy.month == 0 {
+    @populate(edit economy)
+  } else {
+    @grow(edit economy)
+    buyers = @buyers(economy)
+    for action in @draw_actions(economy, buyers.all) { @carry_out(edit economy, action, buyers) }
+  }
+
+  economy.end_month(@period)
+  events = economy.take_events()
+  for event in events {
+    if event is :workplace_closed(site) { @vacancies[Int(site.industry)].push(site.address) }
+  }
+
+  events
+}
+
+fn Market.rates(self, industry: IndustryId) -> Industry { @industries[Int(industry)] }
+
+fn Market.populate(edit self, edit economy: Economy) {
+  for at in 0..@industries.size {
+    industry = IndustryId(at)
+    rates = @rates(industry)
+    for _ in 0..rates.firms {
+      firm = economy.found_firm(@draw_opening(industry, rates.mean_employees))
+      while @rng.chance(1.0 - 1.0 / rates.mean_workplaces) {
+        _ = economy.open_workplace(firm, @draw_opening(industry, rates.mean_employees))
+      }
+    }
+  }
+}
+
+// The staff is drawn from a geometric distribution, so most workplaces are small.
+fn Market.draw_opening(edit self, industry: IndustryId, mean_employees: F64) -> Opening {
+  staff = 1.0 + ((1.0 - @rng.float()).ln() / (-1.0 / mean_employees).log1p()).floor()
+  Opening { industry, address: @draw_address(industry), employees: @bounded_staff(industry, staff) }
+}
+
+fn Market.draw_address(edit self, industry: IndustryId) -> Address {
+  if @rng.chance(@rates(industry).address_reuse) {
+    if @vacancies[Int(industry)].pop() is some(vacant) { return vacant }
+  }
+
+  @next_address += 1
+  @next_address - 1
+}
+
+// By the model's rules, an open workplace has from 1 employee to its industry's maximum.
+fn Market.bounded_staff(self, industry: IndustryId, staff: F64) -> Employees {
+  staff.to_int_clamped(1, @rates(industry).max_employees)
+}
+
+fn Market.grow(edit self, edit economy: Economy) {
+  for at in 0..economy.workplaces.size {
+    workplace = economy.workplaces[at]
+    if workplace.closed is not none { continue }
+    Industry { growth, volatility, .. } = @rates(workplace.industry)
+
+    // The shock's mean is 1. Rounding at random keeps the mean too, and lets a small shop grow.
+    shock = (volatility * @rng.normal() - volatility * volatility / 2.0).exp()
+    exact = F64(workplace.employees) * (1.0 + growth) * shock
+    staff = exact.floor() + if @rng.chance(exact - exact.floor()) { 1.0 } else { 0.0 }
+    economy.resize(WorkplaceId(at), @bounded_staff(workplace.industry, staff))
+  }
+}
+
+fn Market.buyers(self, economy: Economy) -> Buyers {
+  var buyers = Buyers { all: [], by_industry: @industries.map(_ => List<FirmId>()) }
+  for at, firm in economy.firms {
+    if firm.ended is not none { continue }
+    buyers.all.push(FirmId(at))
+    buyers.by_industry[Int(firm.main_industry.current)].push(FirmId(at))
+  }
+
+  buyers
+}
+
+// The actions are shuffled, so that no kind of action and no age of firm always goes first.
+fn Market.draw_actions(edit self, economy: Economy, firms: [FirmId]) -> List<Action> {
+  var actions = List<Action>()
+  for firm in firms {
+    industry = economy.firm(firm).main_industry.current
+    rates = @rates(industry)
+    if @rng.chance(rates.birth) { actions.push(:birth(industry)) }
+    if @rng.chance(rates.death) { actions.push(:death(firm)) }
+    if @rng.chance(rates.merger) { actions.push(:merger(firm)) }
+    if @rng.chance(rates.acquisition) { actions.push(:acquisition(firm)) }
+    if @rng.chance(rates.buyout) { actions.push(:buyout(firm)) }
+    if @rng.chance(rates.spin_off) { actions.push(:spin_off(firm)) }
+    for id in economy.firm(firm).workplaces {
+      Industry { branch_opening, branch_closure, .. } = @rates(economy.workplace(id).industry)
+      if @rng.chance(branch_opening) { actions.push(:branch_opening(id)) }
+      if @rng.chance(branch_closure) { actions.push(:branch_closure(id)) }
+    }
+  }
+
+  @rng.shuffle(edit actions)
+  actions
+}
+
+// An action falls through if its subject has closed earlier in the month, or the economy refuses
+// it.
+fn Market.carry_out(edit self, edit economy: Economy, action: Action, buyers: Buyers) {
+  is_open = match action {
+    :birth(_) => true
+    :death(firm) | :merger(firm) | :acquisition(firm) | :buyout(firm) | :spin_off(firm) =>
+      economy.has_open_firm(firm)
+    :branch_opening(id) | :branch_closure(id) => economy.has_open_workplace(id)
+  }
+
+  if not is_open { return }
+
+  match action {
+    :birth(industry) => _ = economy.found_firm(@draw_new_workplace(industry))
+    :death(firm) => economy.close_firm(firm)
+    :merger(target) => {
+      if @draw_buyer(economy, target, buyers) is some(buyer) { _ = economy.merge(buyer, target) }
+    }
+    :acquisition(target) => {
+      if @draw_buyer(economy, target, buyers) is some(buyer) { _ = economy.acquire(buyer, target) }
+    }
+    :buyout(target) => _ = economy.buy_out(target)
+    :spin_off(firm) => @spin_off(edit economy, firm)
+    :branch_opening(id) => @open_branch(edit economy, id)
+    :branch_closure(id) => _ = economy.close_branch(id)
+  }
+}
+
+fn Market.draw_new_workplace(edit self, industry: IndustryId) -> Opening {
+  @draw_opening(industry, @rates(industry).mean_new_employees)
+}
+
+// Returns none if the firm that was drawn has ended earlier in the month.
+fn Market.draw_buyer(edit self, economy: Economy, target: FirmId, buyers: Buyers) -> FirmId? {
+  industry = economy.firm(target).main_industry.current
+  is_from_anywhere = @rng.chance(@rates(industry).diversification)
+  candidates = if is_from_anywhere { buyers.all[..] } else { buyers.by_industry[Int(industry)][..] }
+  buyer = @rng.choice(candidates) else panic("the target itself is a candidate")
+  if economy.has_open_firm(buyer) { buyer } else { none }
+}
+
+// Up to half of a firm's workplaces leave, so one with a single workplace can't split.
+fn Market.spin_off(edit self, edit economy: Economy, firm: FirmId) {
+  most = economy.firm(firm).workplaces.size / 2
+  if most == 0 { return }
+  count = @rng.between(1, most)
+  _ = economy.spin_off(firm, @rng.sample(economy.firm(firm).workplaces, count))
+}
+
+fn Market.open_branch(edit self, edit economy: Economy, beside: WorkplaceId) {
+  workplace = economy.workplace(beside)
+  is_from_anywhere = @rng.chance(@rates(workplace.industry).diversification)
+  industry = if is_from_anywhere {
+    IndustryId(@rng.below(@industries.size))
+  } else {
+    workplace.industry
+  }
+
+  _ = economy.open_workplace(workplace.owner, @draw_new_workplace(industry))
+}

@@ -1,0 +1,45 @@
+// The true figures that a counting method is trying to reach.
+
+import ./economy { Economy }
+import ./history { Event }
+
+// One industry in one month. Firms count under their main industry, and workplaces and their
+// employees under their own.
+pub data Counts {
+  // What's open at the end of the month.
+  firms: Int = 0,
+  workplaces: Int = 0,
+  employees: Int = 0,
+
+  // A firm that starts or ends through a deal is neither a birth nor a death.
+  births: Int = 0,
+  deaths: Int = 0,
+  openings: Int = 0,
+  closures: Int = 0,
+}
+
+// Returns each industry's counts, for a month that had these events.
+pub fn by_industry(economy: Economy, events: [Event], industries: Size) -> List<Counts> {
+  var counts = List.filled(industries, Counts {})
+  for firm in economy.firms {
+    if firm.ended is none { counts[Int(firm.main_industry.current)].firms += 1 }
+  }
+
+  for workplace in economy.workplaces {
+    if workplace.closed is not none { continue }
+    counts[Int(workplace.industry)].workplaces += 1
+    counts[Int(workplace.industry)].employees += workplace.employees
+  }
+
+  for event in events {
+    match event {
+      :firm_started(start) if start.predecessor is none => counts[Int(start.industry)].births += 1
+      :firm_ended(end) if end.successor is none => counts[Int(end.industry)].deaths += 1
+      :workplace_opened(site) => counts[Int(site.industry)].openings += 1
+      :workplace_closed(site) => counts[Int(site.industry)].closures += 1
+      else => {}
+    }
+  }
+
+  counts
+}

@@ -1,0 +1,164 @@
+package firmsim
+
+// This file copies values between Go's types and the library's. It never names the header's lists or
+// its Text, since those are also macros, which cgo reports as inconsistent between two files.
+
+// #include "lib/firmsim.h"
+import "C"
+
+import (
+	"runtime"
+	"unsafe"
+)
+
+// toSettings gives settings that are valid until the pinner is released.
+func toSettings(s Settings, pinner *runtime.Pinner) (c C.firmsim_Settings) {
+	c.seed = C.uint64_t(s.Seed)
+	c.industries.data, c.industries.size = lend(s.Industries, toIndustry, pinner)
+	c.main_industry_months = C.int64_t(s.MainIndustryMonths)
+	return c
+}
+
+func toIndustry(i Industry) C.firmsim_Industry {
+	return C.firmsim_Industry{
+		firms:              C.int64_t(i.Firms),
+		mean_workplaces:    C.double(i.MeanWorkplaces),
+		mean_employees:     C.double(i.MeanEmployees),
+		mean_new_employees: C.double(i.MeanNewEmployees),
+		max_employees:      C.int64_t(i.MaxEmployees),
+		growth:             C.double(i.Growth),
+		volatility:         C.double(i.Volatility),
+		birth:              C.double(i.Birth),
+		death:              C.double(i.Death),
+		merger:             C.double(i.Merger),
+		acquisition:        C.double(i.Acquisition),
+		buyout:             C.double(i.Buyout),
+		spin_off:           C.double(i.SpinOff),
+		branch_opening:     C.double(i.BranchOpening),
+		branch_closure:     C.double(i.BranchClosure),
+		diversification:    C.double(i.Diversification),
+		address_reuse:      C.double(i.AddressReuse),
+	}
+}
+
+func fromReport(r *C.firmsim_Report) Report {
+	return Report{
+		Month: Month(r.month),
+		Truth: Truth{
+			Events: fromList(r.truth.events.data, r.truth.events.size, fromEvent),
+			Counts: fromList(r.truth.counts.data, r.truth.counts.size, fromCounts),
+		},
+	}
+}
+
+func fromCounts(c *C.firmsim_Counts) Counts {
+	return Counts{
+		Firms: int64(c.firms), Workplaces: int64(c.workplaces), Employees: int64(c.employees),
+		Births: int64(c.births), Deaths: int64(c.deaths),
+		Openings: int64(c.openings), Closures: int64(c.closures),
+	}
+}
+
+func fromEvent(event *C.firmsim_Event) Event {
+	union := unsafe.Pointer(&event.anon0)
+	switch event.kind {
+	case C.firmsim_Event_firm_started:
+		e := (*C.firmsim_FirmStart)(union)
+		return FirmStarted{FirmID(e.firm), IndustryID(e.industry), orNone[FirmID](e.predecessor)}
+	case C.firmsim_Event_firm_ended:
+		e := (*C.firmsim_FirmEnd)(union)
+		return FirmEnded{FirmID(e.firm), IndustryID(e.industry), orNone[FirmID](e.successor)}
+	case C.firmsim_Event_firm_succeeded:
+		return fromSuccession((*C.firmsim_Succession)(union))
+	case C.firmsim_Event_industry_changed:
+		e := (*C.firmsim_IndustryChange)(union)
+		return IndustryChanged{FirmID(e.firm), IndustryID(e.from), IndustryID(e.to)}
+	case C.firmsim_Event_parent_changed:
+		e := (*C.firmsim_ParentChange)(union)
+		return ParentChanged{FirmID(e.firm), orNone[FirmID](e.parent)}
+	case C.firmsim_Event_workplace_opened:
+		return WorkplaceOpened{fromSite((*C.firmsim_Site)(union))}
+	case C.firmsim_Event_workplace_closed:
+		return WorkplaceClosed{fromSite((*C.firmsim_Site)(union))}
+	case C.firmsim_Event_workplace_resized:
+		e := (*C.firmsim_Resize)(union)
+		return WorkplaceResized{fromSite(&e.site), int64(e.from)}
+	case C.firmsim_Event_workplace_moved:
+		e := (*C.firmsim_Move)(union)
+		return WorkplaceMoved{fromSite(&e.site), FirmID(e.from)}
+	}
+	panic("firmsim: the library has a kind of event that this package doesn't")
+}
+
+var deals = [...]Deal{
+	C.firmsim_Deal_merger:   Merger,
+	C.firmsim_Deal_buyout:   Buyout,
+	C.firmsim_Deal_spin_off: SpinOff,
+}
+
+func fromSuccession(s *C.firmsim_Succession) Succession {
+	return Succession{Month(s.month), deals[s.deal], FirmID(s.predecessor), FirmID(s.successor)}
+}
+
+func fromSite(s *C.firmsim_Site) Site {
+	return Site{
+		WorkplaceID(s.workplace), FirmID(s.owner), IndustryID(s.industry), Address(s.address),
+		int64(s.employees),
+	}
+}
+
+func fromFirm(f *C.firmsim_FirmRecord) Firm {
+	return Firm{
+		Started:      Month(f.started),
+		Ended:        orNone[Month](f.ended),
+		MainIndustry: IndustryID(f.main_industry),
+		Parent:       orNone[FirmID](f.parent),
+		Workplaces: fromList(f.workplaces.data, f.workplaces.size,
+			func(id *C.int64_t) WorkplaceID { return WorkplaceID(*id) }),
+		Successors: fromList(f.successors.data, f.successors.size, fromSuccession),
+	}
+}
+
+func fromWorkplace(id WorkplaceID, w *C.firmsim_Workplace) Workplace {
+	site := Site{id, FirmID(w.owner), IndustryID(w.industry), Address(w.address), int64(w.employees)}
+	return Workplace{site, Month(w.opened), orNone[Month](w.closed)}
+}
+
+func fromInvalidSetting(e *C.firmsim_InvalidSetting) *SettingError {
+	return &SettingError{
+		Name:        C.GoStringN(e.name.data, C.int(e.name.size)),
+		Requirement: C.GoStringN(e.requirement.data, C.int(e.requirement.size)),
+	}
+}
+
+func orNone[T ~int64](optional C.firmsim_IntOrNone) T {
+	if !optional.is_some {
+		return None
+	}
+	return T(optional.value)
+}
+
+// fromList converts each item of one of the library's lists. An empty list gives nil.
+func fromList[From, To any](data *From, size C.size_t, convert func(*From) To) []To {
+	if size == 0 {
+		return nil
+	}
+	items, converted := unsafe.Slice(data, size), make([]To, size)
+	for i := range items {
+		converted[i] = convert(&items[i])
+	}
+	return converted
+}
+
+// lend converts each item of a slice, and pins the result so that the library may read it.
+func lend[From, To any](items []From, convert func(From) To, pinner *runtime.Pinner) (*To, C.size_t) {
+	if len(items) == 0 {
+		return nil, 0
+	}
+	converted := make([]To, len(items))
+	for i, item := range items {
+		converted[i] = convert(item)
+	}
+	pinner.Pin(&converted[0])
+	return &converted[0], C.size_t(len(items))
+}

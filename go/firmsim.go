@@ -1,0 +1,159 @@
+// Package firmsim evolves a fictional economy of firms and workplaces. Each month it gives the
+// late, imperfect notices that a statistics office would receive, and the truth beside them.
+package firmsim
+
+// #cgo LDFLAGS: ${SRCDIR}/lib/libfirmsim.a
+// #include <stdlib.h>
+// #include "lib/firmsim.h"
+//
+// // The library keeps pointers to its heap, so that has to be in C's memory.
+// typedef struct { firmsim_Heap heap; firmsim_Simulation handle; } State;
+import "C"
+
+import (
+	_ "embed"
+	"errors"
+	"fmt"
+	"runtime"
+	"sync"
+	"unsafe"
+)
+
+// Go's cache doesn't look at an archive in LDFLAGS. This makes it notice each new build.
+//
+//go:embed lib/libfirmsim.a
+var _ string
+
+var (
+	// ErrUnknown means that nothing has ever had that identifier.
+	ErrUnknown = errors.New("firmsim: unknown identifier")
+	// ErrClosed means that the simulation was closed, by Close or by a call that was stopped.
+	ErrClosed = errors.New("firmsim: the simulation is closed")
+	// ErrOutOfMemory means that a call went over Settings.MemoryLimit, or was refused memory. That
+	// closes the simulation.
+	ErrOutOfMemory = errors.New("firmsim: out of memory")
+)
+
+// Simulation is one run. Goroutines may share it, and separate runs go in parallel. What its methods
+// return is the caller's own, and stays valid after Close.
+type Simulation struct {
+	mutex sync.Mutex
+	state *C.State // This is nil once it's closed.
+}
+
+// Report is one month's output.
+type Report struct {
+	Month Month
+	Truth Truth
+}
+
+// New starts a simulation, which the caller has to Close. A bad setting gives a *SettingError.
+func New(settings Settings) (*Simulation, error) {
+	state := (*C.State)(C.calloc(1, C.sizeof_State))
+	if state == nil {
+		return nil, ErrOutOfMemory
+	}
+	state.heap.limit = C.size_t(settings.MemoryLimit)
+	s := &Simulation{state: state}
+
+	var pinner runtime.Pinner
+	defer pinner.Unpin()
+	lent := toSettings(settings, &pinner)
+	var result C.firmsim_SimulationOrInvalidSetting
+	err := s.call(func(state *C.State) C.firmsim_TryStatus {
+		return C.firmsim_try_Simulation_new(&state.heap, &lent, &result)
+	})
+	if err != nil {
+		return nil, err
+	}
+	if result.kind != C.firmsim_SimulationOrInvalidSetting_ok {
+		defer s.Close()
+		return nil, fromInvalidSetting((*C.firmsim_InvalidSetting)(unsafe.Pointer(&result.anon0)))
+	}
+	state.handle = *(*C.firmsim_Simulation)(unsafe.Pointer(&result.anon0))
+	return s, nil
+}
+
+// NextMonth runs a month. The first call gives month 0, in which the starting firms appear.
+func (s *Simulation) NextMonth() (report Report, err error) {
+	err = s.call(func(state *C.State) C.firmsim_TryStatus {
+		var result C.firmsim_Report
+		status := C.firmsim_try_Simulation_next_month(&state.heap, &state.handle, &result)
+		if status != C.firmsim_RETURNED {
+			return status
+		}
+		report = fromReport(&result)
+		return C.firmsim_try_drop_Report(&state.heap, &result)
+	})
+	return report, err
+}
+
+// Firm returns the truth about a firm, open or not.
+func (s *Simulation) Firm(id FirmID) (firm Firm, err error) {
+	isKnown := false
+	err = s.call(func(state *C.State) C.firmsim_TryStatus {
+		var result C.firmsim_FirmRecordOrNone
+		status := C.firmsim_try_Simulation_firm(&state.heap, &state.handle, C.int64_t(id), &result)
+		if status != C.firmsim_RETURNED || !result.is_some {
+			return status
+		}
+		firm, isKnown = fromFirm(&result.value), true
+		return C.firmsim_try_drop_FirmRecordOrNone(&state.heap, &result)
+	})
+	if err == nil && !isKnown {
+		err = ErrUnknown
+	}
+	return firm, err
+}
+
+// Workplace returns the truth about a workplace, open or not.
+func (s *Simulation) Workplace(id WorkplaceID) (Workplace, error) {
+	var result C.firmsim_WorkplaceOrNone
+	err := s.call(func(state *C.State) C.firmsim_TryStatus {
+		return C.firmsim_try_Simulation_workplace(&state.heap, &state.handle, C.int64_t(id), &result)
+	})
+	if err != nil {
+		return Workplace{}, err
+	}
+	if !result.is_some {
+		return Workplace{}, ErrUnknown
+	}
+	return fromWorkplace(id, &result.value), nil
+}
+
+// Close frees the simulation's memory. It's safe to call it again.
+func (s *Simulation) Close() {
+	s.mutex.Lock()
+	defer s.mutex.Unlock()
+	s.free()
+}
+
+func (s *Simulation) free() {
+	if s.state != nil {
+		C.firmsim_free_heap(&s.state.heap)
+		C.free(unsafe.Pointer(s.state))
+		s.state = nil
+	}
+}
+
+// call runs library calls under the lock. One that's stopped loses the heap, and so the simulation.
+func (s *Simulation) call(run func(*C.State) C.firmsim_TryStatus) error {
+	s.mutex.Lock()
+	defer s.mutex.Unlock()
+	if s.state == nil {
+		return ErrClosed
+	}
+
+	// Why a call stopped belongs to the thread, so stay on one.
+	runtime.LockOSThread()
+	defer runtime.UnlockOSThread()
+	status := run(s.state)
+	if status == C.firmsim_RETURNED {
+		return nil
+	}
+	defer s.free()
+	if status == C.firmsim_OUT_OF_MEMORY {
+		return ErrOutOfMemory
+	}
+	return fmt.Errorf("firmsim: internal error: %s", C.GoString(C.firmsim_stopped()))
+}

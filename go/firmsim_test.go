@@ -1,0 +1,214 @@
+package firmsim
+
+import (
+	"errors"
+	"reflect"
+	"regexp"
+	"slices"
+	"strings"
+	"sync"
+	"testing"
+)
+
+// busy returns settings in which every kind of event is common.
+func busy() Settings {
+	industry := Industry{
+		Firms: 60, MeanWorkplaces: 2, MeanEmployees: 5, MeanNewEmployees: 3, MaxEmployees: 90,
+		Volatility: 0.3, Birth: 0.05, Death: 0.03, Merger: 0.04, Acquisition: 0.1, Buyout: 0.03,
+		SpinOff: 0.06, BranchOpening: 0.04, BranchClosure: 0.06, Diversification: 0.5,
+		AddressReuse: 0.5,
+	}
+	return Settings{Seed: 7, Industries: []Industry{industry, industry}, MainIndustryMonths: 3}
+}
+
+func must[T any](value T, err error) T {
+	if err != nil {
+		panic(err)
+	}
+	return value
+}
+
+func run(t *testing.T, settings Settings, months int) (*Simulation, []Report) {
+	simulation := must(New(settings))
+	t.Cleanup(simulation.Close)
+	reports := make([]Report, months)
+	for i := range reports {
+		reports[i] = must(simulation.NextMonth())
+	}
+	return simulation, reports
+}
+
+func expectEqual(t *testing.T, got, want any) {
+	t.Helper()
+	if !reflect.DeepEqual(got, want) {
+		t.Fatalf("got %+v, want %+v", got, want)
+	}
+}
+
+// Events, counts and records each cross the boundary by their own code, and have to agree.
+func TestEventsRebuildTheRecordsAndCounts(t *testing.T) {
+	simulation, reports := run(t, busy(), 36)
+	var firms []Firm
+	var workplaces []Workplace
+	var total Counts
+	kinds := map[any]bool{}
+	for _, report := range reports {
+		total = Counts{Firms: total.Firms, Workplaces: total.Workplaces, Employees: total.Employees}
+		for _, event := range report.Truth.Events {
+			kinds[reflect.TypeOf(event)] = true
+			switch e := event.(type) {
+			case FirmStarted:
+				expectEqual(t, int(e.Firm), len(firms))
+				firms = append(firms, Firm{Started: report.Month, Ended: None, MainIndustry: e.Industry, Parent: None})
+				total.Firms++
+				if e.Predecessor == None && report.Month > 0 {
+					total.Births++
+				}
+			case FirmEnded:
+				firms[e.Firm].Ended = report.Month
+				total.Firms--
+				if e.Successor == None {
+					total.Deaths++
+				}
+			case Succession:
+				kinds[e.Deal] = true
+				expectEqual(t, e.Month, report.Month)
+				firms[e.Predecessor].Successors = append(firms[e.Predecessor].Successors, e)
+			case IndustryChanged:
+				expectEqual(t, e.From, firms[e.Firm].MainIndustry)
+				firms[e.Firm].MainIndustry = e.To
+			case ParentChanged:
+				firms[e.Firm].Parent = e.Parent
+			case WorkplaceOpened:
+				workplaces = append(workplaces, Workplace{e.Site, report.Month, None})
+				total.Workplaces++
+				total.Employees += e.Employees
+				if report.Month > 0 {
+					total.Openings++
+				}
+			case WorkplaceClosed:
+				workplaces[e.Workplace].Closed = report.Month
+				total.Workplaces--
+				total.Employees -= e.Employees
+				total.Closures++
+			case WorkplaceResized:
+				workplaces[e.Workplace].Site = e.Site
+				total.Employees += e.Employees - e.FromEmployees
+			case WorkplaceMoved:
+				expectEqual(t, e.FromOwner, workplaces[e.Workplace].Owner)
+				workplaces[e.Workplace].Site = e.Site
+			}
+		}
+		expectEqual(t, report.Truth.Total(), total)
+	}
+	expectEqual(t, len(kinds), 9+3)
+
+	for id, want := range workplaces {
+		expectEqual(t, must(simulation.Workplace(WorkplaceID(id))), want)
+		if want.Closed == None {
+			firms[want.Owner].Workplaces = append(firms[want.Owner].Workplaces, WorkplaceID(id))
+		}
+	}
+	for id, want := range firms {
+		got := must(simulation.Firm(FirmID(id)))
+		slices.Sort(got.Workplaces)
+		expectEqual(t, got, want)
+	}
+}
+
+func TestEachDealHasItsName(t *testing.T) {
+	for deal, rates := range map[Deal][3]float64{Merger: {1, 0, 0}, Buyout: {0, 1, 0}, SpinOff: {0, 0, 1}} {
+		settings := busy()
+		for i := range settings.Industries {
+			industry := &settings.Industries[i]
+			industry.Merger, industry.Buyout, industry.SpinOff = rates[0], rates[1], rates[2]
+		}
+		_, reports := run(t, settings, 2)
+		deals := map[Deal]bool{}
+		for _, event := range reports[1].Truth.Events {
+			if link, ok := event.(Succession); ok {
+				deals[link.Deal] = true
+			}
+		}
+		expectEqual(t, deals, map[Deal]bool{deal: true})
+	}
+}
+
+// expectFieldsChecked spoils each number of a part of the settings in turn. The name in the error
+// shows that it reached the library's field of that name.
+func expectFieldsChecked(t *testing.T, prefix string, part func(*Settings) any) {
+	sample := busy()
+	for i := range reflect.TypeOf(part(&sample)).Elem().NumField() {
+		settings := busy()
+		fields := reflect.ValueOf(part(&settings)).Elem()
+		if !fields.Field(i).CanInt() && !fields.Field(i).CanFloat() {
+			continue
+		}
+		fields.Field(i).Set(reflect.ValueOf(-2).Convert(fields.Field(i).Type()))
+		name := regexp.MustCompile(`\B[A-Z]`).ReplaceAllString(fields.Type().Field(i).Name, "_$0")
+		expectRefused(t, settings, prefix+strings.ToLower(name))
+	}
+}
+
+func expectRefused(t *testing.T, settings Settings, name string) {
+	t.Helper()
+	var refusal *SettingError
+	if _, err := New(settings); !errors.As(err, &refusal) || refusal.Name != name {
+		t.Errorf("got %v, want an error about %s", err, name)
+	}
+}
+
+func TestBadSettingsAreNamed(t *testing.T) {
+	expectRefused(t, Settings{}, "industries")
+	expectFieldsChecked(t, "", func(s *Settings) any { return s })
+	expectFieldsChecked(t, "industries[1].", func(s *Settings) any { return &s.Industries[1] })
+}
+
+func TestUnknownIdentifiers(t *testing.T) {
+	simulation, _ := run(t, busy(), 1)
+	for _, id := range []int64{None, 1 << 62} {
+		_, err := simulation.Firm(FirmID(id))
+		expectEqual(t, err, ErrUnknown)
+		_, err = simulation.Workplace(WorkplaceID(id))
+		expectEqual(t, err, ErrUnknown)
+	}
+}
+
+func TestRunningOutOfMemoryClosesTheSimulation(t *testing.T) {
+	settings := busy()
+	settings.Industries[0].Birth = 1
+	settings.MemoryLimit = 8 << 20
+	simulation, _ := run(t, settings, 1)
+	var err error
+	for month := 0; month < 20 && err == nil; month++ {
+		_, err = simulation.NextMonth()
+	}
+	expectEqual(t, err, ErrOutOfMemory)
+	_, err = simulation.NextMonth()
+	expectEqual(t, err, ErrClosed)
+}
+
+func TestGoroutinesShareOneRunBesideTheirOwn(t *testing.T) {
+	const goroutines, months = 4, 24
+	_, want := run(t, busy(), months)
+	shared, got := must(New(busy())), make([]Report, months)
+	var group sync.WaitGroup
+	for range goroutines {
+		group.Add(1)
+		go func() {
+			defer group.Done()
+			for range months / goroutines {
+				report := must(shared.NextMonth())
+				got[report.Month] = report
+				must(shared.Firm(0))
+			}
+			if _, own := run(t, busy(), months); !reflect.DeepEqual(own, want) {
+				t.Error("a run in another goroutine differs")
+			}
+		}()
+	}
+	group.Wait()
+	shared.Close()
+	shared.Close()
+	expectEqual(t, got, want)
+}

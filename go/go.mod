@@ -1,0 +1,3 @@
+module firmsim
+
+go 1.24

@@ -1,0 +1,2 @@
+#include "lib/firmsim_rt.c"
+#include "lib/firmsim_try.c"

@@ -1,0 +1,44 @@
+package firmsim
+
+// Settings is all that decides a run. The same settings always give the same one.
+type Settings struct {
+	Seed uint64
+	// An IndustryID is a position in this list.
+	Industries []Industry
+	// For how many months in a row another industry has to lead before a firm is reclassified.
+	MainIndustryMonths int64
+	// The most bytes that the simulation may hold, or 0 for no limit. Rates compound, so an economy
+	// with more births than deaths grows without end.
+	MemoryLimit uint64
+}
+
+// Industry has one industry's sizes and rates. Every rate is a chance per month, from 0 to 1.
+type Industry struct {
+	// The number of firms in month 0.
+	Firms int64
+	// The mean size of those firms and of their workplaces. Each is at least 1.
+	MeanWorkplaces, MeanEmployees float64
+	// The mean staff of a workplace that opens later, which is at least 1.
+	MeanNewEmployees float64
+	// No workplace of this industry grows beyond this, which is at most 1,000,000,000.
+	MaxEmployees int64
+	// A workplace's mean relative growth in a month, from -1 to 1.
+	Growth float64
+	// The standard deviation of the logarithm of that growth, from 0 to 1.
+	Volatility float64
+
+	// These rates are per firm, by its main industry. In a takeover, that firm is the target.
+	Birth, Death, Merger, Acquisition, Buyout, SpinOff float64
+	// These rates are per workplace, by its own industry.
+	BranchOpening, BranchClosure float64
+
+	// The chance that a buyer, or a new branch's industry, is drawn from the whole economy.
+	Diversification float64
+	// The chance that a new workplace takes the address that its industry vacated last.
+	AddressReuse float64
+}
+
+// SettingError says which setting New refused, by a name such as "industries[1].spin_off".
+type SettingError struct{ Name, Requirement string }
+
+func (e *SettingError) Error() string { return "firmsim: " + e.Name + " " + e.Requirement }

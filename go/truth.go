@@ -1,0 +1,138 @@
+package firmsim
+
+// Each kind of identifier counts up from 0, and is never reused.
+type (
+	FirmID      int64
+	WorkplaceID int64
+)
+
+// IndustryID is a position in Settings.Industries.
+type IndustryID int64
+
+// Address is where a workplace stands. Unlike an identifier, it can pass to a later tenant.
+type Address int64
+
+// Month is the number of months since the simulation began.
+type Month int64
+
+// None stands for an identifier or a month that's absent, such as an independent firm's parent.
+const None = -1
+
+// Truth is what really happened in a month. Keep it from the methods under test.
+type Truth struct {
+	// These are in the order in which they happened.
+	Events []Event
+	// These are indexed by IndustryID.
+	Counts []Counts
+}
+
+// Counts describes one industry in one month. Firms count under their main industry, and workplaces
+// and their employees under their own.
+type Counts struct {
+	// What's open at the end of the month.
+	Firms, Workplaces, Employees int64
+	// A firm that starts or ends through a deal is neither a birth nor a death.
+	Births, Deaths int64
+	// A workplace that changes owners neither closes nor opens.
+	Openings, Closures int64
+}
+
+// Total adds up the counts of all industries.
+func (t Truth) Total() (total Counts) {
+	for _, c := range t.Counts {
+		total.Firms += c.Firms
+		total.Workplaces += c.Workplaces
+		total.Employees += c.Employees
+		total.Births += c.Births
+		total.Deaths += c.Deaths
+		total.Openings += c.Openings
+		total.Closures += c.Closures
+	}
+	return total
+}
+
+// Event is one of the types below. Replayed in order, the events rebuild the economy.
+type Event interface{ isEvent() }
+
+type (
+	// FirmStarted is a true birth if its Predecessor is None, except in month 0.
+	FirmStarted struct {
+		Firm        FirmID
+		Industry    IndustryID
+		Predecessor FirmID
+	}
+	// FirmEnded is a true death if its Successor is None.
+	FirmEnded struct {
+		Firm      FirmID
+		Industry  IndustryID
+		Successor FirmID
+	}
+	// Succession links a firm to one that took over some or all of its workplaces. It comes just
+	// after their WorkplaceMoved events.
+	Succession struct {
+		Month                  Month
+		Deal                   Deal
+		Predecessor, Successor FirmID
+	}
+	// IndustryChanged gives a firm a new main industry.
+	IndustryChanged struct {
+		Firm     FirmID
+		From, To IndustryID
+	}
+	// ParentChanged gives a firm a new owner, or makes it independent if Parent is None.
+	ParentChanged struct{ Firm, Parent FirmID }
+
+	WorkplaceOpened  struct{ Site }
+	WorkplaceClosed  struct{ Site }
+	WorkplaceResized struct {
+		Site
+		FromEmployees int64
+	}
+	WorkplaceMoved struct {
+		Site
+		FromOwner FirmID
+	}
+)
+
+func (FirmStarted) isEvent()      {}
+func (FirmEnded) isEvent()        {}
+func (Succession) isEvent()       {}
+func (IndustryChanged) isEvent()  {}
+func (ParentChanged) isEvent()    {}
+func (WorkplaceOpened) isEvent()  {}
+func (WorkplaceClosed) isEvent()  {}
+func (WorkplaceResized) isEvent() {}
+func (WorkplaceMoved) isEvent()   {}
+
+// Deal is how a firm came to have a successor.
+type Deal string
+
+const (
+	Merger  Deal = "merger"   // An existing firm absorbed the predecessor.
+	Buyout  Deal = "buyout"   // A new firm replaced the predecessor, as when a shop changes owners.
+	SpinOff Deal = "spin-off" // A new firm took some of its workplaces, and both carry on.
+)
+
+// Site is a workplace, as an event left it.
+type Site struct {
+	Workplace WorkplaceID
+	Owner     FirmID
+	Industry  IndustryID
+	Address   Address
+	Employees int64
+}
+
+// Firm is the truth about a firm, as of the latest month.
+type Firm struct {
+	Started, Ended Month // Ended is None while it's open.
+	MainIndustry   IndustryID
+	Parent         FirmID
+	Workplaces     []WorkplaceID
+	Successors     []Succession
+}
+
+// Workplace is the truth about a workplace. Once it has closed, it keeps its last owner and staff.
+type Workplace struct {
+	Site
+	Opened, Closed Month // Closed is None while it's open.
+}

@@ -4,6 +4,9 @@
 pub type FirmId = distinct Int
 pub type WorkplaceId = distinct Int
 
+// The number by which the office knows a workplace. One workplace may have several in turn.
+pub type RegistrationId = distinct Int
+
 // A position in the harness's list of industries.
 pub type IndustryId = distinct Int
 

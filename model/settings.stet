@@ -1,6 +1,6 @@
-// What the harness supplies. Every rate is a chance per month, from 0 to 1.
+// What the harness supplies. Every rate is a chance from 0 to 1, and an industry's are per month.
 
-import ./units { Employees }
+import ./units { Employees, most_employees }
 
 pub data Industry {
   // The number of firms in month 0, and the mean size of those firms and of their workplaces.
@@ -34,11 +34,40 @@ pub data Industry {
   address_reuse: F64 = 0.0,
 }
 
+// How one class of notice travels to the office.
+pub data Channel {
+  // The relative weight of each delay, from 0 months up. With none, every notice is on time.
+  delays: List<F64> = [],
+  // The chances that a notice never arrives, and that one which does arrives twice.
+  loss: F64 = 0.0,
+  duplication: F64 = 0.0,
+}
+
+// With these defaults, the office hears of every change at once, and without mistakes.
+pub data Reporting {
+  // Registrations, deregistrations and all other notices.
+  openings: Channel = Channel {},
+  closures: Channel = Channel {},
+  changes: Channel = Channel {},
+
+  // The chance that a workplace which changes owners is filed as a closure and an opening.
+  reregistration: F64 = 0.0,
+  // The chance that a notice has the wrong industry.
+  miscoding: F64 = 0.0,
+  // The chance that a notice is dated by its arrival, and not by what it reports.
+  misdating: F64 = 0.0,
+  // The standard deviation of the logarithm of the error in a notice's staff.
+  staff_noise: F64 = 0.0,
+  // Every open workplace files an employment return this often, or never if it's 0.
+  return_months: Int = 0,
+}
+
 pub data Settings {
   seed: u64,
   industries: List<Industry>,
   // For how many months in a row another industry has to lead before a firm is reclassified.
   main_industry_months: Int,
+  reporting: Reporting = Reporting {},
 }
 
 pub data InvalidSetting { name: Text, requirement: Text }
@@ -47,6 +76,31 @@ pub fn Settings.validate(self) fails InvalidSetting {
   demand(not @industries.is_empty(), "industries", "must not be empty")
   demand(@main_industry_months >= 1, "main_industry_months", "must be at least 1")
   for at, industry in @industries { industry.validate("industries[{at}]") }
+  @reporting.validate()
+}
+
+fn Reporting.validate(self) fails InvalidSetting {
+  @openings.validate("reporting.openings")
+  @closures.validate("reporting.closures")
+  @changes.validate("reporting.changes")
+  demand(@return_months >= 0, "reporting.return_months", "must not be negative")
+  demand_fractions("reporting", [
+    ("reregistration", @reregistration),
+    ("miscoding", @miscoding),
+    ("misdating", @misdating),
+    ("staff_noise", @staff_noise),
+  ])
+}
+
+fn Channel.validate(self, name: Str) fails InvalidSetting {
+  total = @delays.sum()
+  are_weights = @delays.all(weight => weight >= 0.0) and total > 0.0 and total.is_finite()
+  demand(
+    @delays.is_empty() or are_weights,
+    "{name}.delays",
+    "must have no negative weight, and a finite total above 0",
+  )
+  demand_fractions(name, [("loss", @loss), ("duplication", @duplication)])
 }
 
 fn Industry.validate(self, name: Str) fails InvalidSetting {
@@ -54,7 +108,7 @@ fn Industry.validate(self, name: Str) fails InvalidSetting {
   demand(
     Employees.of(@max_employees) is not none,
     "{name}.max_employees",
-    "must be from 1 to 1000000000",
+    "must be from 1 to {most_employees}",
   )
   demand(
     @mean_workplaces >= 1.0 and @mean_workplaces.is_finite(),

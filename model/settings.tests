@@ -39,3 +39,13 @@ test "counts and sizes have to make sense" {
     main_industry_months: 1,
   }.validate() fails InvalidSetting { name: "industries", .. }
 }
+
+test "delays have to be weights that can be drawn from" {
+  delays: List<F64> = each([0.0], [2.0, -1.0], [F64.nan()], [F64.max_value(), F64.max_value()])
+  expect Reporting { closures: Channel { delays } }.validate() fails InvalidSetting {
+    name: "reporting.closures.delays",
+    ..,
+  }
+
+  Reporting { closures: Channel { delays: [0.0, 5.0, 0.0] } }.validate()
+}

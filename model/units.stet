@@ -13,8 +13,11 @@ pub type IndustryId = distinct Int
 // The number of months since the simulation began.
 pub type Month = Int
 
-// The staff of one workplace. The limit is far above any real one, and keeps totals within an Int.
-pub type Employees = Int where 1 <= it <= 1_000_000_000
+// This is far above any real workplace, and keeps totals within an Int.
+pub const most_employees = 1_000_000_000
+
+// The staff of one workplace.
+pub type Employees = Int where 1 <= it <= most_employees
 
 // A place where a workplace stands. Unlike an identifier, it can pass to a later tenant.
 pub type Address = distinct Int

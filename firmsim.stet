@@ -6,17 +6,26 @@ import ./model/economy { Economy, Workplace }
 import ./model/history { Event, Succession }
 import ./model/market { Market }
 import ./model/settings { InvalidSetting, Settings }
-import ./model/units { FirmId, IndustryId, Month, WorkplaceId }
+import ./model/units { FirmId, IndustryId, Month, RegistrationId, WorkplaceId }
+import ./office/notices { Notice }
+import ./office/office { Office }
+import ./office/post { Source }
+import ./office/register { Registration }
 
-pub type Simulation { industry_count: Size, economy: Economy, market: Market }
+pub type Simulation { industry_count: Size, economy: Economy, market: Market, office: Office }
 
-pub data Report { month: Month, truth: Truth }
+// The notices are what the office received in this month.
+pub data Report { month: Month, notices: List<Notice>, truth: Truth }
 
 // What really happened in a month.
 pub data Truth {
   events: List<Event>,
   // These are in the order of the settings' industries.
   counts: List<Counts>,
+  // The truth about each of the report's notices, in the same order.
+  sources: List<Source>,
+  // The notices of this month that will never arrive.
+  lost: List<Notice>,
 }
 
 pub data FirmRecord {
@@ -30,10 +39,13 @@ pub data FirmRecord {
 
 export fn Simulation.new(settings: Settings) -> Simulation fails InvalidSetting {
   settings.validate()
+
+  // Each part has its own stream of random numbers, so reporting can't disturb the economy.
   Simulation {
     industry_count: settings.industries.size,
     economy: Economy.new(),
-    market: Market.new(settings, random.new(settings.seed)),
+    market: Market.new(settings, random.stream(settings.seed, 0)),
+    office: Office.new(settings, random.stream(settings.seed, 1), random.stream(settings.seed, 2)),
   }
 }
 
@@ -45,7 +57,14 @@ export fn Simulation.next_month(edit self) -> Report {
   // The starting firms were already there, so they aren't births.
   flows = if month == 0 { events[..0] } else { events[..] }
   industry_counts = counts.by_industry(@economy, flows, @industry_count)
-  Report { month, truth: Truth { events, counts: industry_counts } }
+  mail = @office.run_month(month, events, @economy)
+  notices = mail.deliveries.map(delivery => delivery.notice)
+  sources = mail.deliveries.map(delivery => delivery.source)
+  Report {
+    month,
+    notices,
+    truth: Truth { events, counts: industry_counts, sources, lost: mail.lost },
+  }
 }
 
 // Returns the truth about a firm, open or not, or none if there has never been such a firm.
@@ -64,4 +83,9 @@ export fn Simulation.firm(self, id: FirmId) -> FirmRecord? {
 // Returns the truth about a workplace, open or not, or none if there has never been one.
 export fn Simulation.workplace(self, id: WorkplaceId) -> Workplace? {
   try @economy.workplaces.get(Int(id))
+}
+
+// Returns the truth about a registration number, or none if it has never been issued.
+export fn Simulation.registration(self, id: RegistrationId) -> Registration? {
+  try @office.register.entries.get(Int(id))
 }

@@ -1,0 +1,54 @@
+// Works out what the statistics office receives each month. It only reads the economy.
+
+import random { Rng }
+import /model/economy { Economy }
+import /model/history { Event }
+import /model/settings { Settings }
+import /model/units { Month, WorkplaceId }
+import ./notices { Notice }
+import ./post { Delivery, Post, Source }
+import ./register { Register }
+
+pub type Office { pub readonly register: Register, post: Post, return_months: Int }
+
+// The month's arrivals, and those of the month's own notices that will never arrive.
+pub data Mail { deliveries: List<Delivery>, lost: List<Notice> = [] }
+
+// The post has its own generator, so that its flaws don't change which numbers are issued.
+pub fn Office.new(settings: Settings, take register_rng: Rng, take post_rng: Rng) -> Office {
+  Office {
+    register: Register.new(settings.reporting.reregistration, register_rng),
+    post: Post.new(settings.reporting, settings.industries.size, post_rng),
+    return_months: settings.reporting.return_months,
+  }
+}
+
+// Takes a month's events, and the economy as they left it.
+pub fn Office.run_month(edit self, month: Month, events: [Event], economy: Economy) -> Mail {
+  var filings = @register.record(events, month)
+  if month == 0 {
+    // The office starts with a perfect register, so that any later error is its method's own.
+    exact = filings.map(filing => Notice { dated: month, filing })
+    return Mail {
+      deliveries: exact.map(notice => Delivery {
+        notice,
+        source: Source { accurate: notice, is_duplicate: false },
+      }),
+    }
+  }
+
+  if @return_months > 0 and month % @return_months == 0 {
+    for at, workplace in economy.workplaces {
+      if workplace.closed is not none { continue }
+      filings.push(:employment_return(@register.form(economy.site(WorkplaceId(at)))))
+    }
+  }
+
+  var lost = List<Notice>()
+  for filing in filings {
+    notice = Notice { dated: month, filing }
+    if not @post.send(notice) { lost.push(notice) }
+  }
+
+  Mail { deliveries: @post.deliver(month), lost }
+}

@@ -1,0 +1,121 @@
+// Sets the notices of whole runs beside their truth.
+
+import /firmsim { Report, Simulation }
+import /model/settings { Channel, Reporting, Settings }
+import /model/units { RegistrationId }
+import /office/notices { Notice, WorkplaceForm }
+import ./scenarios { Scenario }
+
+const longest_delay = 3
+const flawed_channel = Channel { delays: [0.0, 2.0, 1.0, 1.0], loss: 0.1, duplication: 0.2 }
+const prompt = Reporting { reregistration: 0.5, return_months: 4 }
+
+const flawed = Reporting {
+  ..prompt,
+  openings: flawed_channel,
+  closures: flawed_channel,
+  changes: flawed_channel,
+  miscoding: 0.2,
+  misdating: 0.2,
+  staff_noise: 0.3,
+}
+
+fn reports(settings: Settings, reporting: Reporting) -> List<Report> {
+  var simulation = Simulation.new(Settings { ..settings, reporting })
+  List.filled_by(9, _ => simulation.next_month())
+}
+
+fn tally(all: [Notice]) -> Map<Notice, Int> {
+  var times = Map<Notice, Int>()
+  for notice in all { times.increment(notice) }
+  times
+}
+
+test "reporting never changes the true economy" (scenario: Scenario) {
+  truths = [Reporting {}, flawed].map(
+    reporting => reports(scenario.settings(), reporting)
+      .map(report => (report.truth.events, report.truth.counts))
+  )
+  expect truths[0] == truths[1]
+}
+
+test "a seed repeats its notices" {
+  expect reports(scenarios.busy(1), flawed) == reports(scenarios.busy(1), flawed)
+}
+
+test "month 0 is exact and on time, whatever the flaws" {
+  expect reports(scenarios.busy(1), flawed)[0] == reports(scenarios.busy(1), prompt)[0]
+}
+
+test "every filing either arrives once, within its delays, or is listed as lost" (
+  scenario: Scenario,
+) {
+  run = reports(scenario.settings(), flawed)
+  var accounted_for = List<Notice>()
+  for report in run {
+    expect report.truth.lost.all(notice => notice.dated == report.month)
+    accounted_for.extend(report.truth.lost)
+
+    expect report.truth.sources.size == report.notices.size
+    for at, source in report.truth.sources {
+      expect report.month == 0 or 1 <= report.month - source.accurate.dated <= longest_delay
+      expect [source.accurate.dated, report.month].has(report.notices[at].dated)
+      if not source.is_duplicate { accounted_for.push(source.accurate) }
+    }
+  }
+
+  // The notices of the last few months may still be on their way.
+  settled = run.size - longest_delay
+  filed = reports(scenario.settings(), prompt)[..settled].flat_map(report => report.notices)
+  expect tally(accounted_for.filter(notice => notice.dated < settled)) == tally(filed)
+}
+
+test "prompt notices give the true numbers of open firms and workplaces" (scenario: Scenario) {
+  var firms = 0, workplaces = 0
+  for report in reports(scenario.settings(), prompt) {
+    var returns = List<WorkplaceForm>()
+    for notice in report.notices {
+      match notice.filing {
+        :firm_registered(_) => firms += 1
+        :firm_deregistered(_) => firms -= 1
+        :workplace_registered(_) => workplaces += 1
+        :workplace_deregistered(_) => workplaces -= 1
+        :employment_return(form) => returns.push(form)
+        else => {}
+      }
+    }
+
+    truth = report.truth.counts
+    expect (firms, workplaces)
+      == (truth.sum(each => each.firms), truth.sum(each => each.workplaces))
+    if report.month is 4 | 8 {
+      expect returns.size == workplaces
+      expect returns.sum(form => form.employees) == truth.sum(each => each.employees)
+    } else {
+      expect returns.is_empty()
+    }
+  }
+}
+
+test "every number leads through its successors to the workplace's last" (scenario: Scenario) {
+  var simulation = Simulation.new(Settings { ..scenario.settings(), reporting: prompt })
+  filed = List.filled_by(9, _ => simulation.next_month()).flat_map(report => report.notices)
+  var issued = Set<RegistrationId>()
+  for notice in filed {
+    :workplace_registered(form) = notice.filing else continue
+    expect not issued.has(form.registration)
+    issued.add(form.registration)
+
+    entry = simulation.registration(form.registration) else panic("a number has no entry")
+    workplace = simulation.workplace(entry.workplace) else panic("an entry has no workplace")
+    expect entry.issued == notice.dated and workplace.address == form.address
+    if entry.successor is some(number) {
+      next = simulation.registration(number) else panic("a successor has no entry")
+      expect next.workplace == entry.workplace and entry.withdrawn == next.issued
+    } else {
+      expect entry.withdrawn == workplace.closed
+    }
+  }
+
+  expect simulation.registration(RegistrationId(issued.size)) is none
+}

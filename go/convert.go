@@ -16,6 +16,23 @@ func toSettings(s Settings, pinner *runtime.Pinner) (c C.firmsim_Settings) {
 	c.seed = C.uint64_t(s.Seed)
 	c.industries.data, c.industries.size = lend(s.Industries, toIndustry, pinner)
 	c.main_industry_months = C.int64_t(s.MainIndustryMonths)
+	c.reporting = C.firmsim_Reporting{
+		openings:       toChannel(s.Reporting.Openings, pinner),
+		closures:       toChannel(s.Reporting.Closures, pinner),
+		changes:        toChannel(s.Reporting.Changes, pinner),
+		reregistration: C.double(s.Reporting.Reregistration),
+		miscoding:      C.double(s.Reporting.Miscoding),
+		misdating:      C.double(s.Reporting.Misdating),
+		staff_noise:    C.double(s.Reporting.StaffNoise),
+		return_months:  C.int64_t(s.Reporting.ReturnMonths),
+	}
+	return c
+}
+
+func toChannel(channel Channel, pinner *runtime.Pinner) (c C.firmsim_Channel) {
+	toWeight := func(weight float64) C.double { return C.double(weight) }
+	c.delays.data, c.delays.size = lend(channel.Delays, toWeight, pinner)
+	c.loss, c.duplication = C.double(channel.Loss), C.double(channel.Duplication)
 	return c
 }
 
@@ -43,11 +60,55 @@ func toIndustry(i Industry) C.firmsim_Industry {
 
 func fromReport(r *C.firmsim_Report) Report {
 	return Report{
-		Month: Month(r.month),
+		Month:   Month(r.month),
+		Notices: fromList(r.notices.data, r.notices.size, fromNotice),
 		Truth: Truth{
-			Events: fromList(r.truth.events.data, r.truth.events.size, fromEvent),
-			Counts: fromList(r.truth.counts.data, r.truth.counts.size, fromCounts),
+			Events:  fromList(r.truth.events.data, r.truth.events.size, fromEvent),
+			Counts:  fromList(r.truth.counts.data, r.truth.counts.size, fromCounts),
+			Sources: fromList(r.truth.sources.data, r.truth.sources.size, fromSource),
+			Lost:    fromList(r.truth.lost.data, r.truth.lost.size, fromNotice),
 		},
+	}
+}
+
+var kinds = [...]Kind{
+	C.firmsim_Filing_firm_registered:        FirmRegistered,
+	C.firmsim_Filing_firm_deregistered:      FirmDeregistered,
+	C.firmsim_Filing_firm_reclassified:      FirmReclassified,
+	C.firmsim_Filing_parent_declared:        ParentDeclared,
+	C.firmsim_Filing_workplace_registered:   WorkplaceRegistered,
+	C.firmsim_Filing_workplace_deregistered: WorkplaceDeregistered,
+	C.firmsim_Filing_workplace_transferred:  WorkplaceTransferred,
+	C.firmsim_Filing_employment_return:      EmploymentReturn,
+}
+
+func fromNotice(notice *C.firmsim_Notice) Notice {
+	n := Notice{kinds[notice.filing.kind], Month(notice.dated), None, None, None, None, None, None}
+	union := unsafe.Pointer(&notice.filing.anon0)
+	switch n.Kind {
+	case FirmRegistered, FirmDeregistered, FirmReclassified:
+		form := (*C.firmsim_FirmForm)(union)
+		n.Firm, n.Industry = FirmID(form.firm), IndustryID(form.industry)
+	case ParentDeclared:
+		change := (*C.firmsim_ParentChange)(union)
+		n.Firm, n.Parent = FirmID(change.firm), orNone[FirmID](change.parent)
+	case WorkplaceRegistered, WorkplaceDeregistered, WorkplaceTransferred, EmploymentReturn:
+		form := (*C.firmsim_WorkplaceForm)(union)
+		n.Registration, n.Firm = RegistrationID(form.registration), FirmID(form.owner)
+		n.Industry, n.Address = IndustryID(form.industry), Address(form.address)
+		n.Employees = int64(form.employees)
+	}
+	return n
+}
+
+func fromSource(s *C.firmsim_Source) Source {
+	return Source{fromNotice(&s.accurate), bool(s.is_duplicate)}
+}
+
+func fromRegistration(r *C.firmsim_Registration) Registration {
+	return Registration{
+		WorkplaceID(r.workplace), Month(r.issued), orNone[Month](r.withdrawn),
+		orNone[RegistrationID](r.successor),
 	}
 }
 

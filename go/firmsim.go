@@ -44,7 +44,9 @@ type Simulation struct {
 // Report is one month's output.
 type Report struct {
 	Month Month
-	Truth Truth
+	// What the office received in this month, in no meaningful order.
+	Notices []Notice
+	Truth   Truth
 }
 
 // New starts a simulation, which the caller has to Close. A bad setting gives a *SettingError.
@@ -74,7 +76,8 @@ func New(settings Settings) (*Simulation, error) {
 	return s, nil
 }
 
-// NextMonth runs a month. The first call gives month 0, in which the starting firms appear.
+// NextMonth runs a month. The first call gives month 0, in which the starting firms appear, with
+// notices that are exact and on time.
 func (s *Simulation) NextMonth() (report Report, err error) {
 	err = s.call(func(state *C.State) C.firmsim_TryStatus {
 		var result C.firmsim_Report
@@ -119,6 +122,21 @@ func (s *Simulation) Workplace(id WorkplaceID) (Workplace, error) {
 		return Workplace{}, ErrUnknown
 	}
 	return fromWorkplace(id, &result.value), nil
+}
+
+// Registration returns the truth about a registration number.
+func (s *Simulation) Registration(id RegistrationID) (Registration, error) {
+	var result C.firmsim_RegistrationOrNone
+	err := s.call(func(state *C.State) C.firmsim_TryStatus {
+		return C.firmsim_try_Simulation_registration(&state.heap, &state.handle, C.int64_t(id), &result)
+	})
+	if err != nil {
+		return Registration{}, err
+	}
+	if !result.is_some {
+		return Registration{}, ErrUnknown
+	}
+	return fromRegistration(&result.value), nil
 }
 
 // Close frees the simulation's memory. It's safe to call it again.

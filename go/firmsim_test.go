@@ -51,11 +51,11 @@ func TestEventsRebuildTheRecordsAndCounts(t *testing.T) {
 	var firms []Firm
 	var workplaces []Workplace
 	var total Counts
-	kinds := map[any]bool{}
+	seen := map[any]bool{}
 	for _, report := range reports {
 		total = Counts{Firms: total.Firms, Workplaces: total.Workplaces, Employees: total.Employees}
 		for _, event := range report.Truth.Events {
-			kinds[reflect.TypeOf(event)] = true
+			seen[reflect.TypeOf(event)] = true
 			switch e := event.(type) {
 			case FirmStarted:
 				expectEqual(t, int(e.Firm), len(firms))
@@ -71,7 +71,7 @@ func TestEventsRebuildTheRecordsAndCounts(t *testing.T) {
 					total.Deaths++
 				}
 			case Succession:
-				kinds[e.Deal] = true
+				seen[e.Deal] = true
 				expectEqual(t, e.Month, report.Month)
 				firms[e.Predecessor].Successors = append(firms[e.Predecessor].Successors, e)
 			case IndustryChanged:
@@ -101,7 +101,7 @@ func TestEventsRebuildTheRecordsAndCounts(t *testing.T) {
 		}
 		expectEqual(t, report.Truth.Total(), total)
 	}
-	expectEqual(t, len(kinds), 9+3)
+	expectEqual(t, len(seen), 9+3)
 
 	for id, want := range workplaces {
 		expectEqual(t, must(simulation.Workplace(WorkplaceID(id))), want)
@@ -162,6 +162,10 @@ func TestBadSettingsAreNamed(t *testing.T) {
 	expectRefused(t, Settings{}, "industries")
 	expectFieldsChecked(t, "", func(s *Settings) any { return s })
 	expectFieldsChecked(t, "industries[1].", func(s *Settings) any { return &s.Industries[1] })
+	expectFieldsChecked(t, "reporting.", func(s *Settings) any { return &s.Reporting })
+	expectFieldsChecked(t, "reporting.openings.", func(s *Settings) any { return &s.Reporting.Openings })
+	expectFieldsChecked(t, "reporting.closures.", func(s *Settings) any { return &s.Reporting.Closures })
+	expectFieldsChecked(t, "reporting.changes.", func(s *Settings) any { return &s.Reporting.Changes })
 }
 
 func TestUnknownIdentifiers(t *testing.T) {
@@ -170,6 +174,8 @@ func TestUnknownIdentifiers(t *testing.T) {
 		_, err := simulation.Firm(FirmID(id))
 		expectEqual(t, err, ErrUnknown)
 		_, err = simulation.Workplace(WorkplaceID(id))
+		expectEqual(t, err, ErrUnknown)
+		_, err = simulation.Registration(RegistrationID(id))
 		expectEqual(t, err, ErrUnknown)
 	}
 }

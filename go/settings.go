@@ -7,6 +7,8 @@ type Settings struct {
 	Industries []Industry
 	// For how many months in a row another industry has to lead before a firm is reclassified.
 	MainIndustryMonths int64
+	// This never changes the true economy.
+	Reporting Reporting
 	// The most bytes that the simulation may hold, or 0 for no limit. Rates compound, so an economy
 	// with more births than deaths grows without end.
 	MemoryLimit uint64
@@ -36,6 +38,31 @@ type Industry struct {
 	Diversification float64
 	// The chance that a new workplace takes the address that its industry vacated last.
 	AddressReuse float64
+}
+
+// Reporting sets the flaws of the notices. With its zero value, the office hears of every change at
+// once, and without mistakes.
+type Reporting struct {
+	// Registrations, deregistrations and all other notices.
+	Openings, Closures, Changes Channel
+	// The chance that a workplace which changes owners is filed as a closure and an opening.
+	Reregistration float64
+	// The chance that a notice has the wrong industry.
+	Miscoding float64
+	// The chance that a notice is dated by its arrival, and not by what it reports.
+	Misdating float64
+	// The standard deviation of the logarithm of the error in a notice's staff, from 0 to 1.
+	StaffNoise float64
+	// Every open workplace files an employment return this often, or never if it's 0.
+	ReturnMonths int64
+}
+
+// Channel is how one class of notice travels to the office.
+type Channel struct {
+	// The relative weight of each delay, from 0 months up. With none, every notice is on time.
+	Delays []float64
+	// The chances that a notice never arrives, and that one which does arrives twice.
+	Loss, Duplication float64
 }
 
 // SettingError says which setting New refused, by a name such as "industries[1].spin_off".

@@ -24,6 +24,10 @@ type Truth struct {
 	Events []Event
 	// These are indexed by IndustryID.
 	Counts []Counts
+	// Sources[i] is the truth about the report's Notices[i].
+	Sources []Source
+	// The notices of this month that will never arrive.
+	Lost []Notice
 }
 
 // Counts describes one industry in one month. Firms count under their main industry, and workplaces

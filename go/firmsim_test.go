@@ -194,6 +194,21 @@ func TestRunningOutOfMemoryClosesTheSimulation(t *testing.T) {
 	expectEqual(t, err, ErrClosed)
 }
 
+func TestReportsAndRecordsAreFreed(t *testing.T) {
+	// Only the staff changes, so the simulation itself doesn't grow.
+	steady := Industry{
+		Firms: 1, MeanWorkplaces: 200, MeanEmployees: 9, MeanNewEmployees: 1, MaxEmployees: 99,
+		Volatility: 0.5,
+	}
+	simulation, _ := run(t, Settings{
+		Industries: []Industry{steady}, MainIndustryMonths: 1, MemoryLimit: 2 << 20,
+		Reporting: Reporting{ReturnMonths: 1},
+	}, 1000)
+	for range 50_000 {
+		must(simulation.Firm(0))
+	}
+}
+
 func TestGoroutinesShareOneRunBesideTheirOwn(t *testing.T) {
 	const goroutines, months = 4, 24
 	_, want := run(t, busy(), months)

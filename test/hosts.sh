@@ -6,3 +6,7 @@ stet build --lib c firmsim.stet -o go/lib
 cd go
 go vet ./...
 go test -count=1 -race ./...
+
+# A country's worth of firms. The linked count should err less than the naive one, and both upward.
+go run ./cmd/compare -firms 1000000 -years 1 |
+  awk 'NR == 2 { print; ok = $2 > 1000000 && $3 < $6 && $6 < $4 } END { exit !ok }'

@@ -33,6 +33,9 @@ pub fn Economy.acquire(edit self, buyer: FirmId, target: FirmId) -> Bool {
   require @has_open_firm(buyer) and @has_open_firm(target)
   claim @workplaces == old @workplaces
   claim @employment() == (old self).employment()
+  claim result
+    or (old @ownership).chain_from(buyer).has(target)
+    or (old @ownership).parent(target) == buyer
   claim if result { @ownership.parent(target) == buyer }
 
   @ownership.parent(target) != buyer and @set_parent(target, buyer)
@@ -43,6 +46,7 @@ pub fn Economy.acquire(edit self, buyer: FirmId, target: FirmId) -> Bool {
 pub fn Economy.merge(edit self, buyer: FirmId, target: FirmId) -> Bool {
   require @has_open_firm(buyer) and @has_open_firm(target)
   claim @employment() == (old self).employment()
+  claim result == not (old @ownership).chain_from(buyer).has(target)
   claim result or identical(self, old self)
   claim if result {
     only_moved(old self, self, (old self).firm(target).workplaces, buyer)

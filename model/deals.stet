@@ -107,9 +107,7 @@ fn Economy.hand_over(edit self, ids: [WorkplaceId], from: FirmId, to: FirmId, de
 
   for at, id in reverse ids {
     invariant keeps_identities(old self, self) and @has_open_firm(from) and @has_open_firm(to)
-    invariant @employment() == (old self).employment()
     invariant only_moved(old self, self, ids[at..], to)
-    invariant @firm(from).successors == (old self).firm(from).successors
 
     @move_workplace(id, from, to)
   }

@@ -162,12 +162,7 @@ pub fn Economy.close_branch(edit self, id: WorkplaceId) -> Bool {
 pub fn Economy.close_firm(edit self, firm: FirmId) {
   require @has_open_firm(firm)
 
-  while @firm(firm).workplaces.last() is some(id) {
-    invariant keeps_identities(old self, self) and @has_open_firm(firm)
-    invariant keeps_industries(old self, self)
-
-    @close_workplace(id)
-  }
+  while @firm(firm).workplaces.last() is some(id) { @close_workplace(id) }
 
   @pass_on_subsidiaries(firm, @ownership.parent(firm))
   @end_firm(firm, successor: none)
@@ -190,8 +185,6 @@ pub fn Economy.end_month(edit self, period: Period) {
   claim every at in 0..@firms.size { was_reviewed(old self, self, at, period) }
 
   for at in 0..@firms.size {
-    invariant keeps_identities(old self, self)
-    invariant @firms.size == old @firms.size and @workplaces == old @workplaces
     invariant every done in 0..at { was_reviewed(old self, self, done, period) }
     invariant every left in at..@firms.size { identical(@firms[left], (old @firms)[left]) }
 

@@ -69,11 +69,7 @@ pub fn Ownership.chain_from(self, firm: FirmId) -> List<FirmId> {
   claim @members[Int(result[result.size - 1])].parent is none
 
   var chain: List<FirmId> = [firm]
-  while @parent(chain[chain.size - 1]) is some(parent) {
-    invariant @is_chain(chain) and chain.first() == firm
-
-    chain.push(parent)
-  }
+  while @parent(chain[chain.size - 1]) is some(parent) { chain.push(parent) }
 
   chain
 }

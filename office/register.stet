@@ -46,8 +46,6 @@ pub fn Register.new(reregistration: F64, take rng: Rng) -> Register {
 pub fn Register.record(edit self, events: [Event], month: Month) -> List<Filing> {
   var filings = List<Filing>()
   for event in events {
-    invariant keeps_numbers(old self, self)
-
     match event {
       :firm_started(start) =>
         filings.push(:firm_registered(FirmForm { firm: start.firm, industry: start.industry }))

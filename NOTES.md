@@ -9,6 +9,9 @@ SPEC.md is a short brief. These are the readings that were chosen, for the owner
   subsidiaries'.
 - **What is a takeover?** Any of three deals: a merger (the buyer absorbs the target), an
   acquisition (the target lives on as a subsidiary) or a buyout (a new firm replaces the old one).
+- **Which identities can the office see?** Firms' true identifiers, as it would company numbers, but
+  only registration numbers for workplaces. It's never told of a firm's successor.
+- **Are the rates monthly or annual?** Monthly, and fixed for the whole run.
 
 ## Rules that must always hold
 1. Mergers and splits alone never change total employment.
@@ -20,3 +23,29 @@ SPEC.md is a short brief. These are the readings that were chosen, for the owner
    notice can be traced to what really happened.
 7. The same seed and settings give the same run, and the reporting settings never change the true
    economy.
+
+## Other rules
+- In a month, workplaces grow first. Then the other events happen in a random order, and last, main
+  industries are reviewed.
+- Events are drawn for what was open when the month began. One falls through if its subject or buyer
+  has since closed, or if the buyer is the target or is owned by it. So at high rates, or in a tiny
+  industry, fewer happen than the rate suggests.
+- Births are in proportion to an industry's open firms, so one that dies out has no more births.
+- A firm's chance of death or of a deal doesn't depend on its age or size.
+- A new firm has one workplace, unless a deal made it. It's independent, and starts in its largest
+  industry with no months of leading carried over.
+- A firm's last workplace closes only with the firm. A spin-off takes from one workplace to half of
+  them, so a firm with one can't split. Subsidiaries stay behind.
+- When a firm ends, its subsidiaries pass to its successor. If it died, they pass to its parent, or
+  become independent.
+- A workplace never changes its industry or address. It has from 1 employee to its industry's
+  maximum, so mean growth is higher than the setting for the smallest and lower for the largest.
+- An address can be reused from the month after it's vacated. Open workplaces never share one.
+- The starting firms have events and notices in month 0, but don't count as births or openings.
+- The office learns of growth only from a workplace's later notices. Employment returns are filed by
+  all open workplaces together, in each month that's a multiple of `ReturnMonths`.
+- Each notice is delayed and garbled on its own, so a closure can arrive before its opening.
+  Identifiers and addresses are never wrong. A duplicate repeats its original's industry and staff,
+  but has its own delay, and may have another date. With one industry, nothing is miscoded.
+- Identifiers and registration numbers are issued in order, so a gap can reveal a missing notice.
+- A seed repeats its run with the same build. Another version of this library or of Stet may differ.

@@ -4,7 +4,7 @@ package firmsim
 // in turn, and a number is never reused.
 type RegistrationID int64
 
-// Kind is what a notice says. None says why a firm started or ended.
+// Kind is what a notice says. No kind tells why a firm started or ended.
 type Kind string
 
 const (

@@ -145,9 +145,13 @@ func expectFieldsChecked(t *testing.T, prefix string, part func(*Settings) any) 
 			continue
 		}
 		fields.Field(i).Set(reflect.ValueOf(-2).Convert(fields.Field(i).Type()))
-		name := regexp.MustCompile(`\B[A-Z]`).ReplaceAllString(fields.Type().Field(i).Name, "_$0")
-		expectRefused(t, settings, prefix+strings.ToLower(name))
+		expectRefused(t, settings, prefix+snakeCase(fields.Type().Field(i).Name))
 	}
+}
+
+// snakeCase gives the library's name for a Go field.
+func snakeCase(name string) string {
+	return strings.ToLower(regexp.MustCompile(`\B[A-Z]`).ReplaceAllString(name, "_$0"))
 }
 
 func expectRefused(t *testing.T, settings Settings, name string) {

@@ -7,6 +7,14 @@ cd go
 go vet ./...
 go test -count=1 -race ./...
 
+# The harness's seed repeats its table, and another seed doesn't.
+table() { go run ./cmd/compare -firms 2000 -years 1 -seed "$1"; }
+first=$(table 1)
+again=$(table 1)
+other=$(table 2)
+[ "$first" = "$again" ]
+[ "$first" != "$other" ]
+
 # A country's worth of firms. The linked count should err less than the naive one, and both upward.
 go run ./cmd/compare -firms 1000000 -years 1 |
   awk 'NR == 2 { print; ok = $2 > 1000000 && $3 < $6 && $6 < $4 } END { exit !ok }'

@@ -1,7 +1,7 @@
 // Sets the notices of whole runs beside their truth.
 
 import /firmsim { Report, Simulation }
-import /model/settings { Channel, Reporting, Settings }
+import /model/settings { Channel, Industry, Reporting, Settings }
 import /model/units { RegistrationId }
 import /office/notices { Notice, WorkplaceForm }
 import ./scenarios { Scenario }
@@ -41,6 +41,28 @@ test "reporting never changes the true economy" (scenario: Scenario) {
 
 test "a seed repeats its notices" {
   expect reports(scenarios.busy(1), flawed) == reports(scenarios.busy(1), flawed)
+}
+
+// One shop is sold. The economy, the register and the post each decide one thing, at even odds.
+fn first_tosses(seed: u64) -> (Bool, Bool, Bool) {
+  shop = Industry { firms: 1, mean_employees: 2.0, max_employees: 2, buyout: 1.0 }
+  var simulation = Simulation.new(Settings {
+    seed,
+    industries: [shop],
+    main_industry_months: 1,
+    reporting: Reporting { reregistration: 0.5, openings: Channel { loss: 0.5 } },
+  })
+
+  is_small = simulation.next_month().truth.counts[0].employees == 1
+  is_lost = simulation.next_month().truth.lost.any(notice => notice.filing is :firm_registered(_))
+  is_renumbered = simulation.registration(RegistrationId(1)) is not none
+  (is_small, is_renumbered, is_lost)
+}
+
+// A part that ignored the seed, or had the same numbers as another, would halve the outcomes.
+test "the seed decides the economy, the numbers and the post, independently of each other" {
+  expect Set.of(List.filled_by(100, seed => first_tosses(u64(seed)))).size == 8
+  expect Set.of(List.filled_by(100, seed => first_tosses(u64(seed) << 56))).size == 8
 }
 
 test "month 0 is exact and on time, whatever the flaws" {

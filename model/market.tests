@@ -1,3 +1,5 @@
+import ./history { Site }
+
 const chains = Industry {
   firms: 4000,
   mean_workplaces: 3.0,
@@ -24,6 +26,46 @@ fn staff(economy: Economy) -> Int {
 // The margin is four standard deviations of a count of rare events.
 fn is_about(count: Int, expected: F64) -> Bool {
   (F64(count) - expected).abs() <= 4.0 * expected.sqrt()
+}
+
+fn opened(events: [Event]) -> List<Site> {
+  events.filter_map(event => if event is :workplace_opened(site) { site } else { none })
+}
+
+fn closed(events: [Event]) -> List<Site> {
+  events.filter_map(event => if event is :workplace_closed(site) { site } else { none })
+}
+
+fn in_industry(sites: [Site], industry: Int) -> List<Site> {
+  sites.filter(site => Int(site.industry) == industry)
+}
+
+fn mean_staff(sites: [Site]) -> F64 { F64(sites.sum(site => site.employees)) / F64(sites.size) }
+
+// Returns an economy that has had its month 0, with firms of one shape. The shape gives each
+// workplace's industry, and the first workplace is the largest, so it sets the main industry.
+fn firms_of(shape: [Int], count: Int) -> Economy {
+  var economy = Economy.new()
+  for _ in 0..count {
+    first = economy.workplaces.size
+    openings = List.filled_by(shape.size, at => Opening {
+      industry: IndustryId(shape[at]),
+      address: Address(-1 - first - at),
+      employees: if at == 0 { 1000 } else { 1 },
+    })
+
+    firm = economy.found_firm(openings[0])
+    for opening in openings[1..] { _ = economy.open_workplace(firm, opening) }
+  }
+
+  economy.end_month(3)
+  _ = economy.take_events()
+  economy
+}
+
+fn next_month(edit economy: Economy, industries: [Industry]) -> List<Event> {
+  var market = Market.new(Settings { seed: 0, industries, main_industry_months: 3 }, random.new(5))
+  market.run_month(edit economy)
 }
 
 test "the first firms have the sizes that were asked for" {
@@ -95,4 +137,90 @@ test "a vacant address can be reused, but open workplaces never share one" {
   expect Set.of(open.map(workplace => workplace.address)).size == open.size
   addresses = Set.of(economy.workplaces.map(workplace => workplace.address))
   expect (addresses.size < economy.workplaces.size) == (address_reuse > 0.0)
+}
+
+test "a workplace that opens later has its own industry's mean for new staff" {
+  (birth, branch_opening) = each((1.0, 0.0), (0.0, 0.7))
+  rates = Industry { ..chains, birth, branch_opening, diversification: 1.0 }
+  (_, events) = run(
+    [Industry { ..rates, mean_new_employees: 4.0 }, Industry { ..rates, mean_new_employees: 90.0 }],
+    1,
+  )
+  expect 3.8 < mean_staff(in_industry(opened(events), 0)) < 4.2
+  expect 84.0 < mean_staff(in_industry(opened(events), 1)) < 96.0
+}
+
+test "a diversifying branch takes any industry, and that industry's size" {
+  var economy = firms_of([0], 3000)
+  origin = Industry { ..chains, branch_opening: 1.0, diversification: 0.3 }
+  large = Industry { ..chains, mean_new_employees: 90.0 }
+  branches = opened(next_month(edit economy, [origin, chains, large]))
+  expect branches.map(site => Int(site.owner)).sorted() == List.filled_by(3000, firm => firm)
+  expect is_about(in_industry(branches, 1).size, 300.0)
+  expect is_about(in_industry(branches, 2).size, 300.0)
+  expect mean_staff(in_industry(branches, 0)) == 1.0 and mean_staff(in_industry(branches, 2)) > 70.0
+}
+
+test "branches open and close at their own industry's rates, and not their firm's" {
+  var economy = firms_of([0, 1], 2000)
+  (branch_opening, branch_closure) = each((0.2, 0.0), (0.0, 0.2))
+  main = Industry { ..chains, diversification: 1.0 }
+  events = next_month(edit economy, [main, Industry { ..chains, branch_opening, branch_closure }])
+  expect is_about(in_industry(opened(events), 1).size, 2000.0 * branch_opening)
+  expect is_about(in_industry(closed(events), 1).size, 2000.0 * branch_closure)
+  expect in_industry(opened(events) + closed(events), 0).is_empty()
+}
+
+test "a workplace grows at its own industry's rate, up to that industry's maximum" {
+  var economy = firms_of([0, 1, 2], 10)
+  doubling = Industry { ..chains, growth: 1.0 }
+  _ = next_month(edit economy, [chains, doubling, Industry { ..doubling, max_employees: 1 }])
+  expect economy.workplaces.all(each => each.employees == [1000, 2, 1][Int(each.industry)])
+}
+
+test "a firm's births, deaths and deals follow its main industry's rates alone" {
+  var economy = firms_of([1, 0], 50)
+  eventful = Industry {
+    ..chains,
+    birth: 1.0,
+    death: 1.0,
+    merger: 1.0,
+    acquisition: 1.0,
+    buyout: 1.0,
+    spin_off: 1.0,
+  }
+
+  expect next_month(edit economy, [eventful, chains]).is_empty()
+
+  // The firms' second workplaces overtake, and three months later their main industry changes.
+  for at in 0..50 { economy.resize(WorkplaceId(2 * at + 1), 2000) }
+  for _ in 0..3 { economy.end_month(3) }
+  _ = economy.take_events()
+  expect next_month(edit economy, [chains, eventful]).is_empty()
+}
+
+test "a spin-off takes any number of workplaces from one to half, and any of them" {
+  size = each(1..=7)
+  var economy = firms_of(List.filled(size, 0), 200)
+  _ = next_month(edit economy, [Industry { ..chains, spin_off: 1.0 }])
+  offshoots = economy.firms[200..]
+  expect offshoots.size == if size == 1 { 0 } else { 200 }
+  expect Set.of(offshoots.map(firm => firm.workplaces.size))
+    == Set.of(List.filled_by(size / 2, n => n + 1))
+
+  positions = Set.of(offshoots.flat_map(firm => firm.workplaces).map(id => Int(id) % size))
+  expect size == 1 or positions.size == size
+}
+
+test "volatility is the standard deviation of the logarithm of growth" {
+  var economy = firms_of([0], 4000)
+  _ = next_month(edit economy, [Industry { ..chains, volatility: 0.2 }])
+  logarithms = economy.workplaces.map(each => (F64(each.employees) / 1000.0).ln())
+  mean = logarithms.sum() / 4000.0
+  expect 0.19 < (logarithms.sum(each => (each - mean).powi(2)) / 4000.0).sqrt() < 0.21
+}
+
+test "a one-person shop grows as fast as any, on average" {
+  shops = Industry { firms: 4000, max_employees: 9, growth: 0.1 }
+  expect is_about(run([shops], 1).1.size, 400.0)
 }

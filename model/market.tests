@@ -1,4 +1,4 @@
-import ./history { Site }
+import ./history { Site, Succession }
 
 const chains = Industry {
   firms: 4000,
@@ -34,6 +34,10 @@ fn opened(events: [Event]) -> List<Site> {
 
 fn closed(events: [Event]) -> List<Site> {
   events.filter_map(event => if event is :workplace_closed(site) { site } else { none })
+}
+
+fn links(events: [Event]) -> List<Succession> {
+  events.filter_map(event => if event is :firm_succeeded(link) { link } else { none })
 }
 
 fn in_industry(sites: [Site], industry: Int) -> List<Site> {
@@ -223,4 +227,82 @@ test "volatility is the standard deviation of the logarithm of growth" {
 test "a one-person shop grows as fast as any, on average" {
   shops = Industry { firms: 4000, max_employees: 9, growth: 0.1 }
   expect is_about(run([shops], 1).1.size, 400.0)
+}
+
+test "growth comes first in a month, and reclassifications last" {
+  rates = Industry { ..chains, firms: 200, volatility: 0.5, merger: 0.1, diversification: 1.0 }
+  stages = run([rates, rates], 4).1.map(event => match event {
+    :workplace_resized(_) => 0
+    :industry_changed(_) => 2
+    else => 1
+  })
+
+  expect stages.is_sorted() and Set.of(stages).size == 3
+}
+
+test "when a firm is drawn for two events, either is as likely to come first" {
+  var economy = firms_of([0], 4000)
+  events = next_month(edit economy, [Industry { ..chains, death: 1.0, buyout: 1.0 }])
+  expect is_about(links(events).size, 2000.0) and links(events).size + closed(events).size == 4000
+}
+
+test "an older firm's events are as likely to come late in the month as early" {
+  var economy = firms_of([0], 4000)
+  closures = closed(next_month(edit economy, [Industry { ..chains, death: 1.0 }]))
+  expect is_about(closures[..2000].count(site => Int(site.owner) < 2000), 1000.0)
+}
+
+test "a firm's chance of ending doesn't depend on its age or size" {
+  (death, merger, buyout) = each((0.05, 0.0, 0.0), (0.0, 0.05, 0.0), (0.0, 0.0, 0.05))
+  var economy = firms_of([0, 0, 0, 0], 4000)
+  for _ in 0..24 { economy.end_month(3) }
+  for at in 0..4000 {
+    _ = economy.found_firm(Opening { industry: IndustryId(0), address: Address(at), employees: 1 })
+  }
+
+  _ = next_month(edit economy, [Industry { ..chains, death, merger, buyout }])
+  for firms in economy.firms[..8000].chunks(4000) {
+    expect is_about(firms.count(firm => firm.ended is not none), 200.0)
+  }
+}
+
+test "events are drawn for just the firms that were open when the month began" {
+  (economy, events) = run([Industry { ..chains, firms: 100, birth: 1.0, death: 1.0 }], 3)
+  expect opened(events).size == 100 and economy.firms.size == 400
+  expect economy.firms[..300].all(firm => firm.ended == firm.started + 1)
+  expect economy.firms[300..].all(firm => firm.ended is none and firm.workplaces.size == 1)
+}
+
+test "a buyer is any firm that was open when the month began" {
+  var economy = firms_of([0], 4000)
+  deals = links(next_month(edit economy, [Industry { ..chains, birth: 1.0, merger: 0.1 }]))
+  expect deals.all(link => Int(link.successor) < 4000)
+  expect is_about(deals.count(link => Int(link.successor) < 2000), F64(deals.size) / 2.0)
+  expect is_about(deals.count(link => link.successor < link.predecessor), F64(deals.size) / 2.0)
+}
+
+test "a buyer comes from the whole economy by the chance of its target's industry" {
+  targets = Industry { firms: 4000, max_employees: 1, acquisition: 0.5, diversification: 0.4 }
+  (economy, events) = run([Industry { firms: 4000, max_employees: 1 }, targets], 1)
+  expect events.all(event => event is :parent_changed(change) and Int(change.firm) >= 4000)
+
+  // Half of the whole economy is in the other industry.
+  expect is_about(economy.ownership.members[..4000].sum(each => each.subsidiaries.size), 400.0)
+}
+
+test "a new workplace takes the address that its industry vacated last, before this month" {
+  rates = Industry { firms: 20, max_employees: 1, birth: 1.0, death: 1.0, address_reuse: 1.0 }
+  industry = each(0, 1)
+  (_, first) = run([rates, rates], 1)
+  (_, second) = run([rates, rates], 2)
+  expect opened(first).all(site => Int(site.address) >= 40)
+  expect in_industry(opened(second), industry).map(site => site.address)
+    == in_industry(closed(first), industry).map(site => site.address).reversed()
+}
+
+test "addresses are reused at their industry's rate" {
+  rates = Industry { firms: 2000, max_employees: 1, birth: 1.0, death: 1.0 }
+  (_, events) = run([rates, Industry { ..rates, address_reuse: 0.3 }], 2)
+  reused = opened(events).filter(site => Int(site.address) < 4000)
+  expect in_industry(reused, 0).is_empty() and is_about(reused.size, 600.0)
 }

@@ -14,7 +14,7 @@ spec fn only_moved(was: Economy, now: Economy, ids: [WorkplaceId], owner: FirmId
   }
 }
 
-// The predecessor's record has gained just this link.
+// The predecessor's record has gained just this link, and no other firm's has gained any.
 spec fn is_linked(
   was: Economy,
   now: Economy,
@@ -23,8 +23,9 @@ spec fn is_linked(
   successor: FirmId,
 ) -> Bool {
   now.firms[Int(predecessor)].successors
-    == was.firms[Int(predecessor)].successors
-      + [Succession { month: was.month, deal, predecessor, successor }]
+      == was.firms[Int(predecessor)].successors
+        + [Succession { month: was.month, deal, predecessor, successor }]
+    and adds_no_link(was, now, apart_from: predecessor)
 }
 
 // Makes the target a subsidiary of the buyer. Returns false, and changes nothing, if it already is
@@ -87,6 +88,7 @@ pub fn Economy.spin_off(edit self, firm: FirmId, ids: [WorkplaceId]) -> FirmId {
 
 fn Economy.absorb(edit self, buyer: FirmId, target: FirmId, deal: Deal) {
   require @has_open_firm(buyer) and @has_open_firm(target)
+  proved require buyer != target
   claim @employment() == (old self).employment()
   claim only_moved(old self, self, (old self).firm(target).workplaces, buyer)
   claim is_linked(old self, self, deal, target, buyer)
@@ -100,10 +102,12 @@ fn Economy.absorb(edit self, buyer: FirmId, target: FirmId, deal: Deal) {
 // This is the only way for workplaces to change owners, so none does without a link.
 fn Economy.hand_over(edit self, ids: [WorkplaceId], from: FirmId, to: FirmId, deal: Deal) {
   require @has_open_firm(from) and @has_open_firm(to)
+  proved require from != to
   claim @employment() == (old self).employment()
   claim only_moved(old self, self, ids, to)
   claim is_linked(old self, self, deal, from, to)
   claim @has_open_firm(from)
+  claim links_every_move(old self, self)
 
   for at, id in reverse ids {
     invariant keeps_identities(old self, self) and @has_open_firm(from) and @has_open_firm(to)

@@ -65,16 +65,30 @@ pub type Economy {
       @firms[at].ended is none and @firms[Int(parent)].ended is none
     }
   }
+  // A link is on its predecessor's record, and leads to another firm.
+  claim every at, firm in @firms {
+    every link in firm.successors {
+      Int(link.predecessor) == at
+        and 0 <= Int(link.successor) < @firms.size
+        and link.successor != link.predecessor
+    }
+  }
   claim every method { keeps_identities(old self, self) }
+  claim every method { keeps_links(old self, self) }
+  claim every method except [merge, buy_out, spin_off, absorb, hand_over] {
+    adds_no_link(old self, self, apart_from: none)
+  }
+  claim every pub method { links_every_move(old self, self) }
   claim every method except [end_month, review_industry] { keeps_industries(old self, self) }
 
-// Every identifier still names the same firm or workplace, and what had closed stays closed.
+// Every identifier still names the same firm or workplace, and what had closed stays just as it
+// was.
 spec fn keeps_identities(was: Economy, now: Economy) -> Bool {
   was.firms.size <= now.firms.size
     and was.workplaces.size <= now.workplaces.size
     and every at, firm in was.firms {
       now.firms[at].started == firm.started
-        and (firm.ended is none or now.firms[at].ended == firm.ended)
+        and (firm.ended is none or identical(now.firms[at], firm))
     }
     and every at, workplace in was.workplaces {
       now.workplaces[at].opened == workplace.opened
@@ -82,6 +96,32 @@ spec fn keeps_identities(was: Economy, now: Economy) -> Bool {
         and now.workplaces[at].industry == workplace.industry
         and (workplace.closed is none or now.workplaces[at] == workplace)
     }
+}
+
+// Every link that had been made is still there, unaltered and in its place.
+spec fn keeps_links(was: Economy, now: Economy) -> Bool {
+  was.firms.size <= now.firms.size and every at, firm in was.firms {
+    firm.successors.size <= now.firms[at].successors.size
+      and every i, link in firm.successors { now.firms[at].successors[i] == link }
+  }
+}
+
+// No firm has gained a link, unless it's `apart_from`.
+spec fn adds_no_link(was: Economy, now: Economy, apart_from: FirmId?) -> Bool {
+  every at, firm in now.firms {
+    FirmId(at) == apart_from
+      or firm.successors.size == if at < was.firms.size { was.firms[at].successors.size } else { 0 }
+  }
+}
+
+// If a workplace has changed owners, the old one has gained a link to the new one.
+spec fn links_every_move(was: Economy, now: Economy) -> Bool {
+  every at, workplace in was.workplaces {
+    owner = now.workplaces[at].owner
+    seller = Int(workplace.owner)
+    owner == workplace.owner
+      or now.firms[seller].successors.get(was.firms[seller].successors.size)?.successor == owner
+  }
 }
 
 // No firm's main industry has changed, and nor has its record of which industries have led.

@@ -2,7 +2,7 @@
 
 import random
 import ./model/counts { Counts }
-import ./model/economy { Economy, Workplace }
+import ./model/economy { Economy, Workplace, keeps_identities, keeps_links }
 import ./model/history { Event, Succession }
 import ./model/market { Market }
 import ./model/settings { InvalidSetting, Settings }
@@ -10,9 +10,19 @@ import ./model/units { FirmId, IndustryId, Month, RegistrationId, WorkplaceId }
 import ./office/notices { Notice }
 import ./office/office { Office }
 import ./office/post { Source }
-import ./office/register { Registration }
+import ./office/register { Registration, keeps_numbers }
 
 pub type Simulation { industry_count: Size, economy: Economy, market: Market, office: Office }
+  // Every event has been reported.
+  claim @economy.events.is_empty()
+  // A workplace is left with no number in use only if it has really closed.
+  claim every id: WorkplaceId {
+    if @office.register.has_struck_off(id) { @economy.has_closed(id) }
+  }
+  claim every method {
+    keeps_identities(old @economy, @economy) and keeps_links(old @economy, @economy)
+  }
+  claim every method { keeps_numbers(old @office.register, @office.register) }
 
 // The notices are what the office received in this month.
 pub data Report { month: Month, notices: List<Notice>, truth: Truth }

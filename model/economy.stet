@@ -73,6 +73,13 @@ pub type Economy {
         and link.successor != link.predecessor
     }
   }
+  // A closure in the history is real, and is the last word on its workplace.
+  claim every event in @events {
+    if event is :workplace_closed(site) { @has_closed(site.workplace) }
+  }
+  claim history.closures_are_final(@events)
+  claim every method except [take_events] { keeps_events(old self, self) }
+  claim every method { spares_the_closed(old self, self) }
   claim every method { keeps_identities(old self, self) }
   claim every method { keeps_links(old self, self) }
   claim every method except [merge, buy_out, spin_off, absorb, hand_over] {
@@ -81,9 +88,26 @@ pub type Economy {
   claim every pub method { links_every_move(old self, self) }
   claim every method except [end_month, review_industry] { keeps_industries(old self, self) }
 
+pub spec fn Economy.has_closed(self, id: WorkplaceId) -> Bool {
+  0 <= Int(id) < @workplaces.size and @workplaces[Int(id)].closed is not none
+}
+
+spec fn keeps_events(was: Economy, now: Economy) -> Bool {
+  was.events.size <= now.events.size and every at, event in was.events { now.events[at] == event }
+}
+
+// No new event moves or closes a workplace that had closed already.
+spec fn spares_the_closed(was: Economy, now: Economy) -> Bool {
+  every at in was.events.size..now.events.size {
+    every id: WorkplaceId {
+      if history.moves_or_closes(now.events[at], id) { not was.has_closed(id) }
+    }
+  }
+}
+
 // Every identifier still names the same firm or workplace, and what had closed stays just as it
 // was.
-spec fn keeps_identities(was: Economy, now: Economy) -> Bool {
+pub spec fn keeps_identities(was: Economy, now: Economy) -> Bool {
   was.firms.size <= now.firms.size
     and was.workplaces.size <= now.workplaces.size
     and every at, firm in was.firms {
@@ -99,7 +123,7 @@ spec fn keeps_identities(was: Economy, now: Economy) -> Bool {
 }
 
 // Every link that had been made is still there, unaltered and in its place.
-spec fn keeps_links(was: Economy, now: Economy) -> Bool {
+pub spec fn keeps_links(was: Economy, now: Economy) -> Bool {
   was.firms.size <= now.firms.size and every at, firm in was.firms {
     firm.successors.size <= now.firms[at].successors.size
       and every i, link in firm.successors { now.firms[at].successors[i] == link }

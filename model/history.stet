@@ -43,3 +43,20 @@ pub data Site {
 
 pub data Resize { site: Site, from: Employees }
 pub data Move { site: Site, from: FirmId }
+
+pub spec fn closes(event: Event, id: WorkplaceId) -> Bool {
+  event is :workplace_closed(site) and site.workplace == id
+}
+
+pub spec fn moves_or_closes(event: Event, id: WorkplaceId) -> Bool {
+  closes(event, id) or (event is :workplace_moved(move) and move.site.workplace == id)
+}
+
+// Once a workplace has closed, it neither changes owners nor closes again.
+pub spec fn closures_are_final(events: [Event]) -> Bool {
+  every j in 0..events.size {
+    every i in 0..j {
+      if events[i] is :workplace_closed(site) { not moves_or_closes(events[j], site.workplace) }
+    }
+  }
+}

@@ -1,7 +1,7 @@
 // Draws what happens each month from the industries' rates, and has the economy carry it out.
 
 import random { Rng }
-import ./economy { Economy, Opening }
+import ./economy { Economy, Opening, keeps_identities, keeps_links }
 import ./history { Event }
 import ./main_industry { Period }
 import ./settings { Industry, Settings }
@@ -41,12 +41,29 @@ pub fn Market.new(settings: Settings, take rng: Rng) -> Market {
 
 // Runs the economy's next month, and returns its events. Month 0 only sets up the first firms.
 pub fn Market.run_month(edit self, edit economy: Economy) -> List<Event> {
+  proved require economy.events.is_empty()
+  claim economy.events.is_empty()
+  claim keeps_identities(old economy, economy) and keeps_links(old economy, economy)
+
+  // The register relies on these, so that it never withdraws a number twice.
+  claim history.closures_are_final(result)
+  claim every event in result {
+    every id: WorkplaceId {
+      (if history.moves_or_closes(event, id) { not (old economy).has_closed(id) })
+        and (if history.closes(event, id) { economy.has_closed(id) })
+    }
+  }
+
   if economy.month == 0 {
     @populate(edit economy)
   } else {
     @grow(edit economy)
     buyers = @buyers(economy)
-    for action in @draw_actions(economy, buyers.all) { @carry_out(edit economy, action, buyers) }
+    for action in @draw_actions(economy, buyers.all) {
+      invariant keeps_identities(old economy, economy)
+
+      @carry_out(edit economy, action, buyers)
+    }
   }
 
   economy.end_month(@period)

@@ -7,7 +7,7 @@ import /model/settings { Settings }
 import /model/units { Month, WorkplaceId }
 import ./notices { Notice }
 import ./post { Delivery, Post, Source }
-import ./register { Register }
+import ./register { Register, keeps_numbers, strikes_off_closures }
 
 pub type Office { pub readonly register: Register, post: Post, return_months: Int }
 
@@ -25,6 +25,10 @@ pub fn Office.new(settings: Settings, take register_rng: Rng, take post_rng: Rng
 
 // Takes a month's events, and the economy as they left it.
 pub fn Office.run_month(edit self, month: Month, events: [Event], economy: Economy) -> Mail {
+  proved require @register.can_record(events)
+  claim keeps_numbers(old @register, @register)
+  claim strikes_off_closures(old @register, @register, events)
+
   var filings = @register.record(events, month)
   if month == 0 {
     // The office starts with a perfect register, so that any later error is its method's own.

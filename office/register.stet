@@ -29,12 +29,43 @@ pub type Register {
       at < Int(next) < @entries.size and @entries[Int(next)].workplace == entry.workplace
     }
   }
+  // A workplace's latest number has no successor. Each of its others has one, and was withdrawn.
+  claim every at, entry in @entries {
+    0 <= Int(entry.workplace) < @latest.size
+      and (entry.successor is none) == (@latest[Int(entry.workplace)] == RegistrationId(at))
+      and (entry.successor is none or entry.withdrawn is not none)
+  }
   claim every method { keeps_numbers(old self, self) }
 
-// No number has passed to another workplace.
-spec fn keeps_numbers(was: Register, now: Register) -> Bool {
-  was.entries.size <= now.entries.size
-    and every at, entry in was.entries { now.entries[at].workplace == entry.workplace }
+// No number has passed to another workplace, and one that was withdrawn stays just as it was.
+pub spec fn keeps_numbers(was: Register, now: Register) -> Bool {
+  was.entries.size <= now.entries.size and every at, entry in was.entries {
+    now.entries[at].workplace == entry.workplace
+      and now.entries[at].issued == entry.issued
+      and (entry.withdrawn is none or now.entries[at] == entry)
+  }
+}
+
+// The workplace had a number, and has none in use now.
+pub spec fn Register.has_struck_off(self, id: WorkplaceId) -> Bool {
+  0 <= Int(id) < @latest.size and @entries[Int(@latest[Int(id)])].withdrawn is not none
+}
+
+// None of these events moves or closes a workplace that has been struck off by then.
+pub spec fn Register.can_record(self, events: [Event]) -> Bool {
+  history.closures_are_final(events) and every event in events {
+    every id: WorkplaceId {
+      if history.moves_or_closes(event, id) { not @has_struck_off(id) }
+    }
+  }
+}
+
+// The events' closures are the only workplaces to have been struck off since.
+pub spec fn strikes_off_closures(was: Register, now: Register, events: [Event]) -> Bool {
+  every id: WorkplaceId {
+    now.has_struck_off(id)
+      == (was.has_struck_off(id) or any event in events { history.closes(event, id) })
+  }
 }
 
 // `reregistration` is the chance that a workplace gets a new number when it changes owners.
@@ -44,8 +75,13 @@ pub fn Register.new(reregistration: F64, take rng: Rng) -> Register {
 
 // Returns what has to be filed for a month's events. It has to be given every event, in order.
 pub fn Register.record(edit self, events: [Event], month: Month) -> List<Filing> {
+  proved require @can_record(events)
+  claim strikes_off_closures(old self, self, events)
+
   var filings = List<Filing>()
-  for event in events {
+  for at, event in events {
+    invariant strikes_off_closures(old self, self, events[..at])
+
     match event {
       :firm_started(start) =>
         filings.push(:firm_registered(FirmForm { firm: start.firm, industry: start.industry }))
@@ -79,12 +115,16 @@ fn Register.open(edit self, site: Site, month: Month) -> Filing {
 }
 
 fn Register.close(edit self, site: Site, month: Month) -> Filing {
+  proved require not @has_struck_off(site.workplace)
+
   @entries[Int(@latest[Int(site.workplace)])].withdrawn = month
   :workplace_deregistered(@form(site))
 }
 
 // With a new number, a change of owners looks just like a closure and an opening.
 fn Register.transfer(edit self, move: Move, month: Month) -> List<Filing> {
+  proved require not @has_struck_off(move.site.workplace)
+
   site = move.site
   if not @rng.chance(@reregistration) { return [:workplace_transferred(@form(site))] }
 

@@ -2,7 +2,7 @@
 
 import random
 import ./model/counts { Counts }
-import ./model/economy { Economy, Workplace, keeps_identities, keeps_links }
+import ./model/economy { Economy, Workplace, has_had_one_review, keeps_identities, keeps_links }
 import ./model/history { Event, Succession }
 import ./model/market { Market }
 import ./model/settings { InvalidSetting, Settings }
@@ -22,6 +22,7 @@ pub type Simulation { industry_count: Size, economy: Economy, market: Market, of
   claim every method {
     keeps_identities(old @economy, @economy) and keeps_links(old @economy, @economy)
   }
+  claim every method { @market.period == old @market.period }
   claim every method { keeps_numbers(old @office.register, @office.register) }
 
 // The notices are what the office received in this month.
@@ -48,6 +49,8 @@ pub data FirmRecord {
 }
 
 export fn Simulation.new(settings: Settings) -> Simulation fails InvalidSetting {
+  claim if succeeds { result.market.period == settings.main_industry_months }
+
   settings.validate()
 
   // Each part has its own stream of random numbers, so reporting can't disturb the economy.
@@ -61,6 +64,9 @@ export fn Simulation.new(settings: Settings) -> Simulation fails InvalidSetting 
 
 // Runs a month. The first call gives month 0, in which the starting firms appear.
 export fn Simulation.next_month(edit self) -> Report {
+  claim result.month == old @economy.month and @economy.month == result.month + 1
+  claim has_had_one_review(old @economy, @economy, @market.period)
+
   month = @economy.month
   events = @market.run_month(edit @economy)
 

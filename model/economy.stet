@@ -148,9 +148,45 @@ spec fn links_every_move(was: Economy, now: Economy) -> Bool {
   }
 }
 
-// No firm's main industry has changed, and nor has its record of which industries have led.
+// No firm's main industry has changed, and nor has its record of which industries have led. A new
+// firm's record is empty.
 spec fn keeps_industries(was: Economy, now: Economy) -> Bool {
-  every at, firm in was.firms { identical(now.firms[at].main_industry, firm.main_industry) }
+  was.firms.size <= now.firms.size and every at, firm in now.firms {
+    if at < was.firms.size {
+      identical(firm.main_industry, was.firms[at].main_industry)
+    } else {
+      firm.main_industry.leaders.size == 0
+    }
+  }
+}
+
+// What holds between any two points of one month, before its review.
+pub spec fn is_later_in_month(was: Economy, now: Economy) -> Bool {
+  now.month == was.month
+    and keeps_identities(was, now)
+    and keeps_links(was, now)
+    and keeps_industries(was, now)
+    and keeps_events(was, now)
+    and spares_the_closed(was, now)
+}
+
+// One month has passed. Each older firm that's still open has had one review, on the workplaces
+// that it ended the month with, and a new firm has no more than that month on its record.
+pub spec fn has_had_one_review(was: Economy, now: Economy, period: Int) -> Bool {
+  was.firms.size <= now.firms.size and every at, firm in now.firms {
+    if at >= was.firms.size {
+      firm.main_industry.leaders.size == if firm.ended is none { 1 } else { 0 }
+    } else if firm.ended is none {
+      main_industry.follows(
+        was.firms[at].main_industry,
+        firm.main_industry,
+        jobs_of(now, at),
+        period,
+      )
+    } else {
+      identical(firm.main_industry, was.firms[at].main_industry)
+    }
+  }
 }
 
 pub fn Economy.new() -> Economy { Economy {} }
@@ -232,15 +268,23 @@ pub fn Economy.close_firm(edit self, firm: FirmId) {
   @end_firm(firm, successor: none)
 }
 
+spec fn jobs_of(economy: Economy, at: Int) -> [Jobs] {
+  economy.firms[at].workplaces.map(id => Jobs {
+    industry: economy.workplaces[Int(id)].industry,
+    employees: economy.workplaces[Int(id)].employees,
+  })
+}
+
 spec fn was_reviewed(was: Economy, now: Economy, at: Int, period: Int) -> Bool {
   firm = was.firms[at]
   if firm.ended is not none { return identical(now.firms[at], firm) }
-  jobs = firm.workplaces.map(id => Jobs {
-    industry: was.workplaces[Int(id)].industry,
-    employees: was.workplaces[Int(id)].employees,
-  })
-
-  main_industry.follows(firm.main_industry, now.firms[at].main_industry, jobs, period)
+  identical(now.firms[at], Firm { ..firm, main_industry: now.firms[at].main_industry })
+    and main_industry.follows(
+      firm.main_industry,
+      now.firms[at].main_industry,
+      jobs_of(was, at),
+      period,
+    )
 }
 
 // Reviews the main industry of every open firm, and moves on to the next month.

@@ -1,7 +1,9 @@
 // Draws what happens each month from the industries' rates, and has the economy carry it out.
 
 import random { Rng }
-import ./economy { Economy, Opening, keeps_identities, keeps_links }
+import ./economy {
+  Economy, Opening, has_had_one_review, is_later_in_month, keeps_identities, keeps_links,
+}
 import ./history { Event }
 import ./main_industry { Period }
 import ./settings { Industry, Settings }
@@ -9,7 +11,7 @@ import ./units { Address, Employees, FirmId, IndustryId, WorkplaceId }
 
 pub type Market {
   industries: List<Industry>,
-  period: Period,
+  pub readonly period: Period,
   rng: Rng,
   next_address: Address = 0,
   // Each industry's vacant addresses, with the latest last.
@@ -44,6 +46,8 @@ pub fn Market.run_month(edit self, edit economy: Economy) -> List<Event> {
   proved require economy.events.is_empty()
   claim economy.events.is_empty()
   claim keeps_identities(old economy, economy) and keeps_links(old economy, economy)
+  claim has_had_one_review(old economy, economy, @period) and @period == old @period
+  claim economy.month == old economy.month + 1
 
   // The register relies on these, so that it never withdraws a number twice.
   claim history.closures_are_final(result)
@@ -60,7 +64,7 @@ pub fn Market.run_month(edit self, edit economy: Economy) -> List<Event> {
     @grow(edit economy)
     buyers = @buyers(economy)
     for action in @draw_actions(economy, buyers.all) {
-      invariant keeps_identities(old economy, economy)
+      invariant is_later_in_month(old economy, economy)
 
       @carry_out(edit economy, action, buyers)
     }
@@ -78,6 +82,8 @@ pub fn Market.run_month(edit self, edit economy: Economy) -> List<Event> {
 fn Market.rates(self, industry: IndustryId) -> Industry { @industries[Int(industry)] }
 
 fn Market.populate(edit self, edit economy: Economy) {
+  claim is_later_in_month(old economy, economy)
+
   for at in 0..@industries.size {
     industry = IndustryId(at)
     rates = @rates(industry)
@@ -111,6 +117,8 @@ fn Market.bounded_staff(self, industry: IndustryId, staff: F64) -> Employees {
 }
 
 fn Market.grow(edit self, edit economy: Economy) {
+  claim is_later_in_month(old economy, economy)
+
   for at in 0..economy.workplaces.size {
     workplace = economy.workplaces[at]
     if workplace.closed is not none { continue }
@@ -161,6 +169,8 @@ fn Market.draw_actions(edit self, economy: Economy, firms: [FirmId]) -> List<Act
 // An action falls through if its subject has closed earlier in the month, or the economy refuses
 // it.
 fn Market.carry_out(edit self, edit economy: Economy, action: Action, buyers: Buyers) {
+  claim is_later_in_month(old economy, economy)
+
   is_open = match action {
     :birth(_) => true
     :death(firm) | :merger(firm) | :acquisition(firm) | :buyout(firm) | :spin_off(firm) =>

@@ -2,7 +2,7 @@
 //
 // An identifier is a position in a list that only grows, so what has closed keeps its record.
 
-part deals
+part changes, deals
 
 import ./history {
   Deal, Event, FirmEnd, FirmStart, IndustryChange, Move, ParentChange, Resize, Site, Succession,
@@ -88,107 +88,6 @@ pub type Economy {
   claim every pub method { links_every_move(old self, self) }
   claim every method except [end_month, review_industry] { keeps_industries(old self, self) }
 
-pub spec fn Economy.has_closed(self, id: WorkplaceId) -> Bool {
-  0 <= Int(id) < @workplaces.size and @workplaces[Int(id)].closed is not none
-}
-
-spec fn keeps_events(was: Economy, now: Economy) -> Bool {
-  was.events.size <= now.events.size and every at, event in was.events { now.events[at] == event }
-}
-
-// No new event moves or closes a workplace that had closed already.
-spec fn spares_the_closed(was: Economy, now: Economy) -> Bool {
-  every at in was.events.size..now.events.size {
-    every id: WorkplaceId {
-      if history.moves_or_closes(now.events[at], id) { not was.has_closed(id) }
-    }
-  }
-}
-
-// Every identifier still names the same firm or workplace, and what had closed stays just as it
-// was.
-pub spec fn keeps_identities(was: Economy, now: Economy) -> Bool {
-  was.firms.size <= now.firms.size
-    and was.workplaces.size <= now.workplaces.size
-    and every at, firm in was.firms {
-      now.firms[at].started == firm.started
-        and (firm.ended is none or identical(now.firms[at], firm))
-    }
-    and every at, workplace in was.workplaces {
-      now.workplaces[at].opened == workplace.opened
-        and now.workplaces[at].address == workplace.address
-        and now.workplaces[at].industry == workplace.industry
-        and (workplace.closed is none or now.workplaces[at] == workplace)
-    }
-}
-
-// Every link that had been made is still there, unaltered and in its place.
-pub spec fn keeps_links(was: Economy, now: Economy) -> Bool {
-  was.firms.size <= now.firms.size and every at, firm in was.firms {
-    firm.successors.size <= now.firms[at].successors.size
-      and every i, link in firm.successors { now.firms[at].successors[i] == link }
-  }
-}
-
-// No firm has gained a link, unless it's `apart_from`.
-spec fn adds_no_link(was: Economy, now: Economy, apart_from: FirmId?) -> Bool {
-  every at, firm in now.firms {
-    FirmId(at) == apart_from
-      or firm.successors.size == if at < was.firms.size { was.firms[at].successors.size } else { 0 }
-  }
-}
-
-// If a workplace has changed owners, the old one has gained a link to the new one.
-spec fn links_every_move(was: Economy, now: Economy) -> Bool {
-  every at, workplace in was.workplaces {
-    owner = now.workplaces[at].owner
-    seller = Int(workplace.owner)
-    owner == workplace.owner
-      or now.firms[seller].successors.get(was.firms[seller].successors.size)?.successor == owner
-  }
-}
-
-// No firm's main industry has changed, and nor has its record of which industries have led. A new
-// firm's record is empty.
-spec fn keeps_industries(was: Economy, now: Economy) -> Bool {
-  was.firms.size <= now.firms.size and every at, firm in now.firms {
-    if at < was.firms.size {
-      identical(firm.main_industry, was.firms[at].main_industry)
-    } else {
-      firm.main_industry.leaders.size == 0
-    }
-  }
-}
-
-// What holds between any two points of one month, before its review.
-pub spec fn is_later_in_month(was: Economy, now: Economy) -> Bool {
-  now.month == was.month
-    and keeps_identities(was, now)
-    and keeps_links(was, now)
-    and keeps_industries(was, now)
-    and keeps_events(was, now)
-    and spares_the_closed(was, now)
-}
-
-// One month has passed. Each older firm that's still open has had one review, on the workplaces
-// that it ended the month with, and a new firm has no more than that month on its record.
-pub spec fn has_had_one_review(was: Economy, now: Economy, period: Int) -> Bool {
-  was.firms.size <= now.firms.size and every at, firm in now.firms {
-    if at >= was.firms.size {
-      firm.main_industry.leaders.size == if firm.ended is none { 1 } else { 0 }
-    } else if firm.ended is none {
-      main_industry.follows(
-        was.firms[at].main_industry,
-        firm.main_industry,
-        jobs_of(now, at),
-        period,
-      )
-    } else {
-      identical(firm.main_industry, was.firms[at].main_industry)
-    }
-  }
-}
-
 pub fn Economy.new() -> Economy { Economy {} }
 
 pub fn Economy.firm(self, id: FirmId) -> read Firm { @firms[Int(id)] }
@@ -266,25 +165,6 @@ pub fn Economy.close_firm(edit self, firm: FirmId) {
 
   @pass_on_subsidiaries(firm, @ownership.parent(firm))
   @end_firm(firm, successor: none)
-}
-
-spec fn jobs_of(economy: Economy, at: Int) -> [Jobs] {
-  economy.firms[at].workplaces.map(id => Jobs {
-    industry: economy.workplaces[Int(id)].industry,
-    employees: economy.workplaces[Int(id)].employees,
-  })
-}
-
-spec fn was_reviewed(was: Economy, now: Economy, at: Int, period: Int) -> Bool {
-  firm = was.firms[at]
-  if firm.ended is not none { return identical(now.firms[at], firm) }
-  identical(now.firms[at], Firm { ..firm, main_industry: now.firms[at].main_industry })
-    and main_industry.follows(
-      firm.main_industry,
-      now.firms[at].main_industry,
-      jobs_of(was, at),
-      period,
-    )
 }
 
 // Reviews the main industry of every open firm, and moves on to the next month.

@@ -13,6 +13,7 @@ import ./office/post { Source }
 import ./office/register { Registration, keeps_numbers }
 
 pub type Simulation { industry_count: Size, economy: Economy, market: Market, office: Office }
+  claim @economy.has_no_empty_firm()
   // Every event has been reported.
   claim @economy.events.is_empty()
   // A workplace is left with no number in use only if it has really closed.

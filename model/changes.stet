@@ -6,6 +6,11 @@ pub spec fn Economy.has_closed(self, id: WorkplaceId) -> Bool {
   0 <= Int(id) < @workplaces.size and @workplaces[Int(id)].closed is not none
 }
 
+// Partway through a deal or a closure, an open firm may have no workplaces.
+pub spec fn Economy.has_no_empty_firm(self) -> Bool {
+  every firm in @firms { firm.ended is not none or firm.workplaces.size > 0 }
+}
+
 spec fn keeps_events(was: Economy, now: Economy) -> Bool {
   was.events.size <= now.events.size and every at, event in was.events { now.events[at] == event }
 }
@@ -82,6 +87,7 @@ pub spec fn is_later_in_month(was: Economy, now: Economy) -> Bool {
     and keeps_industries(was, now)
     and keeps_events(was, now)
     and spares_the_closed(was, now)
+    and (not was.has_no_empty_firm() or now.has_no_empty_firm())
 }
 
 // One month has passed. Each older firm that's still open has had one review, on the workplaces

@@ -14,6 +14,15 @@ spec fn only_moved(was: Economy, now: Economy, ids: [WorkplaceId], owner: FirmId
   }
 }
 
+// One firm has `count` fewer workplaces and another has that many more, and none started or ended.
+spec fn has_shifted(was: Economy, now: Economy, count: Int, from: FirmId, to: FirmId) -> Bool {
+  now.firms.size == was.firms.size and every at, firm in was.firms {
+    gain = if FirmId(at) == to { count } else if FirmId(at) == from { -count } else { 0 }
+    now.firms[at].ended == firm.ended
+      and now.firms[at].workplaces.size == firm.workplaces.size + gain
+  }
+}
+
 // The predecessor's record has gained just this link, and no other firm's has gained any.
 spec fn is_linked(
   was: Economy,
@@ -35,8 +44,9 @@ pub fn Economy.acquire(edit self, buyer: FirmId, target: FirmId) -> Bool {
   claim @workplaces == old @workplaces
   claim @employment() == (old self).employment()
   claim result
-    or (old @ownership).chain_from(buyer).has(target)
-    or (old @ownership).parent(target) == buyer
+    == not ((old @ownership).chain_from(buyer).has(target)
+      or (old @ownership).parent(target) == buyer)
+  claim result or identical(self, old self)
   claim if result { @ownership.parent(target) == buyer }
 
   @ownership.parent(target) != buyer and @set_parent(target, buyer)
@@ -79,6 +89,7 @@ pub fn Economy.spin_off(edit self, firm: FirmId, ids: [WorkplaceId]) -> FirmId {
   claim @employment() == (old self).employment()
   claim Int(result) == old @firms.size and @has_open_firm(firm)
   claim only_moved(old self, self, ids, result)
+  claim @firms[Int(firm)].workplaces.size == (old @firms)[Int(firm)].workplaces.size - ids.size
   claim is_linked(old self, self, :spin_off, firm, result)
 
   offshoot = @start_firm(@jobs_at(ids), predecessor: firm)
@@ -106,12 +117,13 @@ fn Economy.hand_over(edit self, ids: [WorkplaceId], from: FirmId, to: FirmId, de
   claim @employment() == (old self).employment()
   claim only_moved(old self, self, ids, to)
   claim is_linked(old self, self, deal, from, to)
-  claim @has_open_firm(from)
+  claim @has_open_firm(from) and has_shifted(old self, self, ids.size, from, to)
   claim links_every_move(old self, self)
 
   for at, id in reverse ids {
     invariant keeps_identities(old self, self) and @has_open_firm(from) and @has_open_firm(to)
     invariant only_moved(old self, self, ids[at..], to)
+    invariant has_shifted(old self, self, ids.size - at, from, to)
 
     @move_workplace(id, from, to)
   }

@@ -86,6 +86,13 @@ pub type Economy {
     adds_no_link(old self, self, apart_from: none)
   }
   claim every pub method { links_every_move(old self, self) }
+  // Only founding, growth and closure change employment. This covers a deal that's added later.
+  claim every pub method except [found_firm, open_workplace, resize, close_branch, close_firm] {
+    @employment() == (old self).employment()
+  }
+  claim every pub method {
+    if (old self).has_no_empty_firm() { @has_no_empty_firm() }
+  }
   claim every method except [end_month, review_industry] { keeps_industries(old self, self) }
 
 pub fn Economy.new() -> Economy { Economy {} }
@@ -169,6 +176,7 @@ pub fn Economy.close_firm(edit self, firm: FirmId) {
 
 // Reviews the main industry of every open firm, and moves on to the next month.
 pub fn Economy.end_month(edit self, period: Period) {
+  claim @month == old @month + 1
   claim @firms.size == old @firms.size and @workplaces == old @workplaces
   claim every at in 0..@firms.size { was_reviewed(old self, self, at, period) }
 

@@ -46,6 +46,7 @@ pub fn Market.run_month(edit self, edit economy: Economy) -> List<Event> {
   proved require economy.events.is_empty()
   claim economy.events.is_empty()
   claim keeps_identities(old economy, economy) and keeps_links(old economy, economy)
+  claim if (old economy).has_no_empty_firm() { economy.has_no_empty_firm() }
   claim has_had_one_review(old economy, economy, @period) and @period == old @period
   claim economy.month == old economy.month + 1
 
@@ -170,6 +171,9 @@ fn Market.draw_actions(edit self, economy: Economy, firms: [FirmId]) -> List<Act
 // it.
 fn Market.carry_out(edit self, edit economy: Economy, action: Action, buyers: Buyers) {
   claim is_later_in_month(old economy, economy)
+  claim if action is :merger(_) | :acquisition(_) | :buyout(_) | :spin_off(_) {
+    economy.employment() == (old economy).employment()
+  }
 
   is_open = match action {
     :birth(_) => true
@@ -211,6 +215,10 @@ fn Market.draw_buyer(edit self, economy: Economy, target: FirmId, buyers: Buyers
 
 // Up to half of a firm's workplaces leave, so one with a single workplace can't split.
 fn Market.spin_off(edit self, edit economy: Economy, firm: FirmId) {
+  require economy.has_open_firm(firm)
+  claim 2 * economy.firms[Int(firm)].workplaces.size
+    >= (old economy).firms[Int(firm)].workplaces.size
+
   most = economy.firm(firm).workplaces.size / 2
   if most == 0 { return }
   count = @rng.between(1, most)

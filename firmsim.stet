@@ -49,7 +49,7 @@ pub data FirmRecord {
   successors: List<Succession>,
 }
 
-export fn Simulation.new(settings: Settings) -> Simulation fails InvalidSetting {
+export fn Simulation.new(settings: Settings) -> Simulation fails InvalidSetting uses nothing {
   claim if succeeds { result.market.period == settings.main_industry_months }
 
   settings.validate()
@@ -63,8 +63,9 @@ export fn Simulation.new(settings: Settings) -> Simulation fails InvalidSetting 
   }
 }
 
-// Runs a month. The first call gives month 0, in which the starting firms appear.
-export fn Simulation.next_month(edit self) -> Report {
+// Runs a month. The first call gives month 0, in which the starting firms appear. Like `new`, it
+// may use no port, so no clock or outside randomness can keep a seed from repeating its run.
+export fn Simulation.next_month(edit self) -> Report uses nothing {
   claim result.month == old @economy.month and @economy.month == result.month + 1
   claim has_had_one_review(old @economy, @economy, @market.period)
 
@@ -86,6 +87,15 @@ export fn Simulation.next_month(edit self) -> Report {
 
 // Returns the truth about a firm, open or not, or none if there has never been such a firm.
 export fn Simulation.firm(self, id: FirmId) -> FirmRecord? {
+  claim (result is not none) == (0 <= Int(id) < @economy.firms.size)
+  claim if result is some(record) {
+    kept = @economy.firms[Int(id)]
+    (record.started, record.ended) == (kept.started, kept.ended)
+      and record.main_industry == kept.main_industry.current
+      and record.parent == @economy.ownership.members[Int(id)].parent
+      and (record.workplaces, record.successors) == (kept.workplaces, kept.successors)
+  }
+
   firm = try @economy.firms.get(Int(id))
   FirmRecord {
     started: firm.started,
@@ -99,10 +109,14 @@ export fn Simulation.firm(self, id: FirmId) -> FirmRecord? {
 
 // Returns the truth about a workplace, open or not, or none if there has never been one.
 export fn Simulation.workplace(self, id: WorkplaceId) -> Workplace? {
+  claim result == @economy.workplaces.get(Int(id))
+
   try @economy.workplaces.get(Int(id))
 }
 
 // Returns the truth about a registration number, or none if it has never been issued.
 export fn Simulation.registration(self, id: RegistrationId) -> Registration? {
+  claim result == @office.register.entries.get(Int(id))
+
   try @office.register.entries.get(Int(id))
 }

@@ -9,7 +9,7 @@ import ./model/settings { InvalidSetting, Settings }
 import ./model/units { FirmId, IndustryId, Month, RegistrationId, WorkplaceId }
 import ./office/notices { Notice }
 import ./office/office { Office }
-import ./office/post { Source }
+import ./office/post { Source, is_traced }
 import ./office/register { Registration, keeps_numbers }
 
 pub type Simulation { industry_count: Size, economy: Economy, market: Market, office: Office }
@@ -68,6 +68,9 @@ export fn Simulation.new(settings: Settings) -> Simulation fails InvalidSetting 
 export fn Simulation.next_month(edit self) -> Report uses nothing {
   claim result.month == old @economy.month and @economy.month == result.month + 1
   claim has_had_one_review(old @economy, @economy, @market.period)
+  claim result.truth.sources.size == result.notices.size and every at, notice in result.notices {
+    is_traced(notice, result.truth.sources[at], result.month)
+  }
 
   month = @economy.month
   events = @market.run_month(edit @economy)

@@ -26,3 +26,18 @@ pub data WorkplaceForm {
   address: Address,
   employees: Employees,
 }
+
+// The filings are of one kind, and differ in nothing but their industry and staff.
+pub spec fn are_alike(a: Filing, b: Filing) -> Bool {
+  match (a, b) {
+    (:firm_registered(x), :firm_registered(y))
+      | (:firm_deregistered(x), :firm_deregistered(y))
+      | (:firm_reclassified(x), :firm_reclassified(y)) => x.firm == y.firm
+    (:workplace_registered(x), :workplace_registered(y))
+      | (:workplace_deregistered(x), :workplace_deregistered(y))
+      | (:workplace_transferred(x), :workplace_transferred(y))
+      | (:employment_return(x), :employment_return(y)) =>
+        (x.registration, x.owner, x.address) == (y.registration, y.owner, y.address)
+    else => a == b
+  }
+}

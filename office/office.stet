@@ -6,7 +6,7 @@ import /model/history { Event }
 import /model/settings { Settings }
 import /model/units { Month, WorkplaceId }
 import ./notices { Notice }
-import ./post { Delivery, Post, Source }
+import ./post { Delivery, Post, Source, is_traced }
 import ./register { Register, keeps_numbers, strikes_off_closures }
 
 pub type Office { pub readonly register: Register, post: Post, return_months: Int }
@@ -28,6 +28,7 @@ pub fn Office.run_month(edit self, month: Month, events: [Event], economy: Econo
   proved require @register.can_record(events)
   claim keeps_numbers(old @register, @register)
   claim strikes_off_closures(old @register, @register, events)
+  claim every delivery in result.deliveries { is_traced(delivery.notice, delivery.source, month) }
 
   var filings = @register.record(events, month)
   if month == 0 {

@@ -3,7 +3,7 @@
 import random { Rng }
 import /model/settings { Channel, Reporting }
 import /model/units { IndustryId, Month, most_employees }
-import ./notices { Filing, Notice }
+import ./notices { Filing, Notice, are_alike }
 
 // The truth about a notice that arrived.
 pub data Source {
@@ -21,6 +21,17 @@ pub type Post {
   rng: Rng,
   // What's on its way, by the month in which it will arrive.
   pending: Map<Month, List<Delivery>> = Map(),
+}
+  claim every month, deliveries in @pending {
+    every delivery in deliveries { is_traced(delivery.notice, delivery.source, month) }
+  }
+
+// A notice has its source's kind, identifiers and address. It doesn't arrive before what it
+// reports, and bears either that date or that of its arrival.
+pub spec fn is_traced(notice: Notice, source: Source, arrival: Month) -> Bool {
+  are_alike(notice.filing, source.accurate.filing)
+    and source.accurate.dated <= arrival
+    and (notice.dated == source.accurate.dated or notice.dated == arrival)
 }
 
 // The settings have to be valid.
@@ -50,6 +61,8 @@ pub fn Post.send(edit self, accurate: Notice) -> Bool {
 
 // Returns a month's arrivals. They're shuffled, or their order would show which belong together.
 pub fn Post.deliver(edit self, month: Month) -> List<Delivery> {
+  claim every delivery in result { is_traced(delivery.notice, delivery.source, month) }
+
   var arrivals = @pending.swap_remove(month) else []
   @rng.shuffle(edit arrivals)
   arrivals
@@ -72,6 +85,8 @@ fn draw_delay(edit rng: Rng, channel: Channel) -> Int {
 }
 
 fn Post.schedule(edit self, filing: Filing, source: Source, delay: Int) {
+  proved require are_alike(filing, source.accurate.filing) and delay >= 0
+
   arrival = source.accurate.dated + delay
   dated = if @rng.chance(@reporting.misdating) { arrival } else { source.accurate.dated }
   @pending.get_or_insert(arrival, []).push(Delivery { notice: Notice { dated, filing }, source })
@@ -79,6 +94,8 @@ fn Post.schedule(edit self, filing: Filing, source: Source, delay: Int) {
 
 // Identifiers and addresses are always right.
 fn Post.garbled(edit self, take filing: Filing) -> Filing {
+  claim are_alike(result, old filing)
+
   match edit filing {
     :firm_registered(form) | :firm_deregistered(form) | :firm_reclassified(form) => {
       form.industry = @coded(form.industry)

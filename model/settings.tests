@@ -49,3 +49,14 @@ test "delays have to be weights that can be drawn from" {
 
   Reporting { closures: Channel { delays: [0.0, 5.0, 0.0] } }.validate()
 }
+
+test "a chance can't be above 1, or a mean size below it" {
+  expect refused(Industry { ..shops, death: each(-0.01, 1.01) }) == "industries[1].death"
+  expect refused(Industry { ..shops, growth: 1.01 }) == "industries[1].growth"
+  expect refused(Industry { ..shops, mean_workplaces: 0.99 }) == "industries[1].mean_workplaces"
+  expect refused(Industry { ..shops, mean_employees: 0.99 }) == "industries[1].mean_employees"
+  expect Reporting { return_months: -1 }.validate() fails InvalidSetting {
+    name: "reporting.return_months",
+    ..,
+  }
+}

@@ -1,3 +1,4 @@
+import /model/history { ParentChange }
 import /model/units { Address, FirmId, RegistrationId }
 import ./notices { FirmForm, WorkplaceForm }
 
@@ -58,6 +59,7 @@ test "each kind of filing takes its own channel" {
     (:firm_deregistered(firm), 1),
     (:workplace_deregistered(form(0)), 1),
     (:firm_reclassified(firm), 2),
+    (:parent_declared(ParentChange { firm: FirmId(0), parent: none }), 2),
     (:workplace_transferred(form(0)), 2),
     (:employment_return(form(0)), 2),
   )
@@ -110,4 +112,55 @@ test "noise spreads the staff figures, and leaves their mean alone" {
 
   // These are one standard deviation either way.
   expect is_share(staff.count(each => 71 <= each <= 129), 0.68)
+}
+
+// Returns every kind of filing that has an industry.
+fn coded_filings(industry: IndustryId) -> List<Filing> {
+  firm = FirmForm { firm: FirmId(0), industry }
+  workplace = WorkplaceForm { ..form(0), industry }
+  [
+    :firm_registered(firm),
+    :firm_deregistered(firm),
+    :firm_reclassified(firm),
+    :workplace_registered(workplace),
+    :workplace_deregistered(workplace),
+    :workplace_transferred(workplace),
+    :employment_return(workplace),
+  ]
+}
+
+test "any filing with an industry can be miscoded, and its source stays right" {
+  kind = each(0..7)
+  accurate = Notice { dated: 5, filing: coded_filings(IndustryId(1))[kind] }
+  var post = Post.new(Reporting { miscoding: 1.0 }, 2, random.new(3))
+  expect post.send(accurate)
+  expect post.deliver(5) == [
+    Delivery {
+      notice: Notice { dated: 5, filing: coded_filings(IndustryId(0))[kind] },
+      source: Source { accurate, is_duplicate: false },
+    },
+  ]
+}
+
+test "a duplicate has its own delay, and its own chance of a wrong date" {
+  (_, months) =
+    post_openings(Reporting { openings: Channel { delays: [1.0, 1.0], duplication: 1.0 } })
+  expect is_share(months[0].count(each => each.source.is_duplicate), 0.25)
+  expect is_share(months[1].count(each => not each.source.is_duplicate), 0.25)
+
+  (_, late) = post_openings(Reporting {
+    openings: Channel { delays: [0.0, 1.0], duplication: 1.0 },
+    misdating: 0.5,
+  })
+
+  expect is_share(Set.of(forms(late[1].filter(each => each.notice.dated == 6))).size, 0.75)
+}
+
+test "a lost notice has no duplicate, and a delivered one isn't kept" {
+  (lost, months) = post_openings(Reporting { openings: Channel { loss: 0.5, duplication: 1.0 } })
+  expect is_share(lost, 0.5) and months[0].size == 2 * (sent - lost)
+
+  var post = Post.new(Reporting {}, 3, random.new(3))
+  expect post.send(Notice { dated: 5, filing: :workplace_registered(form(0)) })
+  expect post.deliver(5).size == 1 and post.pending.is_empty()
 }

@@ -73,3 +73,11 @@ test "a new main industry is filed, and growth isn't" {
   expect register.record(events, 6)
     == [:firm_reclassified(FirmForm { firm: seller, industry: retail })]
 }
+
+test "each change of owners gets a new number by the chance that was set" {
+  var register = register_with_shop(0.3)
+  _ = register.record(List.filled(4000, sale), 6)
+
+  // The margin is four standard deviations.
+  expect 1084 < register.entries.size - 1 < 1316
+}

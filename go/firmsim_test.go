@@ -51,20 +51,28 @@ func TestEventsRebuildTheRecordsAndCounts(t *testing.T) {
 	var firms []Firm
 	var workplaces []Workplace
 	var total Counts
-	seen := map[any]bool{}
+	seen, predecessors := map[any]bool{}, map[FirmID]FirmID{}
 	for _, report := range reports {
 		total = Counts{Firms: total.Firms, Workplaces: total.Workplaces, Employees: total.Employees}
-		for _, event := range report.Truth.Events {
+		for i, event := range report.Truth.Events {
 			seen[reflect.TypeOf(event)] = true
 			switch e := event.(type) {
 			case FirmStarted:
 				expectEqual(t, int(e.Firm), len(firms))
 				firms = append(firms, Firm{Started: report.Month, Ended: None, MainIndustry: e.Industry, Parent: None})
+				predecessors[e.Firm] = e.Predecessor
 				total.Firms++
 				if e.Predecessor == None && report.Month > 0 {
 					total.Births++
 				}
 			case FirmEnded:
+				successor := FirmID(None)
+				for _, link := range firms[e.Firm].Successors {
+					if link.Deal != SpinOff {
+						successor = link.Successor
+					}
+				}
+				expectEqual(t, e.Successor, successor)
 				firms[e.Firm].Ended = report.Month
 				total.Firms--
 				if e.Successor == None {
@@ -72,7 +80,11 @@ func TestEventsRebuildTheRecordsAndCounts(t *testing.T) {
 				}
 			case Succession:
 				seen[e.Deal] = true
-				expectEqual(t, e.Month, report.Month)
+				move := report.Truth.Events[i-1].(WorkplaceMoved)
+				expectEqual(t, e, Succession{report.Month, e.Deal, move.FromOwner, move.Owner})
+				if e.Deal != Merger {
+					expectEqual(t, predecessors[e.Successor], e.Predecessor)
+				}
 				firms[e.Predecessor].Successors = append(firms[e.Predecessor].Successors, e)
 			case IndustryChanged:
 				expectEqual(t, e.From, firms[e.Firm].MainIndustry)
@@ -163,6 +175,8 @@ func expectRefused(t *testing.T, settings Settings, name string) {
 }
 
 func TestBadSettingsAreNamed(t *testing.T) {
+	_, err := New(Settings{})
+	expectEqual(t, err.Error(), "firmsim: industries must not be empty")
 	expectRefused(t, Settings{}, "industries")
 	expectFieldsChecked(t, "", func(s *Settings) any { return s })
 	expectFieldsChecked(t, "industries[1].", func(s *Settings) any { return &s.Industries[1] })

@@ -90,3 +90,33 @@ func TestAShopThatChangesOwnersLooksLikeAClosureAndAnOpening(t *testing.T) {
 	misdated.Dated = 2
 	expectEqual(t, copies, map[Source]Notice{{accurate, false}: misdated, {accurate, true}: misdated})
 }
+
+// If every change of owners brings a new number, the numbers follow from the events alone.
+func TestEventsRebuildTheRegister(t *testing.T) {
+	settings := busy()
+	settings.Reporting.Reregistration = 1
+	simulation, reports := run(t, settings, 24)
+	var register []Registration
+	latest := map[WorkplaceID]int{}
+	for _, report := range reports {
+		issue := func(id WorkplaceID) {
+			latest[id] = len(register)
+			register = append(register, Registration{id, report.Month, None, None})
+		}
+		for _, event := range report.Truth.Events {
+			switch e := event.(type) {
+			case WorkplaceOpened:
+				issue(e.Workplace)
+			case WorkplaceClosed:
+				register[latest[e.Workplace]].Withdrawn = report.Month
+			case WorkplaceMoved:
+				former := &register[latest[e.Workplace]]
+				former.Withdrawn, former.Successor = report.Month, RegistrationID(len(register))
+				issue(e.Workplace)
+			}
+		}
+	}
+	for id, want := range register {
+		expectEqual(t, must(simulation.Registration(RegistrationID(id))), want)
+	}
+}

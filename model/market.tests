@@ -306,3 +306,10 @@ test "addresses are reused at their industry's rate" {
   reused = opened(events).filter(site => Int(site.address) < 4000)
   expect in_industry(reused, 0).is_empty() and is_about(reused.size, 600.0)
 }
+
+test "the firm that a merger's rate picks is the one that ends" {
+  targets = Industry { firms: 200, max_employees: 1, merger: 0.5, diversification: 1.0 }
+  deals = links(run([Industry { firms: 200, max_employees: 1 }, targets], 1).1)
+  expect deals.all(link => Int(link.predecessor) >= 200)
+  expect deals.any(link => Int(link.successor) < 200)
+}

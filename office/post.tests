@@ -164,3 +164,17 @@ test "a lost notice has no duplicate, and a delivered one isn't kept" {
   expect post.send(Notice { dated: 5, filing: :workplace_registered(form(0)) })
   expect post.deliver(5).size == 1 and post.pending.is_empty()
 }
+
+test "a notice's place in the month's mail says nothing about when it was sent" {
+  numbers = forms(post_openings(Reporting {}).1[0]).map(each => Int(each.registration))
+  expect is_share(numbers[..sent / 2].count(number => number < sent / 2), 0.25)
+  expect is_share(
+    List.filled_by(sent - 1, at => numbers[at] < numbers[at + 1]).count(rises => rises),
+    0.5,
+  )
+}
+
+test "slight noise rounds back to the true staff" {
+  expect forms(post_openings(Reporting { staff_noise: 0.0001 }).1[0])
+    .all(each => each.employees == 100)
+}

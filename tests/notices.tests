@@ -141,3 +141,33 @@ test "every number leads through its successors to the workplace's last" (scenar
 
   expect simulation.registration(RegistrationId(issued.size)) is none
 }
+
+test "a whole run can miscode a notice as any other of its industries" {
+  var codes = Set<(Int, Int)>()
+  for report in reports(scenarios.busy(1), Reporting { miscoding: 1.0, return_months: 1 })[1..] {
+    for at, notice in report.notices {
+      :employment_return(filed) = notice.filing else continue
+      :employment_return(truth) =
+        report.truth.sources[at].accurate.filing else panic("a source has its notice's kind")
+      codes.add((Int(truth.industry), Int(filed.industry)))
+    }
+  }
+
+  expect codes == Set.of([(0, 1), (0, 2), (1, 0), (1, 2), (2, 0), (2, 1)])
+}
+
+test "returns are filed in every month that's a multiple of their interval" {
+  return_months = each(0, 1, 5, 12)
+  var simulation = Simulation.new(Settings {
+    seed: 1,
+    industries: [Industry { firms: 2, max_employees: 1 }],
+    main_industry_months: 1,
+    reporting: Reporting { return_months },
+  })
+
+  _ = simulation.next_month()
+  for month in 1..=120 {
+    is_due = return_months > 0 and month % return_months == 0
+    expect simulation.next_month().notices.size == if is_due { 2 } else { 0 }
+  }
+}

@@ -224,6 +224,12 @@ test "volatility is the standard deviation of the logarithm of growth" {
   expect 0.19 < (logarithms.sum(each => (each - mean).powi(2)) / 4000.0).sqrt() < 0.21
 }
 
+test "even a high volatility leaves mean growth alone" {
+  var economy = firms_of([0], 4000)
+  _ = next_month(edit economy, [Industry { ..chains, max_employees: 99_999, volatility: 0.8 }])
+  expect 940 * 4000 < staff(economy) < 1060 * 4000
+}
+
 test "a one-person shop grows as fast as any, on average" {
   shops = Industry { firms: 4000, max_employees: 9, growth: 0.1 }
   expect is_about(run([shops], 1).1.size, 400.0)

@@ -17,10 +17,11 @@ SPEC.md is a short brief. These are the readings that were chosen, for the owner
 1. Mergers and splits alone never change total employment.
 2. Every open workplace has exactly one owner, and that firm is open.
 3. No firm ever owns itself, directly or through others.
-4. An identifier is never reused, and what has closed stays closed.
+4. An identifier is never reused, and what has closed stays closed. A withdrawn registration number
+   stays withdrawn.
 5. A firm's main industry changes only after another has led its employment for the set period.
 6. The true history leaves nothing out: every old identity is linked to its successors, and every
-   notice can be traced to what really happened.
+   notice can be traced to what really happened. A link is never lost or altered.
 7. The same seed and settings give the same run, and the reporting settings never change the true
    economy.
 
@@ -28,8 +29,8 @@ SPEC.md is a short brief. These are the readings that were chosen, for the owner
 - In a month, workplaces grow first. Then the other events happen in a random order, and last, main
   industries are reviewed.
 - Events are drawn for what was open when the month began. One falls through if its subject or buyer
-  has since closed, or if the buyer is the target or is owned by it. So at high rates, or in a tiny
-  industry, fewer happen than the rate suggests.
+  has since closed, if the buyer is the target or is owned by it, or if a parent would acquire its own
+  subsidiary. So at high rates, or in a tiny industry, fewer happen than the rate suggests.
 - Births are in proportion to an industry's open firms, so one that dies out has no more births.
 - A firm's chance of death or of a deal doesn't depend on its age or size.
 - A new firm has one workplace, unless a deal made it. It's independent, and starts in its largest

@@ -79,6 +79,11 @@ test "the first firms have the sizes that were asked for" {
   expect 19.3 < F64(staff(economy)) / F64(economy.workplaces.size) < 20.7
 }
 
+test "a maximum that's near the mean staff doesn't lower it" {
+  (_, events) = run([Industry { ..chains, mean_employees: 40.0, max_employees: 50 }], 0)
+  expect 39.0 < mean_staff(opened(events)) < 41.0
+}
+
 test "with no rates, nothing happens" { expect run([chains], 1).1.is_empty() }
 
 test "births and deaths follow each industry's own rate" {

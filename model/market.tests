@@ -84,6 +84,22 @@ test "a maximum that's near the mean staff doesn't lower it" {
   expect 39.0 < mean_staff(opened(events)) < 41.0
 }
 
+test "every kind of opening has its mean staff, wherever that lies from 1 to the maximum" {
+  max_employees = each(1, 2, 9, 249, 1_000_000_000)
+  mean = 1.0 + each(0.0, 0.01, 0.4, 0.9, 1.0) * F64(max_employees - 1)
+  shops = Industry { firms: 2000, max_employees }
+  (rates, month) = each(
+    (Industry { ..shops, mean_employees: mean }, 0),
+    (Industry { ..shops, mean_new_employees: mean, birth: 1.0 }, 1),
+    (Industry { ..shops, mean_new_employees: mean, branch_opening: 1.0 }, 1),
+  )
+
+  // No distribution with this mean and these bounds has a greater variance.
+  variance = (mean - 1.0) * (F64(max_employees) - mean)
+  error = mean_staff(opened(run([rates], month).1)) - mean
+  expect error.abs() <= 4.0 * (variance / 2000.0).sqrt()
+}
+
 test "with no rates, nothing happens" { expect run([chains], 1).1.is_empty() }
 
 test "births and deaths follow each industry's own rate" {

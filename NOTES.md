@@ -39,6 +39,9 @@ SPEC.md is a short brief. These are the readings that were chosen, for the owner
   them, so a firm with one can't split. Subsidiaries stay behind.
 - When a firm ends, its subsidiaries pass to its successor. If it died, they pass to its parent, or
   become independent.
+- The sizes of starting firms, and the staff that a workplace opens with, are drawn from geometric
+  distributions. Staff is capped at its industry's maximum and still has the mean that was set, so
+  the nearer that is to the maximum, the more workplaces open at the maximum.
 - A workplace never changes its industry or address. It has from 1 employee to its industry's
   maximum, so mean growth is higher than the setting for the smallest and lower for the largest.
 - An address can be reused from the month after it's vacated. Open workplaces never share one.

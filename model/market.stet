@@ -7,10 +7,14 @@ import ./economy {
 import ./history { Event }
 import ./main_industry { Period }
 import ./settings { Industry, Settings }
+import ./staffing { Staffing }
 import ./units { Address, Employees, FirmId, IndustryId, WorkplaceId }
 
 pub type Market {
   industries: List<Industry>,
+  // How each industry staffs the workplaces of month 0, and those that open later.
+  first_staffing: List<Staffing>,
+  new_staffing: List<Staffing>,
   pub readonly period: Period,
   rng: Rng,
   next_address: Address = 0,
@@ -35,6 +39,12 @@ type Buyers { all: List<FirmId>, by_industry: List<List<FirmId>> }
 pub fn Market.new(settings: Settings, take rng: Rng) -> Market {
   Market {
     industries: settings.industries,
+    first_staffing: settings.industries.map(
+      each => Staffing.new(each.mean_employees, each.max_employees)
+    ),
+    new_staffing: settings.industries.map(
+      each => Staffing.new(each.mean_new_employees, each.max_employees)
+    ),
     period: settings.main_industry_months,
     rng,
     vacancies: settings.industries.map(_ => List<Address>()),
@@ -89,18 +99,17 @@ fn Market.populate(edit self, edit economy: Economy) {
     industry = IndustryId(at)
     rates = @rates(industry)
     for _ in 0..rates.firms {
-      firm = economy.found_firm(@draw_opening(industry, rates.mean_employees))
+      firm = economy.found_firm(@draw_opening(industry, @first_staffing[at]))
       while @rng.chance(1.0 - 1.0 / rates.mean_workplaces) {
-        _ = economy.open_workplace(firm, @draw_opening(industry, rates.mean_employees))
+        _ = economy.open_workplace(firm, @draw_opening(industry, @first_staffing[at]))
       }
     }
   }
 }
 
-// The staff is drawn from a geometric distribution, so most workplaces are small.
-fn Market.draw_opening(edit self, industry: IndustryId, mean_employees: F64) -> Opening {
-  staff = 1.0 + ((1.0 - @rng.float()).ln() / (-1.0 / mean_employees).log1p()).floor()
-  Opening { industry, address: @draw_address(industry), employees: @bounded_staff(industry, staff) }
+fn Market.draw_opening(edit self, industry: IndustryId, staff: Staffing) -> Opening {
+  employees = staff.draw(edit @rng)
+  Opening { industry, address: @draw_address(industry), employees }
 }
 
 fn Market.draw_address(edit self, industry: IndustryId) -> Address {
@@ -113,23 +122,19 @@ fn Market.draw_address(edit self, industry: IndustryId) -> Address {
 }
 
 // By the model's rules, an open workplace has from 1 employee to its industry's maximum.
-fn Market.bounded_staff(self, industry: IndustryId, staff: F64) -> Employees {
-  staff.to_int_clamped(1, @rates(industry).max_employees)
-}
-
 fn Market.grow(edit self, edit economy: Economy) {
   claim is_later_in_month(old economy, economy)
 
   for at in 0..economy.workplaces.size {
     workplace = economy.workplaces[at]
     if workplace.closed is not none { continue }
-    Industry { growth, volatility, .. } = @rates(workplace.industry)
+    Industry { growth, volatility, max_employees, .. } = @rates(workplace.industry)
 
     // The shock's mean is 1. Rounding at random keeps the mean too, and lets a small shop grow.
     shock = (volatility * @rng.normal() - volatility * volatility / 2.0).exp()
     exact = F64(workplace.employees) * (1.0 + growth) * shock
     staff = exact.floor() + if @rng.chance(exact - exact.floor()) { 1.0 } else { 0.0 }
-    economy.resize(WorkplaceId(at), @bounded_staff(workplace.industry, staff))
+    economy.resize(WorkplaceId(at), staff.to_int_clamped(1, max_employees))
   }
 }
 
@@ -201,7 +206,7 @@ fn Market.carry_out(edit self, edit economy: Economy, action: Action, buyers: Bu
 }
 
 fn Market.draw_new_workplace(edit self, industry: IndustryId) -> Opening {
-  @draw_opening(industry, @rates(industry).mean_new_employees)
+  @draw_opening(industry, @new_staffing[Int(industry)])
 }
 
 // Returns none if the firm that was drawn has ended earlier in the month.

@@ -45,7 +45,7 @@ test "a seed repeats its notices" {
 
 // One shop is sold. The economy, the register and the post each decide one thing, at even odds.
 fn first_tosses(seed: u64) -> (Bool, Bool, Bool) {
-  shop = Industry { firms: 1, mean_employees: 2.0, max_employees: 2, buyout: 1.0 }
+  shop = Industry { firms: 1, mean_employees: 1.5, max_employees: 2, buyout: 1.0 }
   var simulation = Simulation.new(Settings {
     seed,
     industries: [shop],

@@ -23,3 +23,33 @@ func TestARepeatDatedInTheNextYearIsNotCountedAgain(t *testing.T) {
 		t.Errorf("the two years have %d and %d openings", first, second)
 	}
 }
+
+// run returns the notices of months 0 to 30, and each month's true number of openings.
+func run(t *testing.T, settings firmsim.Settings) (notices []firmsim.Notice, opened []int64) {
+	simulation, err := firmsim.New(settings)
+	if err != nil {
+		t.Fatal(err)
+	}
+	defer simulation.Close()
+	for range 31 {
+		report, err := simulation.NextMonth()
+		if err != nil {
+			t.Fatal(err)
+		}
+		notices = append(notices, report.Notices...)
+		opened = append(opened, report.Truth.Total().Openings)
+	}
+	return notices, opened
+}
+
+func TestCountsAddUpWhereverAPeriodIsCut(t *testing.T) {
+	settings := economy(2000, 1)
+	settings.Reporting.Openings.Duplication = 0.5
+	notices, _ := run(t, settings)
+	whole := linkedCount(notices, 1, 30)
+	for cut := firmsim.Month(1); cut < 30; cut++ {
+		if parts := linkedCount(notices, 1, cut) + linkedCount(notices, cut+1, 30); parts != whole {
+			t.Fatalf("cut after month %d, the parts have %d openings and the whole has %d", cut, parts, whole)
+		}
+	}
+}

@@ -53,3 +53,13 @@ func TestCountsAddUpWhereverAPeriodIsCut(t *testing.T) {
 		}
 	}
 }
+
+func TestAWorkplaceThatClosesInItsFirstMonthStillOpened(t *testing.T) {
+	notices := []firmsim.Notice{
+		{Kind: firmsim.WorkplaceRegistered, Registration: 5, Dated: 3},
+		{Kind: firmsim.WorkplaceDeregistered, Registration: 5, Dated: 3},
+	}
+	if count := linkedCount(notices, 1, 12); count != 1 {
+		t.Errorf("the year has %d openings", count)
+	}
+}

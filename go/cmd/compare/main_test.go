@@ -28,10 +28,6 @@ func TestBothMethodsAreRightWithPerfectNotices(t *testing.T) {
 func TestOnlyLinkingSeesThroughAChangeOfOwners(t *testing.T) {
 	settings := economy(2000, 1)
 	settings.Reporting = firmsim.Reporting{Reregistration: 1}
-	for i := range settings.Industries {
-		// A new workplace that's sold in its first month would fool the linked method too.
-		settings.Industries[i].BranchOpening = 0
-	}
 	if naive, linked := percentErrors(t, settings); naive == "(+0%)" || linked != "(+0%)" {
 		t.Errorf("the errors are %s and %s", naive, linked)
 	}

@@ -63,3 +63,25 @@ func TestAWorkplaceThatClosesInItsFirstMonthStillOpened(t *testing.T) {
 		t.Errorf("the year has %d openings", count)
 	}
 }
+
+func TestLinkingIsExactIfNothingIsLostOrMisdated(t *testing.T) {
+	for _, reregistration := range []float64{0, 0.5, 1} {
+		settings := economy(500, 1)
+		repeating := firmsim.Channel{Delays: []float64{1, 1, 1}, Duplication: 0.3}
+		settings.Reporting = firmsim.Reporting{
+			Openings: repeating, Closures: repeating, Reregistration: reregistration,
+		}
+		for i := range settings.Industries {
+			// At these rates, many workplaces close or are sold in their first month.
+			industry := &settings.Industries[i]
+			industry.Birth, industry.Death, industry.Buyout = 0.1, 0.1, 0.2
+			industry.BranchOpening, industry.BranchClosure = 0.1, 0.2
+		}
+		notices, opened := run(t, settings)
+		for month := firmsim.Month(1); month <= 24; month++ {
+			if count := linkedCount(notices, month, month); count != opened[month] {
+				t.Fatalf("month %d had %d openings, and linking found %d", month, opened[month], count)
+			}
+		}
+	}
+}

@@ -8,7 +8,8 @@ type office struct {
 	received map[firmsim.Month]int64
 	// The place and the earliest date of each number's registration.
 	openings map[firmsim.RegistrationID]occasion
-	closures map[occasion]bool
+	// The oldest number that was deregistered at each place and date.
+	closures map[occasion]firmsim.RegistrationID
 }
 
 type occasion struct {
@@ -20,7 +21,7 @@ func newOffice() *office {
 	return &office{
 		received: map[firmsim.Month]int64{},
 		openings: map[firmsim.RegistrationID]occasion{},
-		closures: map[occasion]bool{},
+		closures: map[occasion]firmsim.RegistrationID{},
 	}
 }
 
@@ -34,20 +35,24 @@ func (o *office) receive(notices []firmsim.Notice) {
 				o.openings[notice.Registration] = at
 			}
 		case firmsim.WorkplaceDeregistered:
-			o.closures[at] = true
+			if known, ok := o.closures[at]; !ok || notice.Registration < known {
+				o.closures[at] = notice.Registration
+			}
 		}
 	}
 }
 
 // countOpenings counts the workplaces that opened in some months. The naive method counts every
-// registration. The linked one drops repeats, and takes a closure and an opening at one address in
-// one month for a change of owners.
+// registration. The linked one drops repeats, and takes an opening for a change of owners if an
+// older number closed at its address in the same month.
 func (o *office) countOpenings(first, last firmsim.Month) (naive, linked int64) {
 	for month := first; month <= last; month++ {
 		naive += o.received[month]
 	}
-	for _, at := range o.openings {
-		if first <= at.month && at.month <= last && !o.closures[at] {
+	for number, at := range o.openings {
+		closed, ok := o.closures[at]
+		isSale := ok && closed < number
+		if first <= at.month && at.month <= last && !isSale {
 			linked++
 		}
 	}

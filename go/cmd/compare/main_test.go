@@ -1,7 +1,9 @@
 package main
 
 import (
+	"errors"
 	"strings"
+	"syscall"
 	"testing"
 
 	"firmsim"
@@ -30,5 +32,24 @@ func TestOnlyLinkingSeesThroughAChangeOfOwners(t *testing.T) {
 	settings.Reporting = firmsim.Reporting{Reregistration: 1}
 	if naive, linked := percentErrors(t, settings); naive == "(+0%)" || linked != "(+0%)" {
 		t.Errorf("the errors are %s and %s", naive, linked)
+	}
+}
+
+// smallDisk is full after some number of writes.
+type smallDisk struct{ writes int }
+
+func (d *smallDisk) Write(data []byte) (int, error) {
+	if d.writes == 0 {
+		return 0, syscall.ENOSPC
+	}
+	d.writes--
+	return len(data), nil
+}
+
+func TestATableThatIsCutShortIsAnError(t *testing.T) {
+	for lines := range 3 {
+		if err := compare(&smallDisk{lines}, economy(100, 1), 2); !errors.Is(err, syscall.ENOSPC) {
+			t.Errorf("with room for %d lines, the error is %v", lines, err)
+		}
 	}
 }

@@ -58,7 +58,10 @@ func compare(out io.Writer, settings firmsim.Settings, years int) error {
 	}
 	defer simulation.Close()
 
-	fmt.Fprintln(out, "year  workplaces    opened             naive            linked")
+	_, err = fmt.Fprintln(out, "year  workplaces    opened             naive            linked")
+	if err != nil {
+		return err
+	}
 	office := newOffice()
 	var truth []firmsim.Counts
 	for year := 1; year <= years; year++ {
@@ -77,8 +80,11 @@ func compare(out io.Writer, settings firmsim.Settings, years int) error {
 			opened += month.Openings
 		}
 		naive, linked := office.countOpenings(firmsim.Month(first), firmsim.Month(last))
-		fmt.Fprintf(out, "%4d  %10d  %8d  %16s  %16s\n",
+		_, err := fmt.Fprintf(out, "%4d  %10d  %8d  %16s  %16s\n",
 			year, truth[last].Workplaces, opened, withError(naive, opened), withError(linked, opened))
+		if err != nil {
+			return err
+		}
 	}
 	return nil
 }

@@ -340,3 +340,9 @@ test "the firm that a merger's rate picks is the one that ends" {
   expect deals.all(link => Int(link.predecessor) >= 200)
   expect deals.any(link => Int(link.successor) < 200)
 }
+
+// A search of the firm's list for each workplace would take more steps than a test may.
+test "a firm of 600,000 workplaces can close all its branches in a month" {
+  var economy = firms_of(List.filled(600_000, 0), 1)
+  expect next_month(edit economy, [Industry { ..chains, branch_closure: 1.0 }]).size == 599_999
+}

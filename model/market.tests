@@ -346,3 +346,10 @@ test "a firm of 600,000 workplaces can close all its branches in a month" {
   var economy = firms_of(List.filled(600_000, 0), 1)
   expect next_month(edit economy, [Industry { ..chains, branch_closure: 1.0 }]).size == 599_999
 }
+
+test "a firm of 600,000 workplaces can split, be sold or die in a month" {
+  var economy = firms_of(List.filled(600_000, 0), 1)
+  (spin_off, buyout, death) = each((1.0, 0.0, 0.0), (0.0, 1.0, 0.0), (0.0, 0.0, 1.0))
+  _ = next_month(edit economy, [Industry { ..chains, spin_off, buyout, death }])
+  expect economy.firms[0].workplaces.size < 600_000
+}

@@ -136,7 +136,8 @@ fn Economy.hand_over(edit self, ids: [WorkplaceId], from: FirmId, to: FirmId, de
 fn Economy.move_workplace(edit self, id: WorkplaceId, from: FirmId, to: FirmId) {
   require @has_open_workplace(id) and @workplace(id).owner == from and @has_open_firm(to)
 
-  rosters.remove(edit @firms[Int(from)].workplaces, id)
+  unlist(edit @firms[Int(from)].workplaces, edit @positions, id)
+  @positions[Int(id)] = @firms[Int(to)].workplaces.size
   @firms[Int(to)].workplaces.push(id)
   @workplaces[Int(id)].owner = to
   @events.push(:workplace_moved(Move { site: @site(id), from }))

@@ -37,6 +37,8 @@ pub type Economy {
   pub readonly month: Month = 0,
   pub readonly firms: List<Firm> = [],
   pub readonly workplaces: List<Workplace> = [],
+  // Where each open workplace is in its owner's list, so that it can leave without a search.
+  positions: List<Int> = [],
   pub readonly ownership: Ownership = Ownership.new(),
   // What has happened since `take_events` was last called.
   pub readonly events: List<Event> = [],
@@ -58,6 +60,8 @@ pub type Economy {
     }
   }
   claim every firm in @firms { has_no_repeats(firm.workplaces) }
+  claim @positions.size == @workplaces.size
+  claim every firm in @firms { is_indexed(firm.workplaces, @positions) }
   // A firm that has ended neither owns nor is owned.
   claim @ownership.members.size == @firms.size
   claim every at, member in @ownership.members {
@@ -140,6 +144,7 @@ pub fn Economy.open_workplace(edit self, owner: FirmId, opening: Opening) -> Wor
   Opening { industry, address, employees } = opening
   id = WorkplaceId(@workplaces.size)
   @workplaces.push(Workplace { owner, industry, address, employees, opened: @month })
+  @positions.push(@firms[Int(owner)].workplaces.size)
   @firms[Int(owner)].workplaces.push(id)
   @events.push(:workplace_opened(@site(id)))
   id
@@ -245,7 +250,26 @@ fn Economy.pass_on_subsidiaries(edit self, firm: FirmId, heir: FirmId?) {
 fn Economy.close_workplace(edit self, id: WorkplaceId) {
   require @has_open_workplace(id)
 
-  rosters.remove(edit @firms[Int(@workplace(id).owner)].workplaces, id)
+  unlist(edit @firms[Int(@workplace(id).owner)].workplaces, edit @positions, id)
   @workplaces[Int(id)].closed = @month
   @events.push(:workplace_closed(@site(id)))
+}
+
+// Each of these workplaces is where `positions` says that it is.
+spec fn is_indexed(ids: [WorkplaceId], positions: [Int]) -> Bool {
+  every at, id in ids { 0 <= Int(id) < positions.size and positions[Int(id)] == at }
+}
+
+// Takes a workplace off its owner's list, and moves the last one into the gap.
+fn unlist(edit ids: List<WorkplaceId>, edit positions: List<Int>, id: WorkplaceId) {
+  proved require is_indexed(ids, positions) and ids.has(id)
+  claim is_indexed(ids, positions) and ids.size == old ids.size - 1
+  claim every other: WorkplaceId { ids.has(other) == (other != id and (old ids).has(other)) }
+  claim positions.size == old positions.size and every at, position in old positions {
+    positions[at] == position or ids.has(WorkplaceId(at))
+  }
+
+  gap = positions[Int(id)]
+  ids.swap_remove(gap)
+  if gap < ids.size { positions[Int(ids[gap])] = gap }
 }

@@ -5,7 +5,7 @@ import ./model/counts { Counts }
 import ./model/economy { Economy, Workplace, has_had_one_review, keeps_identities, keeps_links }
 import ./model/history { Event, Succession }
 import ./model/market { Market }
-import ./model/settings { InvalidSetting, Settings }
+import ./model/settings { InvalidSetting, Reporting, Settings }
 import ./model/units { FirmId, IndustryId, Month, RegistrationId, WorkplaceId }
 import ./office/notices { Notice }
 import ./office/office { Office }
@@ -63,13 +63,33 @@ export fn Simulation.new(settings: Settings) -> Simulation fails InvalidSetting 
   }
 }
 
+// The reporting settings have no say in how the true economy starts.
+pub proof fn start_ignores_reporting(settings: Settings, reporting: Reporting) {
+  claim if Simulation.new(settings) returns one {
+    if Simulation.new(Settings { ..settings, reporting }) returns other {
+      identical(one, Simulation { ..other, office: one.office })
+    }
+  }
+}
+
 // Runs a month. The first call gives month 0, in which the starting firms appear. Like `new`, it
 // may use no port, so no clock or outside randomness can keep a seed from repeating its run.
 export fn Simulation.next_month(edit self) -> Report uses nothing {
   claim result.month == old @economy.month and @economy.month == result.month + 1
   claim has_had_one_review(old @economy, @economy, @market.period)
+
   claim result.truth.sources.size == result.notices.size and every at, notice in result.notices {
     is_traced(notice, result.truth.sources[at], result.month)
+  }
+
+  // The truth comes from one run of the market, which never sees the office, and from nothing else.
+  claim Market.run_month.calls.size == 1
+  claim before Market.run_month(market, economy) {
+    identical((market, economy), (old @market, old @economy))
+  }
+
+  claim every Market.run_month(market, economy) returned events {
+    identical((market, economy, events), (@market, @economy, result.truth.events))
   }
 
   month = @economy.month

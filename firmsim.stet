@@ -23,7 +23,9 @@ pub type Simulation { industry_count: Size, economy: Economy, market: Market, of
   claim every method {
     keeps_identities(old @economy, @economy) and keeps_links(old @economy, @economy)
   }
-  claim every method { @market.period == old @market.period }
+  claim every method {
+    @market.period == old @market.period and @industry_count == old @industry_count
+  }
   claim every method { keeps_numbers(old @office.register, @office.register) }
 
 // The notices are what the office received in this month.
@@ -51,6 +53,7 @@ pub data FirmRecord {
 
 export fn Simulation.new(settings: Settings) -> Simulation fails InvalidSetting uses nothing {
   claim if succeeds { result.market.period == settings.main_industry_months }
+  claim if succeeds { result.industry_count == settings.industries.size }
 
   settings.validate()
 
@@ -77,6 +80,14 @@ pub proof fn start_ignores_reporting(settings: Settings, reporting: Reporting) {
 export fn Simulation.next_month(edit self) -> Report uses nothing {
   claim result.month == old @economy.month and @economy.month == result.month + 1
   claim has_had_one_review(old @economy, @economy, @market.period)
+
+  claim result.truth.counts.size == @industry_count and every at, each in result.truth.counts {
+    each.are_true(
+      IndustryId(at),
+      @economy,
+      if result.month == 0 { [] } else { result.truth.events },
+    )
+  }
 
   claim result.truth.sources.size == result.notices.size and every at, notice in result.notices {
     is_traced(notice, result.truth.sources[at], result.month)

@@ -2,6 +2,7 @@
 
 import ./economy { Economy }
 import ./history { Event }
+import ./units { IndustryId }
 
 // One industry in one month. Firms count under their main industry, and workplaces and their
 // employees under their own.
@@ -18,8 +19,37 @@ pub data Counts {
   closures: Int = 0,
 }
 
+// These are an industry's counts, for a month that had these events and left this economy.
+pub spec fn Counts.are_true(self, industry: IndustryId, economy: Economy, events: [Event]) -> Bool {
+  @firms
+      == economy.firms.count(firm => firm.ended is none and firm.main_industry.current == industry)
+    and @workplaces
+      == economy.workplaces.count(each => each.closed is none and each.industry == industry)
+    and @employees
+      == economy.workplaces.sum(each => if each.closed is none and each.industry == industry {
+        each.employees
+      } else {
+        0
+      })
+    and @births == events.count(
+      event => event is :firm_started(start)
+        and start.industry == industry
+        and start.predecessor is none
+    )
+    and @deaths == events.count(
+      event => event is :firm_ended(end) and end.industry == industry and end.successor is none
+    )
+    and @openings
+      == events.count(event => event is :workplace_opened(site) and site.industry == industry)
+    and @closures
+      == events.count(event => event is :workplace_closed(site) and site.industry == industry)
+}
+
 // Returns each industry's counts, for a month that had these events.
 pub fn by_industry(economy: Economy, events: [Event], industries: Size) -> List<Counts> {
+  claim result.size == industries
+  claim every at, each in result { each.are_true(IndustryId(at), economy, events) }
+
   var counts = List.filled(industries, Counts {})
   for firm in economy.firms {
     if firm.ended is none { counts[Int(firm.main_industry.current)].firms += 1 }

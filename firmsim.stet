@@ -2,7 +2,9 @@
 
 import random
 import ./model/counts { Counts }
-import ./model/economy { Economy, Workplace, has_had_one_review, keeps_identities, keeps_links }
+import ./model/economy {
+  Economy, Workplace, has_had_one_review, keeps_identities, keeps_links, tells_changes,
+}
 import ./model/history { Event, Succession }
 import ./model/market { Market }
 import ./model/settings { InvalidSetting, Reporting, Settings }
@@ -81,6 +83,7 @@ export fn Simulation.next_month(edit self) -> Report uses nothing {
   claim result.month == old @economy.month and @economy.month == result.month + 1
   claim has_had_one_review(old @economy, @economy, @market.period)
 
+  claim tells_changes(old @economy, @economy, result.truth.events)
   claim result.truth.counts.size == @industry_count and every at, each in result.truth.counts {
     each.are_true(
       IndustryId(at),

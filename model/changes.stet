@@ -41,6 +41,12 @@ pub spec fn keeps_identities(was: Economy, now: Economy) -> Bool {
     }
 }
 
+// No firm has started, and no firm's record has changed but this one's.
+spec fn spares_other_firms(was: Economy, now: Economy, id: FirmId) -> Bool {
+  now.firms.size == was.firms.size
+    and every at, firm in was.firms { at == Int(id) or identical(now.firms[at], firm) }
+}
+
 // Every link that had been made is still there, unaltered and in its place.
 pub spec fn keeps_links(was: Economy, now: Economy) -> Bool {
   was.firms.size <= now.firms.size and every at, firm in was.firms {
@@ -67,6 +73,47 @@ spec fn links_every_move(was: Economy, now: Economy) -> Bool {
   }
 }
 
+// The events tell of every start, end and link since `was`, and each record bears that month.
+pub spec fn tells_changes(was: Economy, now: Economy, events: [Event]) -> Bool {
+  tells_of_firms(was, now, events)
+    and tells_of_workplaces(was, now, events)
+    and tells_of_links(was, now, events)
+}
+
+spec fn tells_of_firms(was: Economy, now: Economy, events: [Event]) -> Bool {
+  every at, firm in now.firms {
+    is_new = at >= was.firms.size
+    has_just_ended = firm.ended is not none and (is_new or was.firms[at].ended is none)
+    (if is_new {
+      firm.started == was.month and any event in events { history.starts(event, FirmId(at)) }
+    })
+      and (if has_just_ended {
+        firm.ended == was.month and any event in events { history.ends(event, FirmId(at)) }
+      })
+  }
+}
+
+spec fn tells_of_workplaces(was: Economy, now: Economy, events: [Event]) -> Bool {
+  every at, workplace in now.workplaces {
+    id = WorkplaceId(at)
+    (if at >= was.workplaces.size {
+      workplace.opened == was.month and any event in events { history.opens(event, id) }
+    })
+      and (if now.has_closed(id) and not was.has_closed(id) {
+        workplace.closed == was.month and any event in events { history.closes(event, id) }
+      })
+  }
+}
+
+spec fn tells_of_links(was: Economy, now: Economy, events: [Event]) -> Bool {
+  every at, firm in now.firms {
+    every i, link in firm.successors {
+      (at < was.firms.size and i < was.firms[at].successors.size)
+        or (link.month == was.month and events.has(:firm_succeeded(link)))
+    }
+  }
+}
+
 // No firm's main industry has changed, and nor has its record of which industries have led. A new
 // firm's record is empty.
 spec fn keeps_industries(was: Economy, now: Economy) -> Bool {
@@ -86,6 +133,7 @@ pub spec fn is_later_in_month(was: Economy, now: Economy) -> Bool {
     and keeps_links(was, now)
     and keeps_industries(was, now)
     and keeps_events(was, now)
+    and tells_changes(was, now, now.events)
     and spares_the_closed(was, now)
     and (not was.has_no_empty_firm() or now.has_no_empty_firm())
 }

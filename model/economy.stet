@@ -83,6 +83,7 @@ pub type Economy {
   }
   claim history.closures_are_final(@events)
   claim every method except [take_events] { keeps_events(old self, self) }
+  claim every method except [take_events] { tells_changes(old self, self, @events) }
   claim every method { spares_the_closed(old self, self) }
   claim every method { keeps_identities(old self, self) }
   claim every method { keeps_links(old self, self) }
@@ -172,8 +173,13 @@ pub fn Economy.close_branch(edit self, id: WorkplaceId) -> Bool {
 // Closes a firm and all of its workplaces. Its subsidiaries pass to its parent, if it has one.
 pub fn Economy.close_firm(edit self, firm: FirmId) {
   require @has_open_firm(firm)
+  claim spares_other_firms(old self, self, firm) and not @has_open_firm(firm)
 
-  while @firm(firm).workplaces.last() is some(id) { @close_workplace(id) }
+  while @firm(firm).workplaces.last() is some(id) {
+    invariant spares_other_firms(old self, self, firm)
+
+    @close_workplace(id)
+  }
 
   @pass_on_subsidiaries(firm, @ownership.parent(firm))
   @end_firm(firm, successor: none)
@@ -221,6 +227,7 @@ fn Economy.start_firm(edit self, jobs: [Jobs], predecessor: FirmId?) -> FirmId {
 fn Economy.end_firm(edit self, firm: FirmId, successor: FirmId?) {
   require @has_open_firm(firm) and @firm(firm).workplaces.is_empty()
   require @ownership.subsidiaries(firm).is_empty()
+  claim spares_other_firms(old self, self, firm) and not @has_open_firm(firm)
 
   if @ownership.parent(firm) is not none { _ = @set_parent(firm, none) }
   @firms[Int(firm)].ended = @month
@@ -242,6 +249,8 @@ fn Economy.set_parent(edit self, firm: FirmId, parent: FirmId?) -> Bool {
 }
 
 fn Economy.pass_on_subsidiaries(edit self, firm: FirmId, heir: FirmId?) {
+  claim identical(@firms, old @firms)
+
   while @ownership.subsidiaries(firm).last() is some(subsidiary) {
     if not @set_parent(subsidiary, heir) { panic("a firm's heir is never its subsidiary") }
   }

@@ -44,6 +44,16 @@ pub data Site {
 pub data Resize { site: Site, from: Employees }
 pub data Move { site: Site, from: FirmId }
 
+pub spec fn starts(event: Event, id: FirmId) -> Bool {
+  event is :firm_started(start) and start.firm == id
+}
+
+pub spec fn ends(event: Event, id: FirmId) -> Bool { event is :firm_ended(end) and end.firm == id }
+
+pub spec fn opens(event: Event, id: WorkplaceId) -> Bool {
+  event is :workplace_opened(site) and site.workplace == id
+}
+
 pub spec fn closes(event: Event, id: WorkplaceId) -> Bool {
   event is :workplace_closed(site) and site.workplace == id
 }

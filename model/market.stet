@@ -3,6 +3,7 @@
 import random { Rng }
 import ./economy {
   Economy, Opening, has_had_one_review, is_later_in_month, keeps_identities, keeps_links,
+  tells_changes,
 }
 import ./history { Event }
 import ./main_industry { Period }
@@ -59,6 +60,7 @@ pub fn Market.run_month(edit self, edit economy: Economy) -> List<Event> {
   claim if (old economy).has_no_empty_firm() { economy.has_no_empty_firm() }
   claim has_had_one_review(old economy, economy, @period) and @period == old @period
   claim economy.month == old economy.month + 1
+  claim tells_changes(old economy, economy, result)
 
   // The register relies on these, so that it never withdraws a number twice.
   claim history.closures_are_final(result)
@@ -96,11 +98,17 @@ fn Market.populate(edit self, edit economy: Economy) {
   claim is_later_in_month(old economy, economy)
 
   for at in 0..@industries.size {
+    invariant is_later_in_month(old economy, economy)
+
     industry = IndustryId(at)
     rates = @rates(industry)
     for _ in 0..rates.firms {
+      invariant is_later_in_month(old economy, economy)
+
       firm = economy.found_firm(@draw_opening(industry, @first_staffing[at]))
       while @rng.chance(1.0 - 1.0 / rates.mean_workplaces) {
+        invariant is_later_in_month(old economy, economy)
+
         _ = economy.open_workplace(firm, @draw_opening(industry, @first_staffing[at]))
       }
     }

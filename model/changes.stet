@@ -63,6 +63,13 @@ spec fn adds_no_link(was: Economy, now: Economy, apart_from: FirmId?) -> Bool {
   }
 }
 
+// No workplace has opened, and nothing about one has changed but its owner.
+pub spec fn changes_only_owners(was: Economy, now: Economy) -> Bool {
+  now.workplaces.size == was.workplaces.size and every at, workplace in was.workplaces {
+    now.workplaces[at] == Workplace { ..workplace, owner: now.workplaces[at].owner }
+  }
+}
+
 // If a workplace has changed owners, the old one has gained a link to the new one.
 spec fn links_every_move(was: Economy, now: Economy) -> Bool {
   every at, workplace in was.workplaces {

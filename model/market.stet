@@ -2,8 +2,8 @@
 
 import random { Rng }
 import ./economy {
-  Economy, Opening, has_had_one_review, is_later_in_month, keeps_identities, keeps_links,
-  tells_changes,
+  Economy, Opening, changes_only_owners, has_had_one_review, is_later_in_month, keeps_identities,
+  keeps_links, tells_changes,
 }
 import ./history { Event }
 import ./main_industry { Period }
@@ -185,7 +185,7 @@ fn Market.draw_actions(edit self, economy: Economy, firms: [FirmId]) -> List<Act
 fn Market.carry_out(edit self, edit economy: Economy, action: Action, buyers: Buyers) {
   claim is_later_in_month(old economy, economy)
   claim if action is :merger(_) | :acquisition(_) | :buyout(_) | :spin_off(_) {
-    economy.employment() == (old economy).employment()
+    economy.employment() == (old economy).employment() and changes_only_owners(old economy, economy)
   }
 
   is_open = match action {

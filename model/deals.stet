@@ -6,6 +6,11 @@ pub spec fn Economy.employment(self) -> Int {
   @workplaces.sum(workplace => if workplace.closed is none { workplace.employees } else { 0 })
 }
 
+// The firm owns each of these workplaces, and none is listed twice.
+pub spec fn Economy.can_sell(self, firm: FirmId, ids: [WorkplaceId]) -> Bool {
+  has_no_repeats(ids) and every id in ids { @firms[Int(firm)].workplaces.has(id) }
+}
+
 // The workplaces in `ids` now belong to `owner`, and nothing else about any workplace has changed.
 spec fn only_moved(was: Economy, now: Economy, ids: [WorkplaceId], owner: FirmId) -> Bool {
   now.workplaces.size == was.workplaces.size and every at, workplace in was.workplaces {
@@ -40,7 +45,7 @@ spec fn is_linked(
 // Makes the target a subsidiary of the buyer. Returns false, and changes nothing, if it already is
 // one, or if the buyer is the target or is owned by it.
 pub fn Economy.acquire(edit self, buyer: FirmId, target: FirmId) -> Bool {
-  require @has_open_firm(buyer) and @has_open_firm(target)
+  proved require @has_open_firm(buyer) and @has_open_firm(target)
   claim @workplaces == old @workplaces
   claim @employment() == (old self).employment()
   claim result
@@ -55,7 +60,7 @@ pub fn Economy.acquire(edit self, buyer: FirmId, target: FirmId) -> Bool {
 // Ends the target, and gives its workplaces and subsidiaries to the buyer. Returns false, and
 // changes nothing, if the buyer is the target or is owned by it.
 pub fn Economy.merge(edit self, buyer: FirmId, target: FirmId) -> Bool {
-  require @has_open_firm(buyer) and @has_open_firm(target)
+  proved require @has_open_firm(buyer) and @has_open_firm(target)
   claim @employment() == (old self).employment()
   claim result == not (old @ownership).chain_from(buyer).has(target)
   claim result or identical(self, old self)
@@ -72,7 +77,7 @@ pub fn Economy.merge(edit self, buyer: FirmId, target: FirmId) -> Bool {
 
 // Replaces a firm with a new, independent one, and returns that.
 pub fn Economy.buy_out(edit self, target: FirmId) -> FirmId {
-  require @has_open_firm(target)
+  proved require @has_open_firm(target)
   claim @employment() == (old self).employment()
   claim Int(result) == old @firms.size and not @has_open_firm(target)
   claim only_moved(old self, self, (old self).firm(target).workplaces, result)
@@ -85,7 +90,8 @@ pub fn Economy.buy_out(edit self, target: FirmId) -> FirmId {
 
 // Moves some of a firm's workplaces, but not all, to a new, independent firm, and returns that.
 pub fn Economy.spin_off(edit self, firm: FirmId, ids: [WorkplaceId]) -> FirmId {
-  require @has_open_firm(firm) and 0 < ids.size < @firm(firm).workplaces.size
+  proved require @has_open_firm(firm) and 0 < ids.size < @firm(firm).workplaces.size
+  proved require @can_sell(firm, ids)
   claim @employment() == (old self).employment()
   claim Int(result) == old @firms.size and @has_open_firm(firm)
   claim only_moved(old self, self, ids, result)
@@ -98,12 +104,16 @@ pub fn Economy.spin_off(edit self, firm: FirmId, ids: [WorkplaceId]) -> FirmId {
 }
 
 fn Economy.absorb(edit self, buyer: FirmId, target: FirmId, deal: Deal) {
-  require @has_open_firm(buyer) and @has_open_firm(target)
+  proved require @has_open_firm(buyer) and @has_open_firm(target)
   proved require buyer != target
   claim @employment() == (old self).employment()
   claim only_moved(old self, self, (old self).firm(target).workplaces, buyer)
   claim is_linked(old self, self, deal, target, buyer)
   claim not @has_open_firm(target)
+  claim @firms[Int(buyer)].workplaces.size >= (old @firms)[Int(target)].workplaces.size
+  claim @firms.size == old @firms.size and every at, firm in old @firms {
+    at == Int(buyer) or at == Int(target) or identical(@firms[at], firm)
+  }
 
   @hand_over(@firm(target).workplaces, target, buyer, deal)
   @pass_on_subsidiaries(target, buyer)
@@ -112,8 +122,8 @@ fn Economy.absorb(edit self, buyer: FirmId, target: FirmId, deal: Deal) {
 
 // This is the only way for workplaces to change owners, so none does without a link.
 fn Economy.hand_over(edit self, ids: [WorkplaceId], from: FirmId, to: FirmId, deal: Deal) {
-  require @has_open_firm(from) and @has_open_firm(to)
-  proved require from != to
+  proved require @has_open_firm(from) and @has_open_firm(to)
+  proved require from != to and @can_sell(from, ids)
   claim @employment() == (old self).employment()
   claim only_moved(old self, self, ids, to)
   claim is_linked(old self, self, deal, from, to)
@@ -134,7 +144,7 @@ fn Economy.hand_over(edit self, ids: [WorkplaceId], from: FirmId, to: FirmId, de
 }
 
 fn Economy.move_workplace(edit self, id: WorkplaceId, from: FirmId, to: FirmId) {
-  require @has_open_workplace(id) and @workplace(id).owner == from and @has_open_firm(to)
+  proved require @has_open_workplace(id) and @workplace(id).owner == from and @has_open_firm(to)
 
   unlist(edit @firms[Int(from)].workplaces, edit @positions, id)
   @positions[Int(id)] = @firms[Int(to)].workplaces.size

@@ -138,7 +138,7 @@ pub fn Economy.found_firm(edit self, opening: Opening) -> FirmId {
 }
 
 pub fn Economy.open_workplace(edit self, owner: FirmId, opening: Opening) -> WorkplaceId {
-  require @has_open_firm(owner)
+  proved require @has_open_firm(owner)
   claim Int(result) == old @workplaces.size and @has_open_workplace(result)
   claim @has_open_firm(owner)
 
@@ -152,7 +152,7 @@ pub fn Economy.open_workplace(edit self, owner: FirmId, opening: Opening) -> Wor
 }
 
 pub fn Economy.resize(edit self, id: WorkplaceId, employees: Employees) {
-  require @has_open_workplace(id)
+  proved require @has_open_workplace(id)
 
   from = replace(edit @workplaces[Int(id)].employees, employees)
   if from != employees {
@@ -163,7 +163,7 @@ pub fn Economy.resize(edit self, id: WorkplaceId, employees: Employees) {
 // Closes one of a firm's workplaces. Returns false if it's the last, which only closes with the
 // firm.
 pub fn Economy.close_branch(edit self, id: WorkplaceId) -> Bool {
-  require @has_open_workplace(id)
+  proved require @has_open_workplace(id)
 
   if @firm(@workplace(id).owner).workplaces.size == 1 { return false }
   @close_workplace(id)
@@ -172,7 +172,7 @@ pub fn Economy.close_branch(edit self, id: WorkplaceId) -> Bool {
 
 // Closes a firm and all of its workplaces. Its subsidiaries pass to its parent, if it has one.
 pub fn Economy.close_firm(edit self, firm: FirmId) {
-  require @has_open_firm(firm)
+  proved require @has_open_firm(firm)
   claim spares_other_firms(old self, self, firm) and not @has_open_firm(firm)
 
   while @firm(firm).workplaces.last() is some(id) {
@@ -202,7 +202,7 @@ pub fn Economy.end_month(edit self, period: Period) {
 }
 
 fn Economy.review_industry(edit self, firm: FirmId, period: Period) {
-  require @has_open_firm(firm)
+  proved require @has_open_firm(firm)
   claim was_reviewed(old self, self, Int(firm), period)
 
   jobs = @jobs_at(@firm(firm).workplaces)
@@ -225,8 +225,8 @@ fn Economy.start_firm(edit self, jobs: [Jobs], predecessor: FirmId?) -> FirmId {
 }
 
 fn Economy.end_firm(edit self, firm: FirmId, successor: FirmId?) {
-  require @has_open_firm(firm) and @firm(firm).workplaces.is_empty()
-  require @ownership.subsidiaries(firm).is_empty()
+  proved require @has_open_firm(firm) and @firm(firm).workplaces.is_empty()
+  proved require @ownership.subsidiaries(firm).is_empty()
   claim spares_other_firms(old self, self, firm) and not @has_open_firm(firm)
 
   if @ownership.parent(firm) is not none { _ = @set_parent(firm, none) }
@@ -240,8 +240,8 @@ fn Economy.end_firm(edit self, firm: FirmId, successor: FirmId?) {
 
 // Returns false, and changes nothing, if that would make a loop.
 fn Economy.set_parent(edit self, firm: FirmId, parent: FirmId?) -> Bool {
-  require @has_open_firm(firm)
-  require if parent is some(owner) { @has_open_firm(owner) }
+  proved require @has_open_firm(firm)
+  proved require if parent is some(owner) { @has_open_firm(owner) }
 
   if not @ownership.set_parent(firm, parent) { return false }
   @events.push(:parent_changed(ParentChange { firm, parent }))
@@ -249,6 +249,7 @@ fn Economy.set_parent(edit self, firm: FirmId, parent: FirmId?) -> Bool {
 }
 
 fn Economy.pass_on_subsidiaries(edit self, firm: FirmId, heir: FirmId?) {
+  proved require if heir is some(owner) { @has_open_firm(owner) }
   claim identical(@firms, old @firms)
 
   while @ownership.subsidiaries(firm).last() is some(subsidiary) {
@@ -257,7 +258,7 @@ fn Economy.pass_on_subsidiaries(edit self, firm: FirmId, heir: FirmId?) {
 }
 
 fn Economy.close_workplace(edit self, id: WorkplaceId) {
-  require @has_open_workplace(id)
+  proved require @has_open_workplace(id)
 
   unlist(edit @firms[Int(@workplace(id).owner)].workplaces, edit @positions, id)
   @workplaces[Int(id)].closed = @month

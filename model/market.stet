@@ -228,7 +228,7 @@ fn Market.draw_buyer(edit self, economy: Economy, target: FirmId, buyers: Buyers
 
 // Up to half of a firm's workplaces leave, so one with a single workplace can't split.
 fn Market.spin_off(edit self, edit economy: Economy, firm: FirmId) {
-  require economy.has_open_firm(firm)
+  proved require economy.has_open_firm(firm)
   claim 2 * economy.firms[Int(firm)].workplaces.size
     >= (old economy).firms[Int(firm)].workplaces.size
 
@@ -239,6 +239,8 @@ fn Market.spin_off(edit self, edit economy: Economy, firm: FirmId) {
 }
 
 fn Market.open_branch(edit self, edit economy: Economy, beside: WorkplaceId) {
+  proved require economy.has_open_workplace(beside)
+
   workplace = economy.workplace(beside)
   is_from_anywhere = @rng.chance(@rates(workplace.industry).diversification)
   industry = if is_from_anywhere {

@@ -78,3 +78,25 @@ pub fn busy(seed: u64) -> Settings {
 
   Settings { seed, industries: [industry, industry, industry], main_industry_months: 3 }
 }
+
+// An industry whose sizes and growth reach the ends of their ranges too.
+pub data Extreme {
+  rates: Scenario,
+  firms: Rate,
+  max_employees: Rate,
+  mean_employees: Rate,
+  mean_new_employees: Rate,
+  growth: Rate,
+}
+
+pub fn Extreme.industry(self) -> Industry {
+  max_employees = [1, 2, 9, 1_000_000_000][Int(@max_employees)]
+  Industry {
+    ..@rates.settings().industries[0],
+    firms: Int(@firms),
+    max_employees,
+    mean_employees: 1.0 + chance(@mean_employees) * F64(max_employees - 1),
+    mean_new_employees: 1.0 + chance(@mean_new_employees) * F64(max_employees - 1),
+    growth: [0.0, -1.0, 0.3, 1.0][Int(@growth)],
+  }
+}

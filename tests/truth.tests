@@ -5,7 +5,7 @@ import /model/counts { Counts }
 import /model/history { Event, Site, Succession }
 import /model/settings { InvalidSetting, Settings }
 import /model/units { FirmId, IndustryId, WorkplaceId }
-import ./scenarios { Scenario }
+import ./scenarios { Extreme, Scenario }
 
 type ReplayedFirm {
   industry: IndustryId,
@@ -185,6 +185,14 @@ fn reports(settings: Settings) -> List<Report> {
 
 test "the history is complete and keeps the rules, at any rates" (scenario: Scenario) {
   check_run(scenario.settings(), 6)
+}
+
+test "the history is complete and keeps the rules, in unlike industries of any size" (
+  scenario: Scenario,
+  extremes: [Extreme; 3],
+) {
+  industries = extremes.map(extreme => extreme.industry())
+  check_run(Settings { ..scenario.settings(), industries }, 6)
 }
 
 test "the history is complete and keeps the rules, over five busy years" {

@@ -132,7 +132,8 @@ type Firm struct {
 	MainIndustry   IndustryID
 	Parent         FirmID
 	Workplaces     []WorkplaceID
-	Successors     []Succession
+	// Following these can lead back to this firm, as when it absorbs its own spin-off.
+	Successors []Succession
 }
 
 // Workplace is the truth about a workplace. Once it has closed, it keeps its last owner and staff.

@@ -142,3 +142,13 @@ test "a spin-off starts in its own industry, and the old firm waits for the peri
   economy.end_month(2)
   expect economy.firm(firm).main_industry.current == baking
 }
+
+test "a firm that absorbs its own offshoot is its successor's successor" {
+  var economy = Economy.new()
+  firm = economy.found_firm(opening(retail, 5))
+  branch = economy.open_workplace(firm, opening(retail, 2))
+  offshoot = economy.spin_off(firm, [branch])
+  expect economy.merge(firm, offshoot)
+  expect economy.firm(firm).successors.map(link => link.successor) == [offshoot]
+  expect economy.firm(offshoot).successors.map(link => link.successor) == [firm]
+}

@@ -12,6 +12,17 @@ SPEC.md is a short brief. These are the readings that were chosen, for the owner
 - **Which identities can the office see?** Firms' true identifiers, as it would company numbers, but
   only registration numbers for workplaces. It's never told of a firm's successor.
 - **Are the rates monthly or annual?** Monthly, and fixed for the whole run.
+- **Is a rate that of attempts, or of events that happen?** Of attempts. A firm with one workplace
+  can't split or close a branch, so at 1.3 workplaces a firm, spin-offs come at 22% of their rate and
+  branch closures at 41%. The alternative is to raise the chance for the firms that can.
+- **Should a growth of 0 keep employment level?** It doesn't, since a one-person workplace can only
+  grow and one at the maximum can only shrink. Over ten years at a volatility of 0.04, employment
+  rises by 7% if the mean staff is 6, and by 45% if it's 2. The alternatives are to let a workplace
+  shrink until it closes, or to scale each industry's growth to its setting.
+- **May the office's numbers give the truth away?** They can. Identifiers, registration numbers and
+  new addresses are issued in order, so a gap reveals a missing notice. With no address reuse, the
+  highest address gives almost exactly the true number of openings, even if half the notices are
+  lost. The alternative is to scramble them.
 
 ## Rules that must always hold
 1. Mergers and splits alone never change total employment.
@@ -31,7 +42,9 @@ SPEC.md is a short brief. These are the readings that were chosen, for the owner
 - Events are drawn for what was open when the month began. One falls through if its subject or buyer
   has since closed, if the buyer is the target or is owned by it, or if a parent would acquire its own
   subsidiary. So at high rates, or in a tiny industry, fewer happen than the rate suggests.
-- Births are in proportion to an industry's open firms, so one that dies out has no more births.
+- Births are in proportion to an industry's open firms, so it has none while it has no firms.
+- A diversifying branch is equally likely to be in any industry, however small, including its own.
+  A buyer from the whole economy is equally likely to be any firm.
 - A firm's chance of death or of a deal doesn't depend on its age or size.
 - A new firm has one workplace, unless a deal made it. It's independent, and starts in its largest
   industry with no months of leading carried over.
@@ -51,5 +64,6 @@ SPEC.md is a short brief. These are the readings that were chosen, for the owner
 - Each notice is delayed and garbled on its own, so a closure can arrive before its opening.
   Identifiers and addresses are never wrong. A duplicate repeats its original's industry and staff,
   but has its own delay, and may have another date. With one industry, nothing is miscoded.
-- Identifiers and registration numbers are issued in order, so a gap can reveal a missing notice.
+- A noisy staff figure is rounded, and is at least 1, so strong noise overstates the smallest
+  workplaces on average.
 - A seed repeats its run with the same build. Another version of this library or of Stet may differ.

@@ -24,12 +24,14 @@ type Industry struct {
 	MeanNewEmployees float64
 	// No workplace of this industry grows beyond this, which is at most 1,000,000,000.
 	MaxEmployees int64
-	// A workplace's mean relative growth in a month, from -1 to 1.
+	// A workplace's mean relative growth in a month, from -1 to 1. Staff stays from 1 to
+	// MaxEmployees, so the smallest workplaces grow faster than this, and the largest slower.
 	Growth float64
 	// The standard deviation of the logarithm of that growth, from 0 to 1.
 	Volatility float64
 
 	// These rates are per firm, by its main industry. In a takeover, that firm is the target.
+	// A spin-off falls through for a firm with one workplace, and so does a branch closure.
 	Birth, Death, Merger, Acquisition, Buyout, SpinOff float64
 	// These rates are per workplace, by its own industry.
 	BranchOpening, BranchClosure float64

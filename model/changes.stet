@@ -146,11 +146,16 @@ pub spec fn is_later_in_month(was: Economy, now: Economy) -> Bool {
 }
 
 // One month has passed. Each older firm that's still open has had one review, on the workplaces
-// that it ended the month with, and a new firm has no more than that month on its record.
+// that it ended the month with, and a new firm has no more than that month's leader on its record.
 pub spec fn has_had_one_review(was: Economy, now: Economy, period: Int) -> Bool {
   was.firms.size <= now.firms.size and every at, firm in now.firms {
     if at >= was.firms.size {
-      firm.main_industry.leaders.size == if firm.ended is none { 1 } else { 0 }
+      leaders = firm.main_industry.leaders
+      leaders.size == (if firm.ended is none { 1 } else { 0 }) and every leader in leaders {
+        every industry: IndustryId {
+          (leader == industry) == main_industry.leads(jobs_of(now, at), industry)
+        }
+      }
     } else if firm.ended is none {
       main_industry.follows(
         was.firms[at].main_industry,

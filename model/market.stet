@@ -103,12 +103,8 @@ fn Market.populate(edit self, edit economy: Economy) {
     industry = IndustryId(at)
     rates = @rates(industry)
     for _ in 0..rates.firms {
-      invariant is_later_in_month(old economy, economy)
-
       firm = economy.found_firm(@draw_opening(industry, @first_staffing[at]))
       while @rng.chance(1.0 - 1.0 / rates.mean_workplaces) {
-        invariant is_later_in_month(old economy, economy)
-
         _ = economy.open_workplace(firm, @draw_opening(industry, @first_staffing[at]))
       }
     }

@@ -15,10 +15,6 @@ SPEC.md is a short brief. These are the readings that were chosen, for the owner
 - **Is a rate that of attempts, or of events that happen?** Of attempts. A firm with one workplace
   can't split or close a branch, so at 1.3 workplaces a firm, spin-offs come at 22% of their rate and
   branch closures at 41%. The alternative is to raise the chance for the firms that can.
-- **Should a growth of 0 keep employment level?** It doesn't, since a one-person workplace can only
-  grow and one at the maximum can only shrink. Over ten years at a volatility of 0.04, employment
-  rises by 7% if the mean staff is 6, and by 45% if it's 2. The alternatives are to let a workplace
-  shrink until it closes, or to scale each industry's growth to its setting.
 - **May the office's numbers give the truth away?** They can. Identifiers, registration numbers and
   new addresses are issued in order, so a gap reveals a missing notice. With no address reuse, the
   highest address gives almost exactly the true number of openings, even if half the notices are
@@ -35,6 +31,8 @@ SPEC.md is a short brief. These are the readings that were chosen, for the owner
    notice can be traced to what really happened. A link is never lost or altered.
 7. The same seed and settings give the same run, and the reporting settings never change the true
    economy.
+8. An industry's employment grows on average as its `Growth` says, so far as its workplaces' limits
+   allow, and no workplace ever leaves those limits: 1 employee, and its industry's maximum.
 
 ## Other rules
 - In a month, workplaces grow first. Then the other events happen in a random order, and last, main
@@ -55,8 +53,9 @@ SPEC.md is a short brief. These are the readings that were chosen, for the owner
 - The sizes of starting firms, and the staff that a workplace opens with, are drawn from geometric
   distributions. Staff is capped at its industry's maximum and still has the mean that was set, so
   the nearer that is to the maximum, the more workplaces open at the maximum.
-- A workplace never changes its industry or address. It has from 1 employee to its industry's
-  maximum, so mean growth is higher than the setting for the smallest and lower for the largest.
+- A workplace never changes its industry or address.
+- What the limits on staff add or take away is shared among the industry's workplaces that have room,
+  in proportion to their staff.
 - An address can be reused from the month after it's vacated. Open workplaces never share one.
 - The starting firms have events and notices in month 0, but don't count as births or openings.
 - The office learns of growth only from a workplace's later notices. Employment returns are filed by

@@ -24,10 +24,14 @@ type Industry struct {
 	MeanNewEmployees float64
 	// No workplace of this industry grows beyond this, which is at most 1,000,000,000.
 	MaxEmployees int64
-	// A workplace's mean relative growth in a month, from -1 to 1. Staff stays from 1 to
-	// MaxEmployees, so the smallest workplaces grow faster than this, and the largest slower.
+	// On average, a month's growth multiplies the total staff of this industry's open workplaces by
+	// 1 + Growth, where Growth is from -1 to 1. Openings and closures come on top.
+	//
+	// Each workplace keeps from 1 to MaxEmployees, and the industry's others make up for what that
+	// adds or takes away. If they can't, all end the month at that limit, and nothing is carried
+	// over. So an industry drifts from its Growth if its whole staff is often near a limit.
 	Growth float64
-	// The standard deviation of the logarithm of that growth, from 0 to 1.
+	// The standard deviation of the logarithm of one workplace's growth in a month, from 0 to 1.
 	Volatility float64
 
 	// These rates are per firm, by its main industry. In a takeover, that firm is the target.

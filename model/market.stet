@@ -5,6 +5,7 @@ import ./economy {
   Economy, Opening, changes_only_owners, has_had_one_review, is_later_in_month, keeps_identities,
   keeps_links, tells_changes,
 }
+import ./growth
 import ./history { Event }
 import ./main_industry { Period }
 import ./settings { Industry, Settings }
@@ -125,21 +126,24 @@ fn Market.draw_address(edit self, industry: IndustryId) -> Address {
   @next_address - 1
 }
 
-// By the model's rules, an open workplace has from 1 employee to its industry's maximum.
 fn Market.grow(edit self, edit economy: Economy) {
   claim is_later_in_month(old economy, economy)
 
-  for at in 0..economy.workplaces.size {
-    workplace = economy.workplaces[at]
-    if workplace.closed is not none { continue }
-    Industry { growth, volatility, max_employees, .. } = @rates(workplace.industry)
-
-    // The shock's mean is 1. Rounding at random keeps the mean too, and lets a small shop grow.
-    shock = (volatility * @rng.normal() - volatility * volatility / 2.0).exp()
-    exact = F64(workplace.employees) * (1.0 + growth) * shock
-    staff = exact.floor() + if @rng.chance(exact - exact.floor()) { 1.0 } else { 0.0 }
-    economy.resize(WorkplaceId(at), staff.to_int_clamped(1, max_employees))
+  for industry, ids in @open_by_industry(economy) {
+    staff = ids.map(id => economy.workplace(id).employees)
+    for at, employees in growth.next_staff(staff, @industries[industry], edit @rng) {
+      economy.resize(ids[at], employees)
+    }
   }
+}
+
+fn Market.open_by_industry(self, economy: Economy) -> List<List<WorkplaceId>> {
+  var open = @industries.map(_ => List<WorkplaceId>())
+  for at, workplace in economy.workplaces {
+    if workplace.closed is none { open[Int(workplace.industry)].push(WorkplaceId(at)) }
+  }
+
+  open
 }
 
 fn Market.buyers(self, economy: Economy) -> Buyers {

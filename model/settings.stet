@@ -12,8 +12,9 @@ pub data Industry {
   mean_new_employees: F64 = 1.0,
   // No workplace of this industry grows beyond this.
   max_employees: Int,
-  // A workplace's mean relative growth in a month, and the standard deviation of its logarithm.
+  // The mean relative growth in a month of the total staff of this industry's open workplaces.
   growth: F64 = 0.0,
+  // The standard deviation of the logarithm of one workplace's growth.
   volatility: F64 = 0.0,
 
   // These rates are per firm, by its main industry. In a takeover, that firm is the target.

@@ -75,3 +75,12 @@ test "each industry grows as it's set to, as far as its limits allow, whatever i
     }
   }
 }
+
+test "growth that was out of reach isn't carried over to a later month" {
+  full = Industry { firms: 10, mean_employees: 50.0, max_employees: 50, growth: 0.02, birth: 1.0 }
+  var simulation = Simulation.new(Settings { seed: 1, industries: [full], main_industry_months: 1 })
+  hires = List.filled_by(3, _ => net_hires(simulation.next_month().truth.events, 0))
+
+  // Month 1's ten one-person births make room, and month 2 adds 2% of 510.
+  expect hires[1] == 0 and hires[2] is 10 | 11
+}

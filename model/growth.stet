@@ -1,0 +1,52 @@
+// Draws a month's growth for the open workplaces of one industry.
+
+import random { Rng }
+import ./settings { Industry }
+import ./units { Employees }
+
+// Returns each workplace's staff after the month's growth, in the same order.
+pub fn next_staff(staff: [Employees], rates: Industry, edit rng: Rng) -> List<Int> {
+  var sizes = staff.map(employees => draw_size(employees, rates, edit rng))
+  fit(edit sizes, rates.max_employees, edit rng)
+  sizes
+}
+
+// Returns the staff that a workplace would have if it had no limits.
+fn draw_size(employees: Employees, rates: Industry, edit rng: Rng) -> Int {
+  Industry { growth, volatility, .. } = rates
+
+  // The shock's mean is 1. Rounding at random keeps the mean too, and lets a small shop grow.
+  shock = (volatility * rng.normal() - volatility * volatility / 2.0).exp()
+  exact = F64(employees) * (1.0 + growth) * shock
+  whole = exact.to_int() else panic("a month's growth fits in an Int")
+  whole + if rng.chance(exact - F64(whole)) { 1 } else { 0 }
+}
+
+// Brings each size within 1 to `most`, and keeps their total as far as those limits allow.
+fn fit(edit sizes: List<Int>, most: Employees, edit rng: Rng) {
+  total = sizes.sum()
+
+  // A share can take a workplace past the limit in its turn, and then it has none in later rounds.
+  loop {
+    for edit size in sizes { size = size.clamp(1, most) }
+    missing = total - sizes.sum()
+    limit = if missing > 0 { most } else { 1 }
+    if missing == 0 or sizes.all(size => size == limit) { return }
+    share_out(edit sizes, missing, limit, edit rng)
+  }
+}
+
+// Adds `amount`, which may be negative, to the sizes that aren't at `limit`, in proportion to each.
+fn share_out(edit sizes: List<Int>, amount: Int, limit: Int, edit rng: Rng) {
+  whole = sizes.sum(size => if size == limit { 0 } else { size })
+
+  // Each share's fraction passes to the next. The random start makes every share right on average,
+  // wherever it comes in the list.
+  var carry = i128(rng.below(whole))
+  for edit size in sizes {
+    if size == limit { continue }
+    due = i128(amount.abs()) * size + carry
+    size += amount.sign() * Int(due / whole)
+    carry = due % whole
+  }
+}

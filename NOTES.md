@@ -15,10 +15,6 @@ SPEC.md is a short brief. These are the readings that were chosen, for the owner
 - **Is a rate that of attempts, or of events that happen?** Of attempts. A firm with one workplace
   can't split or close a branch, so at 1.3 workplaces a firm, spin-offs come at 22% of their rate and
   branch closures at 41%. The alternative is to raise the chance for the firms that can.
-- **May the office's numbers give the truth away?** They can. Identifiers, registration numbers and
-  new addresses are issued in order, so a gap reveals a missing notice. With no address reuse, the
-  highest address gives almost exactly the true number of openings, even if half the notices are
-  lost. The alternative is to scramble them.
 
 ## Rules that must always hold
 1. Mergers and splits alone never change total employment.
@@ -33,6 +29,7 @@ SPEC.md is a short brief. These are the readings that were chosen, for the owner
    economy.
 8. An industry's employment grows on average as its `Growth` says, so far as its workplaces' limits
    allow, and no workplace ever leaves those limits: 1 employee, and its industry's maximum.
+9. No two open workplaces ever share an address.
 
 ## Other rules
 - In a month, workplaces grow first. Then the other events happen in a random order, and last, main
@@ -56,7 +53,7 @@ SPEC.md is a short brief. These are the readings that were chosen, for the owner
 - A workplace never changes its industry or address.
 - What the limits on staff add or take away is shared among the industry's workplaces that have room,
   in proportion to their staff.
-- An address can be reused from the month after it's vacated. Open workplaces never share one.
+- An address can be reused from the month after it's vacated.
 - The starting firms have events and notices in month 0, but don't count as births or openings.
 - The office learns of growth only from a workplace's later notices. Employment returns are filed by
   all open workplaces together, in each month that's a multiple of `ReturnMonths`.

@@ -1,7 +1,7 @@
 package firmsim
 
 // RegistrationID is the number by which the office knows a workplace. One workplace may have several
-// in turn, and a number is never reused.
+// in turn, and a number is never reused. They count up from 0, so a gap reveals a missing notice.
 type RegistrationID int64
 
 // Kind is what a notice says. No kind tells why a firm started or ended.

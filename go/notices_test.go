@@ -74,9 +74,10 @@ func TestAShopThatChangesOwnersLooksLikeAClosureAndAnOpening(t *testing.T) {
 	expectEqual(t, must(simulation.Registration(2)), Registration{0, 2, None, None})
 
 	// The closure is lost, and the opening arrives twice, a month late and with the wrong date.
+	address := must(simulation.Workplace(0)).Address
 	expectEqual(t, len(reports[1].Notices), 0)
 	expectEqual(t, reports[1].Truth.Lost, []Notice{
-		{WorkplaceDeregistered, 1, 0, None, 0, 0, 0, 1},
+		{WorkplaceDeregistered, 1, 0, None, 0, 0, address, 1},
 		{FirmDeregistered, 1, 0, None, None, 0, None, None},
 	})
 	copies := map[Source]Notice{}
@@ -85,7 +86,7 @@ func TestAShopThatChangesOwnersLooksLikeAClosureAndAnOpening(t *testing.T) {
 			copies[reports[2].Truth.Sources[i]] = notice
 		}
 	}
-	accurate := Notice{WorkplaceRegistered, 1, 1, None, 1, 0, 0, 1}
+	accurate := Notice{WorkplaceRegistered, 1, 1, None, 1, 0, address, 1}
 	misdated := accurate
 	misdated.Dated = 2
 	expectEqual(t, copies, map[Source]Notice{{accurate, false}: misdated, {accurate, true}: misdated})

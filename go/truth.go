@@ -1,6 +1,7 @@
 package firmsim
 
-// Each kind of identifier counts up from 0, and is never reused.
+// Each kind of identifier counts up from 0, and is never reused. So a gap among those that the
+// office has heard of reveals a missing notice.
 type (
 	FirmID      int64
 	WorkplaceID int64
@@ -10,6 +11,8 @@ type (
 type IndustryID int64
 
 // Address is where a workplace stands. Unlike an identifier, it can pass to a later tenant.
+// A new one is drawn at random from 0 to 2^53 - 1, so a float64 holds it exactly, and it's never one
+// that the run has had. No two open workplaces share one.
 type Address int64
 
 // Month is the number of months since the simulation began.

@@ -10,7 +10,7 @@ import ./history { Event }
 import ./main_industry { Period }
 import ./settings { Industry, Settings }
 import ./staffing { Staffing }
-import ./units { Address, Employees, FirmId, IndustryId, WorkplaceId }
+import ./units { Address, Employees, FirmId, IndustryId, WorkplaceId, address_count }
 
 pub type Market {
   industries: List<Industry>,
@@ -19,7 +19,8 @@ pub type Market {
   new_staffing: List<Staffing>,
   pub readonly period: Period,
   rng: Rng,
-  next_address: Address = 0,
+  // Every address that the run has had.
+  addresses: Set<Address> = Set(),
   // Each industry's vacant addresses, with the latest last.
   vacancies: List<List<Address>>,
 }
@@ -122,8 +123,11 @@ fn Market.draw_address(edit self, industry: IndustryId) -> Address {
     if @vacancies[Int(industry)].pop() is some(vacant) { return vacant }
   }
 
-  @next_address += 1
-  @next_address - 1
+  // Any order among new addresses would tell the office how many workplaces have really opened.
+  loop {
+    address = Address(@rng.below(address_count))
+    if @addresses.add(address) { return address }
+  }
 }
 
 fn Market.grow(edit self, edit economy: Economy) {

@@ -44,6 +44,10 @@ fn in_industry(sites: [Site], industry: Int) -> List<Site> {
   sites.filter(site => Int(site.industry) == industry)
 }
 
+fn starting_addresses(industries: [Industry]) -> Set<Address> {
+  Set.of(opened(run(industries, 0).1).map(site => site.address))
+}
+
 fn mean_staff(sites: [Site]) -> F64 { F64(sites.sum(site => site.employees)) / F64(sites.size) }
 
 // Returns an economy that has had its month 0, with firms of one shape. The shape gives each
@@ -322,15 +326,25 @@ test "a new workplace takes the address that its industry vacated last, before t
   industry = each(0, 1)
   (_, first) = run([rates, rates], 1)
   (_, second) = run([rates, rates], 2)
-  expect opened(first).all(site => Int(site.address) >= 40)
+  starting = starting_addresses([rates, rates])
+  expect opened(first).all(site => not starting.has(site.address))
   expect in_industry(opened(second), industry).map(site => site.address)
     == in_industry(closed(first), industry).map(site => site.address).reversed()
 }
 
+test "a new address is drawn again if the run has had it" {
+  settings = Settings { seed: 0, industries: [chains], main_industry_months: 3 }
+  var market = Market.new(settings, random.new(5))
+  first = market.draw_address(IndustryId(0))
+  market.rng = random.new(5)
+  expect market.draw_address(IndustryId(0)) != first
+}
+
 test "addresses are reused at their industry's rate" {
   rates = Industry { firms: 2000, max_employees: 1, birth: 1.0, death: 1.0 }
-  (_, events) = run([rates, Industry { ..rates, address_reuse: 0.3 }], 2)
-  reused = opened(events).filter(site => Int(site.address) < 4000)
+  industries = [rates, Industry { ..rates, address_reuse: 0.3 }]
+  starting = starting_addresses(industries)
+  reused = opened(run(industries, 2).1).filter(site => starting.has(site.address))
   expect in_industry(reused, 0).is_empty() and is_about(reused.size, 600.0)
 }
 

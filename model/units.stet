@@ -21,3 +21,6 @@ pub type Employees = Int where 1 <= it <= most_employees
 
 // A place where a workplace stands. Unlike an identifier, it can pass to a later tenant.
 pub type Address = distinct Int
+
+// Addresses are from 0 to just below this, so that a 64-bit float holds any of them exactly.
+pub const address_count = 1 << 53

@@ -1,20 +1,7 @@
 # Notes
 
 ## Open questions
-SPEC.md is a short brief. These are the readings that were chosen, for the owner to confirm.
-
-- **Does a tie count as leading?** No. An industry leads only if it has more of the firm's employees
-  than any other, so a tied month starts the count again. The months have to be consecutive.
-- **Whose employment decides a main industry?** That of the firm's own workplaces, and not its
-  subsidiaries'.
-- **What is a takeover?** Any of three deals: a merger (the buyer absorbs the target), an
-  acquisition (the target lives on as a subsidiary) or a buyout (a new firm replaces the old one).
-- **Which identities can the office see?** Firms' true identifiers, as it would company numbers, but
-  only registration numbers for workplaces. It's never told of a firm's successor.
-- **Are the rates monthly or annual?** Monthly, and fixed for the whole run.
-- **Is a rate that of attempts, or of events that happen?** Of attempts. A firm with one workplace
-  can't split or close a branch, so at 1.3 workplaces a firm, spin-offs come at 22% of their rate and
-  branch closures at 41%. The alternative is to raise the chance for the firms that can.
+None.
 
 ## Rules that must always hold
 1. Mergers and splits alone never change total employment.
@@ -32,6 +19,12 @@ SPEC.md is a short brief. These are the readings that were chosen, for the owner
 9. No two open workplaces ever share an address.
 
 ## Other rules
+- An industry leads only if it has more of the firm's employees than any other, so a tied month
+  starts the count again. The months have to be consecutive.
+- A firm's own workplaces decide its main industry, and its subsidiaries' don't.
+- A takeover is any of three deals: a merger, an acquisition or a buyout.
+- The office sees firms' true identifiers, as it would company numbers, but only registration numbers
+  for workplaces. It's never told of a firm's successor.
 - In a month, workplaces grow first. Then the other events happen in a random order, and last, main
   industries are reviewed.
 - Events are drawn for what was open when the month began. One falls through if its subject or buyer

@@ -14,7 +14,8 @@ type Settings struct {
 	MemoryLimit uint64
 }
 
-// Industry has one industry's sizes and rates. Every rate is a chance per month, from 0 to 1.
+// Industry has one industry's sizes and rates. Every rate is a chance per month, from 0 to 1, among
+// those that it can happen to.
 type Industry struct {
 	// The number of firms in month 0.
 	Firms int64
@@ -35,10 +36,15 @@ type Industry struct {
 	Volatility float64
 
 	// These rates are per firm, by its main industry. In a takeover, that firm is the target.
-	// A spin-off falls through for a firm with one workplace, and so does a branch closure.
-	Birth, Death, Merger, Acquisition, Buyout, SpinOff float64
-	// These rates are per workplace, by its own industry.
-	BranchOpening, BranchClosure float64
+	Birth, Death, Merger, Acquisition, Buyout float64
+	// This is per firm with two or more workplaces, by its main industry. If your rate was measured
+	// over all firms, divide it by the share of firms that have two or more.
+	SpinOff float64
+	// This is per workplace, by its own industry.
+	BranchOpening float64
+	// This is per workplace of a firm with two or more, by the workplace's own industry. If your rate
+	// was measured over all workplaces, divide it by the share of workplaces that are in such firms.
+	BranchClosure float64
 
 	// The chance that a buyer, or a new branch's industry, is drawn from the whole economy.
 	Diversification float64

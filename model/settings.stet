@@ -23,11 +23,11 @@ pub data Industry {
   merger: F64 = 0.0,
   acquisition: F64 = 0.0,
   buyout: F64 = 0.0,
-  spin_off: F64 = 0.0,
+  spin_off: F64 = 0.0,  // Only firms with two or more workplaces count.
 
   // These rates are per workplace, by its own industry.
   branch_opening: F64 = 0.0,
-  branch_closure: F64 = 0.0,
+  branch_closure: F64 = 0.0,  // Only the workplaces of firms with two or more count.
 
   // The chance that a buyer, or a new branch's industry, is drawn from the whole economy.
   diversification: F64 = 0.0,

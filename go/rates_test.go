@@ -1,0 +1,35 @@
+package firmsim
+
+import "testing"
+
+func TestARateIsAChanceAmongThoseItCanHappenTo(t *testing.T) {
+	industry := shops(1, 1, 0, 0)
+	industry.MeanWorkplaces, industry.SpinOff, industry.BranchClosure = 1.3, 0.01, 0.01
+	var firms, workplaces, spinOffs, closures float64
+	sizes := map[FirmID]float64{}
+	watch(economyOf(industry), 24, func(report Report) {
+		for _, size := range sizes {
+			if size >= 2 {
+				firms++
+				workplaces += size
+			}
+		}
+		for _, event := range report.Truth.Events {
+			switch e := event.(type) {
+			case WorkplaceOpened:
+				sizes[e.Owner]++
+			case WorkplaceClosed:
+				sizes[e.Owner]--
+				closures++
+			case WorkplaceMoved:
+				sizes[e.FromOwner]--
+				sizes[e.Owner]++
+			case Succession:
+				expectEqual(t, e.Deal, SpinOff)
+				spinOffs++
+			}
+		}
+	})
+	expectBetween(t, "the rate of spin-offs", spinOffs/firms, 0.009, 0.011)
+	expectBetween(t, "the rate of branch closures", closures/workplaces, 0.009, 0.011)
+}

@@ -6,7 +6,7 @@ import ./model/economy {
   Economy, Workplace, has_had_one_review, keeps_identities, keeps_links, tells_changes,
 }
 import ./model/history { Event, Succession }
-import ./model/market { Market }
+import ./model/market { Market, is_within_limits }
 import ./model/settings { InvalidSetting, Reporting, Settings }
 import ./model/units { FirmId, IndustryId, Month, RegistrationId, WorkplaceId }
 import ./office/notices { Notice }
@@ -16,6 +16,7 @@ import ./office/register { Registration, keeps_numbers }
 
 pub type Simulation { industry_count: Size, economy: Economy, market: Market, office: Office }
   claim @economy.has_no_empty_firm()
+  claim is_within_limits(@economy, @market.industries)
   // Every event has been reported.
   claim @economy.events.is_empty()
   // A workplace is left with no number in use only if it has really closed.
@@ -28,6 +29,7 @@ pub type Simulation { industry_count: Size, economy: Economy, market: Market, of
   claim every method {
     @market.period == old @market.period and @industry_count == old @industry_count
   }
+  claim every method { identical(@market.industries, old @market.industries) }
   claim every method { keeps_numbers(old @office.register, @office.register) }
 
 // The notices are what the office received in this month.
@@ -55,6 +57,7 @@ pub data FirmRecord {
 
 export fn Simulation.new(settings: Settings) -> Simulation fails InvalidSetting uses nothing {
   claim if succeeds { result.market.period == settings.main_industry_months }
+  claim if succeeds { identical(result.market.industries, settings.industries) }
   claim if succeeds { result.industry_count == settings.industries.size }
 
   settings.validate()

@@ -70,6 +70,13 @@ pub spec fn changes_only_owners(was: Economy, now: Economy) -> Bool {
   }
 }
 
+// This one workplace has opened, and no other has changed.
+spec fn only_opened(was: Economy, now: Economy, owner: FirmId, opening: Opening) -> Bool {
+  Opening { industry, address, employees } = opening
+  now.workplaces
+    == was.workplaces + [Workplace { owner, industry, address, employees, opened: was.month }]
+}
+
 // If a workplace has changed owners, the old one has gained a link to the new one.
 spec fn links_every_move(was: Economy, now: Economy) -> Bool {
   every at, workplace in was.workplaces {

@@ -128,6 +128,7 @@ pub fn Economy.take_events(edit self) -> List<Event> { replace(edit @events, [])
 // Founds a firm with its first workplace.
 pub fn Economy.found_firm(edit self, opening: Opening) -> FirmId {
   claim Int(result) == old @firms.size and @has_open_firm(result)
+  claim only_opened(old self, self, result, opening)
 
   firm = @start_firm(
     [Jobs { industry: opening.industry, employees: opening.employees }],
@@ -141,6 +142,7 @@ pub fn Economy.open_workplace(edit self, owner: FirmId, opening: Opening) -> Wor
   proved require @has_open_firm(owner)
   claim Int(result) == old @workplaces.size and @has_open_workplace(result)
   claim @has_open_firm(owner)
+  claim only_opened(old self, self, owner, opening)
 
   Opening { industry, address, employees } = opening
   id = WorkplaceId(@workplaces.size)

@@ -6,6 +6,8 @@ import ./units { Employees }
 
 // Returns each workplace's staff after the month's growth, in the same order.
 pub fn next_staff(staff: [Employees], rates: Industry, edit rng: Rng) -> List<Int> {
+  claim result.size == staff.size and every size in result { 1 <= size <= rates.max_employees }
+
   var sizes = staff.map(employees => draw_size(employees, rates, edit rng))
   fit(edit sizes, rates.max_employees, edit rng)
   sizes
@@ -24,14 +26,27 @@ fn draw_size(employees: Employees, rates: Industry, edit rng: Rng) -> Int {
 
 // Brings each size within 1 to `most`, and keeps their total as far as those limits allow.
 fn fit(edit sizes: List<Int>, most: Employees, edit rng: Rng) {
+  claim sizes.size == old sizes.size and every size in sizes { 1 <= size <= most }
+  claim sizes.sum() == max(sizes.size, min((old sizes).sum(), sizes.size * most))
+  claim if (old sizes).all(size => 1 <= size <= most) { sizes == old sizes }
+
   total = sizes.sum()
 
   // A share can take a workplace past the limit in its turn, and then it has none in later rounds.
   loop {
+    invariant if (old sizes).all(size => 1 <= size <= most) { sizes == old sizes }
+
     for edit size in sizes { size = size.clamp(1, most) }
+    proof sum_bounds(sizes, size => size, 1, most)
     missing = total - sizes.sum()
+    if missing == 0 { return }
+
     limit = if missing > 0 { most } else { 1 }
-    if missing == 0 or sizes.all(size => size == limit) { return }
+    if sizes.all(size => size == limit) {
+      proof sum_bounds(sizes, size => size, limit, limit)
+      return
+    }
+
     share_out(edit sizes, missing, limit, edit rng)
   }
 }

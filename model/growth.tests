@@ -34,3 +34,9 @@ test "an industry's only workplace can leave either limit" {
   months = List.filled_by(100, _ => next_staff([employees], rates, edit rng))
   expect months.any(staff => staff[0] != employees)
 }
+
+// The claims on `fit` cover the calls that return. This checks that they do.
+test "any sizes can be fitted" (sizes: List<u32>, most: Employees, seed: Int) {
+  total = sizes.sum(size => Int(size)).clamp(sizes.size, sizes.size * most)
+  expect fitted(sizes.map(size => Int(size)), most, seed).sum() == total
+}

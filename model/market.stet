@@ -13,7 +13,7 @@ import ./staffing { Staffing }
 import ./units { Address, Employees, FirmId, IndustryId, WorkplaceId, address_count }
 
 pub type Market {
-  industries: List<Industry>,
+  pub readonly industries: List<Industry>,
   // How each industry staffs the workplaces of month 0, and those that open later.
   first_staffing: List<Staffing>,
   new_staffing: List<Staffing>,
@@ -23,6 +23,25 @@ pub type Market {
   addresses: Set<Address> = Set(),
   // Each industry's vacant addresses, with the latest last.
   vacancies: List<List<Address>>,
+}
+  claim @first_staffing.size == @industries.size and @new_staffing.size == @industries.size
+  claim every at, rates in @industries {
+    @first_staffing[at].most == rates.max_employees
+      and @new_staffing[at].most == rates.max_employees
+  }
+  claim every method { identical(@industries, old @industries) }
+
+spec fn allows(industries: [Industry], industry: IndustryId, employees: Int) -> Bool {
+  0 <= Int(industry) < industries.size and 1 <= employees <= industries[Int(industry)].max_employees
+}
+
+// Every workplace has from 1 employee to its own industry's maximum.
+pub spec fn is_within_limits(economy: Economy, industries: [Industry]) -> Bool {
+  every each in economy.workplaces { allows(industries, each.industry, each.employees) }
+}
+
+spec fn keeps_limits(was: Economy, now: Economy, industries: [Industry]) -> Bool {
+  not is_within_limits(was, industries) or is_within_limits(now, industries)
 }
 
 type Action =
@@ -61,6 +80,7 @@ pub fn Market.run_month(edit self, edit economy: Economy) -> List<Event> {
   claim keeps_identities(old economy, economy) and keeps_links(old economy, economy)
   claim if (old economy).has_no_empty_firm() { economy.has_no_empty_firm() }
   claim has_had_one_review(old economy, economy, @period) and @period == old @period
+  claim keeps_limits(old economy, economy, @industries)
   claim economy.month == old economy.month + 1
   claim tells_changes(old economy, economy, result)
 
@@ -98,15 +118,23 @@ fn Market.rates(self, industry: IndustryId) -> Industry { @industries[Int(indust
 
 fn Market.populate(edit self, edit economy: Economy) {
   claim is_later_in_month(old economy, economy)
+  claim keeps_limits(old economy, economy, @industries)
 
   for at in 0..@industries.size {
     invariant is_later_in_month(old economy, economy)
+    invariant keeps_limits(old economy, economy, @industries)
 
     industry = IndustryId(at)
     rates = @rates(industry)
     for _ in 0..rates.firms {
+      invariant is_later_in_month(old economy, economy)
+      invariant keeps_limits(old economy, economy, @industries)
+
       firm = economy.found_firm(@draw_opening(industry, @first_staffing[at]))
       while @rng.chance(1.0 - 1.0 / rates.mean_workplaces) {
+        invariant is_later_in_month(old economy, economy)
+        invariant keeps_limits(old economy, economy, @industries)
+
         _ = economy.open_workplace(firm, @draw_opening(industry, @first_staffing[at]))
       }
     }
@@ -114,6 +142,8 @@ fn Market.populate(edit self, edit economy: Economy) {
 }
 
 fn Market.draw_opening(edit self, industry: IndustryId, staff: Staffing) -> Opening {
+  claim result.industry == industry and result.employees <= staff.most
+
   employees = staff.draw(edit @rng)
   Opening { industry, address: @draw_address(industry), employees }
 }
@@ -132,16 +162,27 @@ fn Market.draw_address(edit self, industry: IndustryId) -> Address {
 
 fn Market.grow(edit self, edit economy: Economy) {
   claim is_later_in_month(old economy, economy)
+  claim keeps_limits(old economy, economy, @industries)
 
   for industry, ids in @open_by_industry(economy) {
+    invariant keeps_limits(old economy, economy, @industries)
+
     staff = ids.map(id => economy.workplace(id).employees)
     for at, employees in growth.next_staff(staff, @industries[industry], edit @rng) {
+      invariant keeps_limits(old economy, economy, @industries)
+
       economy.resize(ids[at], employees)
     }
   }
 }
 
 fn Market.open_by_industry(self, economy: Economy) -> List<List<WorkplaceId>> {
+  claim result.size == @industries.size and every industry, ids in result {
+    every id in ids {
+      economy.has_open_workplace(id) and Int(economy.workplaces[Int(id)].industry) == industry
+    }
+  }
+
   var open = @industries.map(_ => List<WorkplaceId>())
   for at, workplace in economy.workplaces {
     if workplace.closed is none { open[Int(workplace.industry)].push(WorkplaceId(at)) }
@@ -188,6 +229,7 @@ fn Market.draw_actions(edit self, economy: Economy, firms: [FirmId]) -> List<Act
 // it.
 fn Market.carry_out(edit self, edit economy: Economy, action: Action, buyers: Buyers) {
   claim is_later_in_month(old economy, economy)
+  claim keeps_limits(old economy, economy, @industries)
   claim if action is :merger(_) | :acquisition(_) | :buyout(_) | :spin_off(_) {
     economy.employment() == (old economy).employment() and changes_only_owners(old economy, economy)
   }

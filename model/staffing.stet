@@ -5,7 +5,7 @@ import ./units { Employees }
 
 // A workplace hires one person after another, until it stops by chance or has the most that it may.
 // That's a geometric distribution with a cap, so unless the cap is near the mean, most are small.
-pub type Staffing { stop_chance: F64, most: Employees }
+pub type Staffing { stop_chance: F64, pub readonly most: Employees }
 
 // The mean has to be from 1 to `most`.
 pub fn Staffing.new(mean: F64, most: Employees) -> Staffing {

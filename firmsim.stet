@@ -6,7 +6,7 @@ import ./model/economy {
   Economy, Workplace, has_had_one_review, keeps_identities, keeps_links, tells_changes,
 }
 import ./model/history { Event, Succession }
-import ./model/market { Market, is_within_limits }
+import ./model/market { Market, has_no_shared_address, is_housed, is_within_limits }
 import ./model/settings { InvalidSetting, Reporting, Settings }
 import ./model/units { FirmId, IndustryId, Month, RegistrationId, WorkplaceId }
 import ./office/notices { Notice }
@@ -17,6 +17,7 @@ import ./office/register { Registration, keeps_numbers }
 pub type Simulation { industry_count: Size, economy: Economy, market: Market, office: Office }
   claim @economy.has_no_empty_firm()
   claim is_within_limits(@economy, @market.industries)
+  claim has_no_shared_address(@economy) and is_housed(@economy, @market.premises)
   // Every event has been reported.
   claim @economy.events.is_empty()
   // A workplace is left with no number in use only if it has really closed.

@@ -79,7 +79,9 @@ pub type Economy {
   }
   // A closure in the history is real, and is the last word on its workplace.
   claim every event in @events {
-    if event is :workplace_closed(site) { @has_closed(site.workplace) }
+    if event is :workplace_closed(site) {
+      @has_closed(site.workplace) and @workplaces[Int(site.workplace)].address == site.address
+    }
   }
   claim history.closures_are_final(@events)
   claim every method except [take_events] { keeps_events(old self, self) }

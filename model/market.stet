@@ -1,5 +1,7 @@
 // Draws what happens each month from the industries' rates, and has the economy carry it out.
 
+part guarantees
+
 import random { Rng }
 import ./economy {
   Economy, Opening, changes_only_owners, has_had_one_review, is_later_in_month, keeps_identities,
@@ -8,9 +10,10 @@ import ./economy {
 import ./growth
 import ./history { Event }
 import ./main_industry { Period }
+import ./premises { Premises }
 import ./settings { Industry, Settings }
 import ./staffing { Staffing }
-import ./units { Address, Employees, FirmId, IndustryId, WorkplaceId, address_count }
+import ./units { Address, Employees, FirmId, IndustryId, WorkplaceId }
 
 pub type Market {
   pub readonly industries: List<Industry>,
@@ -19,10 +22,7 @@ pub type Market {
   new_staffing: List<Staffing>,
   pub readonly period: Period,
   rng: Rng,
-  // Every address that the run has had.
-  addresses: Set<Address> = Set(),
-  // Each industry's vacant addresses, with the latest last.
-  vacancies: List<List<Address>>,
+  pub readonly premises: Premises,
 }
   claim @first_staffing.size == @industries.size and @new_staffing.size == @industries.size
   claim every at, rates in @industries {
@@ -30,19 +30,6 @@ pub type Market {
       and @new_staffing[at].most == rates.max_employees
   }
   claim every method { identical(@industries, old @industries) }
-
-spec fn allows(industries: [Industry], industry: IndustryId, employees: Int) -> Bool {
-  0 <= Int(industry) < industries.size and 1 <= employees <= industries[Int(industry)].max_employees
-}
-
-// Every workplace has from 1 employee to its own industry's maximum.
-pub spec fn is_within_limits(economy: Economy, industries: [Industry]) -> Bool {
-  every each in economy.workplaces { allows(industries, each.industry, each.employees) }
-}
-
-spec fn keeps_limits(was: Economy, now: Economy, industries: [Industry]) -> Bool {
-  not is_within_limits(was, industries) or is_within_limits(now, industries)
-}
 
 type Action =
   | birth(IndustryId)
@@ -69,14 +56,16 @@ pub fn Market.new(settings: Settings, take rng: Rng) -> Market {
     ),
     period: settings.main_industry_months,
     rng,
-    vacancies: settings.industries.map(_ => List<Address>()),
+    premises: Premises.new(settings.industries.size),
   }
 }
 
 // Runs the economy's next month, and returns its events. Month 0 only sets up the first firms.
 pub fn Market.run_month(edit self, edit economy: Economy) -> List<Event> {
   proved require economy.events.is_empty()
+  proved require has_no_shared_address(economy) and is_housed(economy, @premises)
   claim economy.events.is_empty()
+  claim has_no_shared_address(economy) and is_housed(economy, @premises)
   claim keeps_identities(old economy, economy) and keeps_links(old economy, economy)
   claim if (old economy).has_no_empty_firm() { economy.has_no_empty_firm() }
   claim has_had_one_review(old economy, economy, @period) and @period == old @period
@@ -100,6 +89,8 @@ pub fn Market.run_month(edit self, edit economy: Economy) -> List<Event> {
     buyers = @buyers(economy)
     for action in @draw_actions(economy, buyers.all) {
       invariant is_later_in_month(old economy, economy)
+      invariant keeps_limits(old economy, economy, @industries)
+      invariant takes_free_addresses(old economy, economy, old @premises, @premises)
 
       @carry_out(edit economy, action, buyers)
     }
@@ -107,11 +98,32 @@ pub fn Market.run_month(edit self, edit economy: Economy) -> List<Event> {
 
   economy.end_month(@period)
   events = economy.take_events()
-  for event in events {
-    if event is :workplace_closed(site) { @vacancies[Int(site.industry)].push(site.address) }
+  @vacate(events)
+  events
+}
+
+fn Market.vacate(edit self, events: [Event]) {
+  proved require every j, event in events {
+    if event is :workplace_closed(site) {
+      @premises.is_taken(site.address) and every i in 0..j { not vacates(events[i], site.address) }
+    }
   }
 
-  events
+  claim every address: Address {
+    if (old @premises).is_taken(address) {
+      @premises.is_taken(address) or any event in events { vacates(event, address) }
+    }
+  }
+
+  for at, event in events {
+    invariant every address: Address {
+      if (old @premises).is_taken(address) {
+        @premises.is_taken(address) or any i in 0..at { vacates(events[i], address) }
+      }
+    }
+
+    if event is :workplace_closed(site) { @premises.vacate(site.industry, site.address) }
+  }
 }
 
 fn Market.rates(self, industry: IndustryId) -> Industry { @industries[Int(industry)] }
@@ -119,21 +131,25 @@ fn Market.rates(self, industry: IndustryId) -> Industry { @industries[Int(indust
 fn Market.populate(edit self, edit economy: Economy) {
   claim is_later_in_month(old economy, economy)
   claim keeps_limits(old economy, economy, @industries)
+  claim takes_free_addresses(old economy, economy, old @premises, @premises)
 
   for at in 0..@industries.size {
     invariant is_later_in_month(old economy, economy)
     invariant keeps_limits(old economy, economy, @industries)
+    invariant takes_free_addresses(old economy, economy, old @premises, @premises)
 
     industry = IndustryId(at)
     rates = @rates(industry)
     for _ in 0..rates.firms {
       invariant is_later_in_month(old economy, economy)
       invariant keeps_limits(old economy, economy, @industries)
+      invariant takes_free_addresses(old economy, economy, old @premises, @premises)
 
       firm = economy.found_firm(@draw_opening(industry, @first_staffing[at]))
       while @rng.chance(1.0 - 1.0 / rates.mean_workplaces) {
         invariant is_later_in_month(old economy, economy)
         invariant keeps_limits(old economy, economy, @industries)
+        invariant takes_free_addresses(old economy, economy, old @premises, @premises)
 
         _ = economy.open_workplace(firm, @draw_opening(industry, @first_staffing[at]))
       }
@@ -145,31 +161,23 @@ fn Market.draw_opening(edit self, industry: IndustryId, staff: Staffing) -> Open
   claim result.industry == industry and result.employees <= staff.most
 
   employees = staff.draw(edit @rng)
-  Opening { industry, address: @draw_address(industry), employees }
-}
-
-fn Market.draw_address(edit self, industry: IndustryId) -> Address {
-  if @rng.chance(@rates(industry).address_reuse) {
-    if @vacancies[Int(industry)].pop() is some(vacant) { return vacant }
-  }
-
-  // Any order among new addresses would tell the office how many workplaces have really opened.
-  loop {
-    address = Address(@rng.below(address_count))
-    if @addresses.add(address) { return address }
-  }
+  address = @premises.occupy(industry, @rates(industry).address_reuse, edit @rng)
+  Opening { industry, address, employees }
 }
 
 fn Market.grow(edit self, edit economy: Economy) {
   claim is_later_in_month(old economy, economy)
   claim keeps_limits(old economy, economy, @industries)
+  claim takes_free_addresses(old economy, economy, old @premises, @premises)
 
   for industry, ids in @open_by_industry(economy) {
     invariant keeps_limits(old economy, economy, @industries)
+    invariant takes_free_addresses(old economy, economy, old @premises, @premises)
 
     staff = ids.map(id => economy.workplace(id).employees)
     for at, employees in growth.next_staff(staff, @industries[industry], edit @rng) {
       invariant keeps_limits(old economy, economy, @industries)
+      invariant takes_free_addresses(old economy, economy, old @premises, @premises)
 
       economy.resize(ids[at], employees)
     }
@@ -230,6 +238,7 @@ fn Market.draw_actions(edit self, economy: Economy, firms: [FirmId]) -> List<Act
 fn Market.carry_out(edit self, edit economy: Economy, action: Action, buyers: Buyers) {
   claim is_later_in_month(old economy, economy)
   claim keeps_limits(old economy, economy, @industries)
+  claim takes_free_addresses(old economy, economy, old @premises, @premises)
   claim if action is :merger(_) | :acquisition(_) | :buyout(_) | :spin_off(_) {
     economy.employment() == (old economy).employment() and changes_only_owners(old economy, economy)
   }

@@ -51,7 +51,8 @@ fn starting_addresses(industries: [Industry]) -> Set<Address> {
 fn mean_staff(sites: [Site]) -> F64 { F64(sites.sum(site => site.employees)) / F64(sites.size) }
 
 // Returns an economy that has had its month 0, with firms of one shape. The shape gives each
-// workplace's industry, and the first workplace is the largest, so it sets the main industry.
+// workplace's industry, and the first workplace is the largest, so it sets the main industry. The
+// addresses are negative, so that no market draws one of them as new.
 fn firms_of(shape: [Int], count: Int) -> Economy {
   var economy = Economy.new()
   for _ in 0..count {
@@ -330,14 +331,6 @@ test "a new workplace takes the address that its industry vacated last, before t
   expect opened(first).all(site => not starting.has(site.address))
   expect in_industry(opened(second), industry).map(site => site.address)
     == in_industry(closed(first), industry).map(site => site.address).reversed()
-}
-
-test "a new address is drawn again if the run has had it" {
-  settings = Settings { seed: 0, industries: [chains], main_industry_months: 3 }
-  var market = Market.new(settings, random.new(5))
-  first = market.draw_address(IndustryId(0))
-  market.rng = random.new(5)
-  expect market.draw_address(IndustryId(0)) != first
 }
 
 test "addresses are reused at their industry's rate" {

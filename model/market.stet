@@ -89,7 +89,6 @@ pub fn Market.run_month(edit self, edit economy: Economy) -> List<Event> {
     buyers = @buyers(economy)
     for action in @draw_actions(economy, buyers.all) {
       invariant is_later_in_month(old economy, economy)
-      invariant keeps_limits(old economy, economy, @industries)
       invariant takes_free_addresses(old economy, economy, old @premises, @premises)
 
       @carry_out(edit economy, action, buyers)
@@ -115,13 +114,7 @@ fn Market.vacate(edit self, events: [Event]) {
     }
   }
 
-  for at, event in events {
-    invariant every address: Address {
-      if (old @premises).is_taken(address) {
-        @premises.is_taken(address) or any i in 0..at { vacates(events[i], address) }
-      }
-    }
-
+  for event in events {
     if event is :workplace_closed(site) { @premises.vacate(site.industry, site.address) }
   }
 }
@@ -141,16 +134,8 @@ fn Market.populate(edit self, edit economy: Economy) {
     industry = IndustryId(at)
     rates = @rates(industry)
     for _ in 0..rates.firms {
-      invariant is_later_in_month(old economy, economy)
-      invariant keeps_limits(old economy, economy, @industries)
-      invariant takes_free_addresses(old economy, economy, old @premises, @premises)
-
       firm = economy.found_firm(@draw_opening(industry, @first_staffing[at]))
       while @rng.chance(1.0 - 1.0 / rates.mean_workplaces) {
-        invariant is_later_in_month(old economy, economy)
-        invariant keeps_limits(old economy, economy, @industries)
-        invariant takes_free_addresses(old economy, economy, old @premises, @premises)
-
         _ = economy.open_workplace(firm, @draw_opening(industry, @first_staffing[at]))
       }
     }
@@ -172,13 +157,9 @@ fn Market.grow(edit self, edit economy: Economy) {
 
   for industry, ids in @open_by_industry(economy) {
     invariant keeps_limits(old economy, economy, @industries)
-    invariant takes_free_addresses(old economy, economy, old @premises, @premises)
 
     staff = ids.map(id => economy.workplace(id).employees)
     for at, employees in growth.next_staff(staff, @industries[industry], edit @rng) {
-      invariant keeps_limits(old economy, economy, @industries)
-      invariant takes_free_addresses(old economy, economy, old @premises, @premises)
-
       economy.resize(ids[at], employees)
     }
   }

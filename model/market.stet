@@ -44,6 +44,9 @@ type Action =
 // The firms that were open when the month began.
 type Buyers { all: List<FirmId>, by_industry: List<List<FirmId>> }
 
+// One industry's open workplaces, and the staff of each.
+type Payroll { ids: List<WorkplaceId> = [], staff: List<Employees> = [] }
+
 // The settings have to be valid.
 pub fn Market.new(settings: Settings, take rng: Rng) -> Market {
   Market {
@@ -155,29 +158,32 @@ fn Market.grow(edit self, edit economy: Economy) {
   claim keeps_limits(old economy, economy, @industries)
   claim takes_free_addresses(old economy, economy, old @premises, @premises)
 
-  for industry, ids in @open_by_industry(economy) {
+  for industry, payroll in @payrolls(economy) {
     invariant keeps_limits(old economy, economy, @industries)
 
-    staff = ids.map(id => economy.workplace(id).employees)
-    for at, employees in growth.next_staff(staff, @industries[industry], edit @rng) {
-      economy.resize(ids[at], employees)
+    for at, employees in growth.next_staff(payroll.staff, @industries[industry], edit @rng) {
+      // Most workplaces don't change, and this saves fetching their records again.
+      if employees != payroll.staff[at] { economy.resize(payroll.ids[at], employees) }
     }
   }
 }
 
-fn Market.open_by_industry(self, economy: Economy) -> List<List<WorkplaceId>> {
-  claim result.size == @industries.size and every industry, ids in result {
-    every id in ids {
+fn Market.payrolls(self, economy: Economy) -> List<Payroll> {
+  claim result.size == @industries.size and every industry, payroll in result {
+    every id in payroll.ids {
       economy.has_open_workplace(id) and Int(economy.workplaces[Int(id)].industry) == industry
     }
   }
 
-  var open = @industries.map(_ => List<WorkplaceId>())
+  var payrolls = @industries.map(_ => Payroll {})
   for at, workplace in economy.workplaces {
-    if workplace.closed is none { open[Int(workplace.industry)].push(WorkplaceId(at)) }
+    if workplace.closed is not none { continue }
+    edit payroll = payrolls[Int(workplace.industry)]
+    payroll.ids.push(WorkplaceId(at))
+    payroll.staff.push(workplace.employees)
   }
 
-  open
+  payrolls
 }
 
 fn Market.buyers(self, economy: Economy) -> Buyers {

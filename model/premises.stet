@@ -21,6 +21,11 @@ pub type Premises {
       i == j or every address in one { not other.has(address) }
     }
   }
+  claim every method {
+    every address: Address {
+      if (old @known).has(address) { @known.has(address) }
+    }
+  }
 
 // The address has been given out, and hasn't been vacated since.
 pub spec fn Premises.is_taken(self, address: Address) -> Bool {

@@ -12,11 +12,16 @@ None.
 5. A firm's main industry changes only after another has led its employment for the set period.
 6. The true history leaves nothing out: every old identity is linked to its successors, and every
    notice can be traced to what really happened. A link is never lost or altered.
-7. The same seed and settings give the same run, and the reporting settings never change the true
-   economy.
-8. An industry's employment grows on average as its `Growth` says, so far as its workplaces' limits
-   allow, and no workplace ever leaves those limits: 1 employee, and its industry's maximum.
+7. The same seed and settings give the same run. The reporting settings, reforms and backlogs never
+   change the true economy.
+8. An industry's employment grows on average as the `Growth` in force says, so far as its workplaces'
+   limits allow, and no workplace ever leaves those limits: 1 employee, and its industry's maximum.
 9. No two open workplaces ever share an address.
+10. A shock or a reform changes no report before its first month.
+11. A backlog only delays. With or without it, the same notices are lost, and the same fall due each
+    month with the same flaws. Each copy that's due has arrived once or is waiting, and no report
+    after month 0 exceeds its capacity.
+12. A marked duplicate never comes in an earlier month than its original.
 
 ## Other rules
 - An industry leads only if it has more of the firm's employees than any other, so a tied month
@@ -49,10 +54,17 @@ None.
 - An address can be reused from the month after it's vacated.
 - The starting firms have events and notices in month 0, but don't count as births or openings.
 - The office learns of growth only from a workplace's later notices. Employment returns are filed by
-  all open workplaces together, in each month that's a multiple of `ReturnMonths`.
+  all open workplaces together, in each month that's a multiple of the `ReturnMonths` in force.
+  That's counted from month 0, and not from a reform.
 - Each notice is delayed and garbled on its own, so a closure can arrive before its opening.
   Identifiers and addresses are never wrong. A duplicate repeats its original's industry and staff,
   but has its own delay, and may have another date. With one industry, nothing is miscoded.
 - A noisy staff figure is rounded, and is at least 1, so strong noise overstates the smallest
   workplaces on average.
+- In a backlog, every copy that's due in the same month has the same chance of each place in the
+  queue. If a duplicate draws a place ahead of its original, the two change places.
+- `Stopped` overrides any `Capacity`, though a negative one is still refused.
+- A limit that's never reached changes nothing, not even a report's order.
+- A shock with no `Rate` is refused, as `shocks[0].rate`. One with an unknown industry is refused as
+  `shocks[0].industries`, without the position in that list.
 - A seed repeats its run with the same build. Another version of this library or of Stet may differ.

@@ -1,6 +1,8 @@
 package firmsim
 
 import (
+	"fmt"
+	"hash/fnv"
 	"math"
 	"reflect"
 	"runtime"
@@ -21,6 +23,31 @@ func TestEveryBitOfTheSeedCounts(t *testing.T) {
 		}
 		starts = append(starts, reports[0])
 	}
+}
+
+// flawed returns reporting in which every flaw is common.
+func flawed() Reporting {
+	channel := Channel{Delays: []float64{2, 1, 1}, Loss: 0.1, Duplication: 0.3}
+	return Reporting{
+		Openings: channel, Closures: channel, Changes: channel,
+		Reregistration: 0.5, Miscoding: 0.2, Misdating: 0.3, StaffNoise: 0.3, ReturnMonths: 4,
+	}
+}
+
+// The hash was taken before there were shocks, reforms or backlogs, and covers the order too.
+func TestOrdinaryRunsKeepTheirEventsAndNotices(t *testing.T) {
+	hash := fnv.New64a()
+	for seed := range uint64(5) {
+		settings := busy()
+		settings.Seed, settings.Reporting = seed, flawed()
+		watch(settings, 24, func(report Report) {
+			fmt.Fprintln(hash, report.Truth.Events, report.Notices, report.Truth.Lost)
+			for _, source := range report.Truth.Sources {
+				fmt.Fprintln(hash, source.Accurate, source.IsDuplicate)
+			}
+		})
+	}
+	expectEqual(t, hash.Sum64(), uint64(13012903167249785242))
 }
 
 // From month 1, some one-person shops open a larger factory, which then leads for good.

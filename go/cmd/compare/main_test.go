@@ -35,6 +35,26 @@ func TestOnlyLinkingSeesThroughAChangeOfOwners(t *testing.T) {
 	}
 }
 
+func expectTable(t *testing.T, settings firmsim.Settings, years int, want string) {
+	t.Helper()
+	var out strings.Builder
+	if err := compare(&out, settings, years); err != nil {
+		t.Fatal(err)
+	}
+	if got := "\n" + out.String(); got != want {
+		t.Errorf("got%swant%s", got, want)
+	}
+}
+
+func TestTheOrdinaryTableIsTheReadmes(t *testing.T) {
+	expectTable(t, economy(20_000, 1), 3, `
+year  workplaces    opened             naive            linked
+   1       25948      2914       3866 (+33%)        3181 (+9%)
+   2       25977      2879       3956 (+37%)       3236 (+12%)
+   3       26033      2915       3851 (+32%)       3202 (+10%)
+`)
+}
+
 // smallDisk is full after some number of writes.
 type smallDisk struct{ writes int }
 

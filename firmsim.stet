@@ -7,6 +7,7 @@ import ./model/economy {
 }
 import ./model/history { Event, Succession }
 import ./model/market { Market, has_no_shared_address, is_housed, is_within_limits }
+import ./model/rates { Rates }
 import ./model/settings { InvalidSetting, Reporting, Settings }
 import ./model/units { FirmId, IndustryId, Month, RegistrationId, WorkplaceId }
 import ./office/notices { Notice }
@@ -39,8 +40,9 @@ pub data Report { month: Month, notices: List<Notice>, truth: Truth }
 // What really happened in a month.
 pub data Truth {
   events: List<Event>,
-  // These are in the order of the settings' industries.
+  // These two are in the order of the settings' industries.
   counts: List<Counts>,
+  rates: List<Rates>,
   // The truth about each of the report's notices, in the same order.
   sources: List<Source>,
   // The notices of this month that will never arrive.
@@ -102,16 +104,17 @@ export fn Simulation.next_month(edit self) -> Report uses nothing {
 
   // The truth comes from one run of the market, which never sees the office, and from nothing else.
   claim Market.run_month.calls.size == 1
-  claim before Market.run_month(market, economy) {
+  claim before Market.run_month(market, economy, _) {
     identical((market, economy), (old @market, old @economy))
   }
 
-  claim every Market.run_month(market, economy) returned events {
+  claim every Market.run_month(market, economy, _) returned events {
     identical((market, economy, events), (@market, @economy, result.truth.events))
   }
 
   month = @economy.month
-  events = @market.run_month(edit @economy)
+  in_force = @market.industries.map(Rates.of)
+  events = @market.run_month(edit @economy, in_force)
 
   // The starting firms were already there, so they aren't births.
   flows = if month == 0 { events[..0] } else { events[..] }
@@ -122,7 +125,7 @@ export fn Simulation.next_month(edit self) -> Report uses nothing {
   Report {
     month,
     notices,
-    truth: Truth { events, counts: industry_counts, sources, lost: mail.lost },
+    truth: Truth { events, counts: industry_counts, rates: in_force, sources, lost: mail.lost },
   }
 }
 

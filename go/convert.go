@@ -65,6 +65,7 @@ func fromReport(r *C.firmsim_Report) Report {
 		Truth: Truth{
 			Events:  fromList(r.truth.events.data, r.truth.events.size, fromEvent),
 			Counts:  fromList(r.truth.counts.data, r.truth.counts.size, fromCounts),
+			Rates:   fromList(r.truth.rates.data, r.truth.rates.size, fromRates),
 			Sources: fromList(r.truth.sources.data, r.truth.sources.size, fromSource),
 			Lost:    fromList(r.truth.lost.data, r.truth.lost.size, fromNotice),
 		},
@@ -117,6 +118,15 @@ func fromCounts(c *C.firmsim_Counts) Counts {
 		Firms: int64(c.firms), Workplaces: int64(c.workplaces), Employees: int64(c.employees),
 		Births: int64(c.births), Deaths: int64(c.deaths),
 		Openings: int64(c.openings), Closures: int64(c.closures),
+	}
+}
+
+func fromRates(r *C.firmsim_Rates) Rates {
+	return Rates{
+		Birth: float64(r.birth), Death: float64(r.death), Merger: float64(r.merger),
+		Acquisition: float64(r.acquisition), Buyout: float64(r.buyout), SpinOff: float64(r.spin_off),
+		BranchOpening: float64(r.branch_opening), BranchClosure: float64(r.branch_closure),
+		Growth: float64(r.growth),
 	}
 }
 

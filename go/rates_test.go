@@ -33,3 +33,13 @@ func TestARateIsAChanceAmongThoseItCanHappenTo(t *testing.T) {
 	expectBetween(t, "the rate of spin-offs", spinOffs/firms, 0.009, 0.011)
 	expectBetween(t, "the rate of branch closures", closures/workplaces, 0.009, 0.011)
 }
+
+func TestTheTruthHasEachIndustrysRates(t *testing.T) {
+	quiet := Industry{MeanWorkplaces: 1, MeanEmployees: 1, MeanNewEmployees: 1, MaxEmployees: 1}
+	lively := quiet
+	lively.Birth, lively.Death, lively.Merger, lively.Acquisition, lively.Buyout = 0.1, 0.2, 0.3, 0.4, 0.5
+	lively.SpinOff, lively.BranchOpening, lively.BranchClosure, lively.Growth = 0.6, 0.7, 0.8, -0.9
+	watch(economyOf(quiet, lively), 2, func(report Report) {
+		expectEqual(t, report.Truth.Rates, []Rates{{}, {0.1, 0.2, 0.3, 0.4, 0.5, 0.6, 0.7, 0.8, -0.9}})
+	})
+}

@@ -27,6 +27,8 @@ type Truth struct {
 	Events []Event
 	// These are indexed by IndustryID.
 	Counts []Counts
+	// The rates in force in this month, also by IndustryID.
+	Rates []Rates
 	// Sources[i] is the truth about the report's Notices[i].
 	Sources []Source
 	// The notices of this month that will never arrive.
@@ -42,6 +44,13 @@ type Counts struct {
 	Births, Deaths int64
 	// A workplace that changes owners neither closes nor opens.
 	Openings, Closures int64
+}
+
+// Rates has one industry's figures in one month. Each means what it does in Industry.
+type Rates struct {
+	Birth, Death, Merger, Acquisition, Buyout, SpinOff float64
+	BranchOpening, BranchClosure                       float64
+	Growth                                             float64
 }
 
 // Total adds up the counts of all industries.

@@ -11,6 +11,7 @@ import ./growth
 import ./history { Event }
 import ./main_industry { Period }
 import ./premises { Premises }
+import ./rates { Rates }
 import ./settings { Industry, Settings }
 import ./staffing { Staffing }
 import ./units { Address, Employees, FirmId, IndustryId, WorkplaceId }
@@ -63,8 +64,9 @@ pub fn Market.new(settings: Settings, take rng: Rng) -> Market {
   }
 }
 
-// Runs the economy's next month, and returns its events. Month 0 only sets up the first firms.
-pub fn Market.run_month(edit self, edit economy: Economy) -> List<Event> {
+// Runs the economy's next month at each industry's rates, and returns its events. Month 0 only sets
+// up the first firms.
+pub fn Market.run_month(edit self, edit economy: Economy, rates: [Rates]) -> List<Event> {
   proved require economy.events.is_empty()
   proved require has_no_shared_address(economy) and is_housed(economy, @premises)
   claim economy.events.is_empty()
@@ -88,9 +90,9 @@ pub fn Market.run_month(edit self, edit economy: Economy) -> List<Event> {
   if economy.month == 0 {
     @populate(edit economy)
   } else {
-    @grow(edit economy)
+    @grow(edit economy, rates)
     buyers = @buyers(economy)
-    for action in @draw_actions(economy, buyers.all) {
+    for action in @draw_actions(economy, buyers.all, rates) {
       invariant is_later_in_month(old economy, economy)
       invariant takes_free_addresses(old economy, economy, old @premises, @premises)
 
@@ -122,7 +124,7 @@ fn Market.vacate(edit self, events: [Event]) {
   }
 }
 
-fn Market.rates(self, industry: IndustryId) -> Industry { @industries[Int(industry)] }
+fn Market.industry(self, id: IndustryId) -> Industry { @industries[Int(id)] }
 
 fn Market.populate(edit self, edit economy: Economy) {
   claim is_later_in_month(old economy, economy)
@@ -135,10 +137,10 @@ fn Market.populate(edit self, edit economy: Economy) {
     invariant takes_free_addresses(old economy, economy, old @premises, @premises)
 
     industry = IndustryId(at)
-    rates = @rates(industry)
-    for _ in 0..rates.firms {
+    Industry { firms, mean_workplaces, .. } = @industry(industry)
+    for _ in 0..firms {
       firm = economy.found_firm(@draw_opening(industry, @first_staffing[at]))
-      while @rng.chance(1.0 - 1.0 / rates.mean_workplaces) {
+      while @rng.chance(1.0 - 1.0 / mean_workplaces) {
         _ = economy.open_workplace(firm, @draw_opening(industry, @first_staffing[at]))
       }
     }
@@ -149,11 +151,11 @@ fn Market.draw_opening(edit self, industry: IndustryId, staff: Staffing) -> Open
   claim result.industry == industry and result.employees <= staff.most
 
   employees = staff.draw(edit @rng)
-  address = @premises.occupy(industry, @rates(industry).address_reuse, edit @rng)
+  address = @premises.occupy(industry, @industry(industry).address_reuse, edit @rng)
   Opening { industry, address, employees }
 }
 
-fn Market.grow(edit self, edit economy: Economy) {
+fn Market.grow(edit self, edit economy: Economy, rates: [Rates]) {
   claim is_later_in_month(old economy, economy)
   claim keeps_limits(old economy, economy, @industries)
   claim takes_free_addresses(old economy, economy, old @premises, @premises)
@@ -161,7 +163,8 @@ fn Market.grow(edit self, edit economy: Economy) {
   for industry, payroll in @payrolls(economy) {
     invariant keeps_limits(old economy, economy, @industries)
 
-    for at, employees in growth.next_staff(payroll.staff, @industries[industry], edit @rng) {
+    in_force = Industry { ..@industries[industry], growth: rates[industry].growth }
+    for at, employees in growth.next_staff(payroll.staff, in_force, edit @rng) {
       // Most workplaces don't change, and this saves fetching their records again.
       if employees != payroll.staff[at] { economy.resize(payroll.ids[at], employees) }
     }
@@ -198,19 +201,24 @@ fn Market.buyers(self, economy: Economy) -> Buyers {
 }
 
 // The actions are shuffled, so that no kind of action and no age of firm always goes first.
-fn Market.draw_actions(edit self, economy: Economy, firms: [FirmId]) -> List<Action> {
+fn Market.draw_actions(
+  edit self,
+  economy: Economy,
+  firms: [FirmId],
+  rates: [Rates],
+) -> List<Action> {
   var actions = List<Action>()
   for firm in firms {
     industry = economy.firm(firm).main_industry.current
-    rates = @rates(industry)
-    if @rng.chance(rates.birth) { actions.push(:birth(industry)) }
-    if @rng.chance(rates.death) { actions.push(:death(firm)) }
-    if @rng.chance(rates.merger) { actions.push(:merger(firm)) }
-    if @rng.chance(rates.acquisition) { actions.push(:acquisition(firm)) }
-    if @rng.chance(rates.buyout) { actions.push(:buyout(firm)) }
-    if @rng.chance(rates.spin_off) { actions.push(:spin_off(firm)) }
+    own = rates[Int(industry)]
+    if @rng.chance(own.birth) { actions.push(:birth(industry)) }
+    if @rng.chance(own.death) { actions.push(:death(firm)) }
+    if @rng.chance(own.merger) { actions.push(:merger(firm)) }
+    if @rng.chance(own.acquisition) { actions.push(:acquisition(firm)) }
+    if @rng.chance(own.buyout) { actions.push(:buyout(firm)) }
+    if @rng.chance(own.spin_off) { actions.push(:spin_off(firm)) }
     for id in economy.firm(firm).workplaces {
-      Industry { branch_opening, branch_closure, .. } = @rates(economy.workplace(id).industry)
+      Rates { branch_opening, branch_closure, .. } = rates[Int(economy.workplace(id).industry)]
       if @rng.chance(branch_opening) { actions.push(:branch_opening(id)) }
       if @rng.chance(branch_closure) { actions.push(:branch_closure(id)) }
     }
@@ -262,7 +270,7 @@ fn Market.draw_new_workplace(edit self, industry: IndustryId) -> Opening {
 // Returns none if the firm that was drawn has ended earlier in the month.
 fn Market.draw_buyer(edit self, economy: Economy, target: FirmId, buyers: Buyers) -> FirmId? {
   industry = economy.firm(target).main_industry.current
-  is_from_anywhere = @rng.chance(@rates(industry).diversification)
+  is_from_anywhere = @rng.chance(@industry(industry).diversification)
   candidates = if is_from_anywhere { buyers.all[..] } else { buyers.by_industry[Int(industry)][..] }
   buyer = @rng.choice(candidates) else panic("the target itself is a candidate")
   if economy.has_open_firm(buyer) { buyer } else { none }
@@ -284,7 +292,7 @@ fn Market.open_branch(edit self, edit economy: Economy, beside: WorkplaceId) {
   proved require economy.has_open_workplace(beside)
 
   workplace = economy.workplace(beside)
-  is_from_anywhere = @rng.chance(@rates(workplace.industry).diversification)
+  is_from_anywhere = @rng.chance(@industry(workplace.industry).diversification)
   industry = if is_from_anywhere {
     IndustryId(@rng.below(@industries.size))
   } else {

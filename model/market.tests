@@ -11,7 +11,10 @@ const chains = Industry {
 fn run(industries: [Industry], months: Int) -> (Economy, List<Event>) {
   settings = Settings { seed: 0, industries, main_industry_months: 3 }
   var market = Market.new(settings, random.new(5)), economy = Economy.new(), events = List<Event>()
-  for _ in 0..=months { events = market.run_month(edit economy) }
+  for _ in 0..=months {
+    events = market.run_month(edit economy, industries.map(Rates.of))
+  }
+
   (economy, events)
 }
 
@@ -74,7 +77,7 @@ fn firms_of(shape: [Int], count: Int) -> Economy {
 
 fn next_month(edit economy: Economy, industries: [Industry]) -> List<Event> {
   var market = Market.new(Settings { seed: 0, industries, main_industry_months: 3 }, random.new(5))
-  market.run_month(edit economy)
+  market.run_month(edit economy, industries.map(Rates.of))
 }
 
 test "the first firms have the sizes that were asked for" {

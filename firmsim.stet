@@ -8,14 +8,20 @@ import ./model/economy {
 import ./model/history { Event, Succession }
 import ./model/market { Market, has_no_shared_address, is_housed, is_within_limits }
 import ./model/rates { Rates }
-import ./model/settings { InvalidSetting, Reporting, Settings }
+import ./model/settings { InvalidSetting, Reporting, Settings, Shock }
 import ./model/units { FirmId, IndustryId, Month, RegistrationId, WorkplaceId }
 import ./office/notices { Notice }
 import ./office/office { Office }
 import ./office/post { Source, is_traced }
 import ./office/register { Registration, keeps_numbers }
 
-pub type Simulation { industry_count: Size, economy: Economy, market: Market, office: Office }
+pub type Simulation {
+  industry_count: Size,
+  shocks: List<Shock>,
+  economy: Economy,
+  market: Market,
+  office: Office,
+}
   claim @economy.has_no_empty_firm()
   claim is_within_limits(@economy, @market.industries)
   claim has_no_shared_address(@economy) and is_housed(@economy, @market.premises)
@@ -32,6 +38,7 @@ pub type Simulation { industry_count: Size, economy: Economy, market: Market, of
     @market.period == old @market.period and @industry_count == old @industry_count
   }
   claim every method { identical(@market.industries, old @market.industries) }
+  claim every method { identical(@shocks, old @shocks) }
   claim every method { keeps_numbers(old @office.register, @office.register) }
 
 // The notices are what the office received in this month.
@@ -61,6 +68,7 @@ pub data FirmRecord {
 export fn Simulation.new(settings: Settings) -> Simulation fails InvalidSetting uses nothing {
   claim if succeeds { result.market.period == settings.main_industry_months }
   claim if succeeds { identical(result.market.industries, settings.industries) }
+  claim if succeeds { identical(result.shocks, settings.shocks) }
   claim if succeeds { result.industry_count == settings.industries.size }
 
   settings.validate()
@@ -68,6 +76,7 @@ export fn Simulation.new(settings: Settings) -> Simulation fails InvalidSetting 
   // Each part has its own stream of random numbers, so reporting can't disturb the economy.
   Simulation {
     industry_count: settings.industries.size,
+    shocks: settings.shocks,
     economy: Economy.new(),
     market: Market.new(settings, random.stream(settings.seed, 0)),
     office: Office.new(settings, random.stream(settings.seed, 1), random.stream(settings.seed, 2)),
@@ -113,7 +122,7 @@ export fn Simulation.next_month(edit self) -> Report uses nothing {
   }
 
   month = @economy.month
-  in_force = @market.industries.map(Rates.of)
+  in_force = rates.in_force(@market.industries, @shocks, month)
   events = @market.run_month(edit @economy, in_force)
 
   // The starting firms were already there, so they aren't births.

@@ -7,12 +7,14 @@ const chains = Industry {
   max_employees: 9999,
 }
 
+fn unshocked(industries: [Industry]) -> List<Rates> { rates.in_force(industries, [], 1) }
+
 // Returns the economy after some months, and the events of the last one.
 fn run(industries: [Industry], months: Int) -> (Economy, List<Event>) {
   settings = Settings { seed: 0, industries, main_industry_months: 3 }
   var market = Market.new(settings, random.new(5)), economy = Economy.new(), events = List<Event>()
   for _ in 0..=months {
-    events = market.run_month(edit economy, industries.map(Rates.of))
+    events = market.run_month(edit economy, unshocked(industries))
   }
 
   (economy, events)
@@ -77,7 +79,7 @@ fn firms_of(shape: [Int], count: Int) -> Economy {
 
 fn next_month(edit economy: Economy, industries: [Industry]) -> List<Event> {
   var market = Market.new(Settings { seed: 0, industries, main_industry_months: 3 }, random.new(5))
-  market.run_month(edit economy, industries.map(Rates.of))
+  market.run_month(edit economy, unshocked(industries))
 }
 
 test "the first firms have the sizes that were asked for" {

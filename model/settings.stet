@@ -1,6 +1,6 @@
 // What the harness supplies. Every rate is a chance from 0 to 1, and an industry's are per month.
 
-import ./units { Employees, most_employees }
+import ./units { Employees, IndustryId, Month, most_employees }
 
 pub data Industry {
   // The number of firms in month 0, and the mean size of those firms and of their workplaces.
@@ -33,6 +33,32 @@ pub data Industry {
   diversification: F64 = 0.0,
   // The chance that a new workplace takes the address that its industry vacated last.
   address_reuse: F64 = 0.0,
+}
+
+// The figures of an `Industry` that a shock can change.
+pub type Rate =
+  | birth
+  | death
+  | merger
+  | acquisition
+  | buyout
+  | spin_off
+  | branch_opening
+  | branch_closure
+  | growth
+
+// A change to one rate, for a span of months. Overlapping shocks all apply.
+pub data Shock {
+  rate: Rate,
+  // Whose rate it changes. Empty means all, and one that's listed twice counts once.
+  industries: List<IndustryId> = [],
+  // Its months, both included.
+  first: Month,
+  last: Month,
+  // How often that span repeats afterwards, or 0 if it doesn't.
+  every: Int = 0,
+  // What a chance is multiplied by, or what's added to growth.
+  size: F64,
 }
 
 // How one class of notice travels to the office.
@@ -69,6 +95,7 @@ pub data Settings {
   // For how many months in a row another industry has to lead before a firm is reclassified.
   main_industry_months: Int,
   reporting: Reporting = Reporting {},
+  shocks: List<Shock> = [],
 }
 
 pub data InvalidSetting { name: Text, requirement: Text }
@@ -78,6 +105,27 @@ pub fn Settings.validate(self) fails InvalidSetting {
   demand(@main_industry_months >= 1, "main_industry_months", "must be at least 1")
   for at, industry in @industries { industry.validate("industries[{at}]") }
   @reporting.validate()
+  for at, shock in @shocks { shock.validate("shocks[{at}]", @industries.size) }
+}
+
+fn Shock.validate(self, name: Str, industry_count: Size) fails InvalidSetting {
+  demand(
+    @industries.all(id => 0 <= Int(id) < industry_count),
+    "{name}.industries",
+    "must each be from 0 to {industry_count - 1}",
+  )
+  demand(@first >= 1, "{name}.first", "must be at least 1")
+  demand(@last >= @first, "{name}.last", "must not be before first")
+  demand(
+    @every == 0 or @every > @last - @first,
+    "{name}.every",
+    "must be 0, or at least the number of months from first to last",
+  )
+  if @rate is :growth {
+    demand(-1.0 <= @size <= 1.0, "{name}.size", "must be from -1 to 1")
+  } else {
+    demand(0.0 <= @size <= 1000.0, "{name}.size", "must be from 0 to 1000")
+  }
 }
 
 fn Reporting.validate(self) fails InvalidSetting {

@@ -7,6 +7,7 @@ package firmsim
 import "C"
 
 import (
+	"fmt"
 	"runtime"
 	"unsafe"
 )
@@ -16,6 +17,8 @@ func toSettings(s Settings, pinner *runtime.Pinner) (c C.firmsim_Settings) {
 	c.seed = C.uint64_t(s.Seed)
 	c.industries.data, c.industries.size = lend(s.Industries, toIndustry, pinner)
 	c.main_industry_months = C.int64_t(s.MainIndustryMonths)
+	c.shocks.data, c.shocks.size = lend(s.Shocks,
+		func(shock Shock) C.firmsim_Shock { return toShock(shock, pinner) }, pinner)
 	c.reporting = C.firmsim_Reporting{
 		openings:       toChannel(s.Reporting.Openings, pinner),
 		closures:       toChannel(s.Reporting.Closures, pinner),
@@ -26,6 +29,36 @@ func toSettings(s Settings, pinner *runtime.Pinner) (c C.firmsim_Settings) {
 		staff_noise:    C.double(s.Reporting.StaffNoise),
 		return_months:  C.int64_t(s.Reporting.ReturnMonths),
 	}
+	return c
+}
+
+var rateCodes = map[Rate]C.firmsim_Rate{
+	BirthRate:         C.firmsim_Rate_birth,
+	DeathRate:         C.firmsim_Rate_death,
+	MergerRate:        C.firmsim_Rate_merger,
+	AcquisitionRate:   C.firmsim_Rate_acquisition,
+	BuyoutRate:        C.firmsim_Rate_buyout,
+	SpinOffRate:       C.firmsim_Rate_spin_off,
+	BranchOpeningRate: C.firmsim_Rate_branch_opening,
+	BranchClosureRate: C.firmsim_Rate_branch_closure,
+	GrowthRate:        C.firmsim_Rate_growth,
+}
+
+// checkRates refuses an unknown Rate. The library checks all else, but its type can't hold one.
+func checkRates(shocks []Shock) error {
+	for i, shock := range shocks {
+		if _, ok := rateCodes[shock.Rate]; !ok {
+			return &SettingError{fmt.Sprintf("shocks[%d].rate", i), "must be one of the Rate constants"}
+		}
+	}
+	return nil
+}
+
+func toShock(shock Shock, pinner *runtime.Pinner) (c C.firmsim_Shock) {
+	toID := func(id IndustryID) C.int64_t { return C.int64_t(id) }
+	c.industries.data, c.industries.size = lend(shock.Industries, toID, pinner)
+	c.first, c.last, c.every = C.int64_t(shock.First), C.int64_t(shock.Last), C.int64_t(shock.Every)
+	c.rate, c.size = rateCodes[shock.Rate], C.double(shock.Size)
 	return c
 }
 

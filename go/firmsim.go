@@ -51,6 +51,9 @@ type Report struct {
 
 // New starts a simulation, which the caller has to Close. A bad setting gives a *SettingError.
 func New(settings Settings) (*Simulation, error) {
+	if err := checkRates(settings.Shocks); err != nil {
+		return nil, err
+	}
 	state := (*C.State)(C.calloc(1, C.sizeof_State))
 	if state == nil {
 		return nil, ErrOutOfMemory

@@ -35,7 +35,7 @@ func TestARateIsAChanceAmongThoseItCanHappenTo(t *testing.T) {
 }
 
 func TestTheTruthHasEachIndustrysRates(t *testing.T) {
-	quiet := Industry{MeanWorkplaces: 1, MeanEmployees: 1, MeanNewEmployees: 1, MaxEmployees: 1}
+	quiet := soleTraders(0)
 	lively := quiet
 	lively.Birth, lively.Death, lively.Merger, lively.Acquisition, lively.Buyout = 0.1, 0.2, 0.3, 0.4, 0.5
 	lively.SpinOff, lively.BranchOpening, lively.BranchClosure, lively.Growth = 0.6, 0.7, 0.8, -0.9

@@ -9,6 +9,8 @@ type Settings struct {
 	MainIndustryMonths int64
 	// This never changes the true economy.
 	Reporting Reporting
+	// These change the industries' rates in some months. None changes a report before its First.
+	Shocks []Shock
 	// The most bytes that the simulation may hold, or 0 for no limit. Rates compound, so an economy
 	// with more births than deaths grows without end.
 	MemoryLimit uint64
@@ -51,6 +53,37 @@ type Industry struct {
 	// The chance that a new workplace takes the address that its industry vacated last.
 	AddressReuse float64
 }
+
+// Shock changes one rate for a span of months. Overlapping shocks all apply, and only the final result
+// is capped: a chance at 1, and Growth at -1 and 1. When a shock ends, nothing is made up.
+type Shock struct {
+	Rate Rate
+	// Whose rate it changes. Empty means all, and one that's listed twice counts once.
+	Industries []IndustryID
+	// Its months, both included. First is at least 1.
+	First, Last Month
+	// 0, or how often that span repeats afterwards, which is at least its length. First 1, Last 1 and
+	// Every 12 is each January.
+	Every int64
+	// What the rate is multiplied by, from 0 to 1,000. For GrowthRate it's added instead, and is from
+	// -1 to 1.
+	Size float64
+}
+
+// Rate names a field of Industry that a shock can change.
+type Rate string
+
+const (
+	BirthRate         Rate = "birth"
+	DeathRate         Rate = "death"
+	MergerRate        Rate = "merger"
+	AcquisitionRate   Rate = "acquisition"
+	BuyoutRate        Rate = "buyout"
+	SpinOffRate       Rate = "spin-off"
+	BranchOpeningRate Rate = "branch opening"
+	BranchClosureRate Rate = "branch closure"
+	GrowthRate        Rate = "growth"
+)
 
 // Reporting sets the flaws of the notices. With its zero value, the office hears of every change at
 // once, and without mistakes.

@@ -85,6 +85,8 @@ func fill(value reflect.Value, count *int64) {
 		value.SetUint(math.MaxUint64 - uint64(*count))
 	case reflect.Int64:
 		value.SetInt(math.MaxInt64 - *count)
+	case reflect.String:
+		value.Set(reflect.ValueOf(GrowthRate))
 	default:
 		value.SetFloat(math.Pi / float64(1000+*count))
 	}
@@ -107,6 +109,8 @@ func expectCopied(t *testing.T, path string, own, lent reflect.Value) {
 		for i := range own.Len() {
 			expectCopied(t, path+"[]", own.Index(i), items.Index(i))
 		}
+	case reflect.String:
+		expectEqual(t, lent.Uint(), uint64(rateCodes[own.Interface().(Rate)]))
 	default:
 		if got := lent.Convert(own.Type()); !got.Equal(own) {
 			t.Errorf("%s is %v, and the library gets %v", path, own, got)

@@ -27,7 +27,7 @@ type Truth struct {
 	Events []Event
 	// These are indexed by IndustryID.
 	Counts []Counts
-	// The rates in force in this month, also by IndustryID.
+	// The rates in force in this month, after any shocks, also by IndustryID.
 	Rates []Rates
 	// Sources[i] is the truth about the report's Notices[i].
 	Sources []Source

@@ -8,7 +8,7 @@ import ./model/economy {
 import ./model/history { Event, Succession }
 import ./model/market { Market, has_no_shared_address, is_housed, is_within_limits }
 import ./model/rates { Rates }
-import ./model/settings { InvalidSetting, Reporting, Settings, Shock }
+import ./model/settings { InvalidSetting, Reform, Reporting, Settings, Shock }
 import ./model/units { FirmId, IndustryId, Month, RegistrationId, WorkplaceId }
 import ./office/notices { Notice }
 import ./office/office { Office }
@@ -83,10 +83,14 @@ export fn Simulation.new(settings: Settings) -> Simulation fails InvalidSetting 
   }
 }
 
-// The reporting settings have no say in how the true economy starts.
-pub proof fn start_ignores_reporting(settings: Settings, reporting: Reporting) {
+// The reporting settings and their reforms have no say in how the true economy starts.
+pub proof fn start_ignores_reporting(
+  settings: Settings,
+  reporting: Reporting,
+  reforms: List<Reform>,
+) {
   claim if Simulation.new(settings) returns one {
-    if Simulation.new(Settings { ..settings, reporting }) returns other {
+    if Simulation.new(Settings { ..settings, reporting, reforms }) returns other {
       identical(one, Simulation { ..other, office: one.office })
     }
   }

@@ -19,17 +19,27 @@ func toSettings(s Settings, pinner *runtime.Pinner) (c C.firmsim_Settings) {
 	c.main_industry_months = C.int64_t(s.MainIndustryMonths)
 	c.shocks.data, c.shocks.size = lend(s.Shocks,
 		func(shock Shock) C.firmsim_Shock { return toShock(shock, pinner) }, pinner)
-	c.reporting = C.firmsim_Reporting{
-		openings:       toChannel(s.Reporting.Openings, pinner),
-		closures:       toChannel(s.Reporting.Closures, pinner),
-		changes:        toChannel(s.Reporting.Changes, pinner),
-		reregistration: C.double(s.Reporting.Reregistration),
-		miscoding:      C.double(s.Reporting.Miscoding),
-		misdating:      C.double(s.Reporting.Misdating),
-		staff_noise:    C.double(s.Reporting.StaffNoise),
-		return_months:  C.int64_t(s.Reporting.ReturnMonths),
-	}
+	c.reforms.data, c.reforms.size = lend(s.Reforms,
+		func(reform Reform) C.firmsim_Reform { return toReform(reform, pinner) }, pinner)
+	c.reporting = toReporting(s.Reporting, pinner)
 	return c
+}
+
+func toReform(r Reform, pinner *runtime.Pinner) C.firmsim_Reform {
+	return C.firmsim_Reform{from: C.int64_t(r.From), reporting: toReporting(r.Reporting, pinner)}
+}
+
+func toReporting(r Reporting, pinner *runtime.Pinner) C.firmsim_Reporting {
+	return C.firmsim_Reporting{
+		openings:       toChannel(r.Openings, pinner),
+		closures:       toChannel(r.Closures, pinner),
+		changes:        toChannel(r.Changes, pinner),
+		reregistration: C.double(r.Reregistration),
+		miscoding:      C.double(r.Miscoding),
+		misdating:      C.double(r.Misdating),
+		staff_noise:    C.double(r.StaffNoise),
+		return_months:  C.int64_t(r.ReturnMonths),
+	}
 }
 
 var rateCodes = map[Rate]C.firmsim_Rate{

@@ -7,10 +7,12 @@ type Settings struct {
 	Industries []Industry
 	// For how many months in a row another industry has to lead before a firm is reclassified.
 	MainIndustryMonths int64
-	// This never changes the true economy.
+	// This holds until the first reform. It never changes the true economy.
 	Reporting Reporting
 	// These change the industries' rates in some months. None changes a report before its First.
 	Shocks []Shock
+	// These are in order of From. None changes the true economy, or a report before its From.
+	Reforms []Reform
 	// The most bytes that the simulation may hold, or 0 for no limit. Rates compound, so an economy
 	// with more births than deaths grows without end.
 	MemoryLimit uint64
@@ -98,8 +100,18 @@ type Reporting struct {
 	Misdating float64
 	// The standard deviation of the logarithm of the error in a notice's staff, from 0 to 1.
 	StaffNoise float64
-	// Every open workplace files an employment return this often, or never if it's 0.
+	// Every open workplace files an employment return in each month that's a multiple of this, or
+	// never if it's 0.
 	ReturnMonths int64
+}
+
+// Reform replaces the whole Reporting, until the next reform. Reregistration, ReturnMonths, and a
+// notice's delay, loss, duplication and flaws go by the month that's reported on. So notices already
+// on their way keep theirs.
+type Reform struct {
+	// Its first month, which is at least 1, and later than that of the reform before.
+	From      Month
+	Reporting Reporting
 }
 
 // Channel is how one class of notice travels to the office.

@@ -89,6 +89,9 @@ pub data Reporting {
   return_months: Int = 0,
 }
 
+// This reporting replaces the whole of the one before, and holds until the next reform.
+pub data Reform { from: Month, reporting: Reporting }
+
 pub data Settings {
   seed: u64,
   industries: List<Industry>,
@@ -96,6 +99,7 @@ pub data Settings {
   main_industry_months: Int,
   reporting: Reporting = Reporting {},
   shocks: List<Shock> = [],
+  reforms: List<Reform> = [],
 }
 
 pub data InvalidSetting { name: Text, requirement: Text }
@@ -104,8 +108,17 @@ pub fn Settings.validate(self) fails InvalidSetting {
   demand(not @industries.is_empty(), "industries", "must not be empty")
   demand(@main_industry_months >= 1, "main_industry_months", "must be at least 1")
   for at, industry in @industries { industry.validate("industries[{at}]") }
-  @reporting.validate()
+  @reporting.validate("reporting")
   for at, shock in @shocks { shock.validate("shocks[{at}]", @industries.size) }
+  for at, reform in @reforms {
+    demand(reform.from >= 1, "reforms[{at}].from", "must be at least 1")
+    demand(
+      at == 0 or reform.from > @reforms[at - 1].from,
+      "reforms[{at}].from",
+      "must be later than the one before",
+    )
+    reform.reporting.validate("reforms[{at}].reporting")
+  }
 }
 
 fn Shock.validate(self, name: Str, industry_count: Size) fails InvalidSetting {
@@ -128,12 +141,12 @@ fn Shock.validate(self, name: Str, industry_count: Size) fails InvalidSetting {
   }
 }
 
-fn Reporting.validate(self) fails InvalidSetting {
-  @openings.validate("reporting.openings")
-  @closures.validate("reporting.closures")
-  @changes.validate("reporting.changes")
-  demand(@return_months >= 0, "reporting.return_months", "must not be negative")
-  demand_fractions("reporting", [
+fn Reporting.validate(self, name: Str) fails InvalidSetting {
+  @openings.validate("{name}.openings")
+  @closures.validate("{name}.closures")
+  @changes.validate("{name}.changes")
+  demand(@return_months >= 0, "{name}.return_months", "must not be negative")
+  demand_fractions(name, [
     ("reregistration", @reregistration),
     ("miscoding", @miscoding),
     ("misdating", @misdating),

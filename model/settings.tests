@@ -42,12 +42,12 @@ test "counts and sizes have to make sense" {
 
 test "delays have to be weights that can be drawn from" {
   delays: List<F64> = each([0.0], [2.0, -1.0], [F64.nan()], [F64.max_value(), F64.max_value()])
-  expect Reporting { closures: Channel { delays } }.validate() fails InvalidSetting {
+  expect Reporting { closures: Channel { delays } }.validate("reporting") fails InvalidSetting {
     name: "reporting.closures.delays",
     ..,
   }
 
-  Reporting { closures: Channel { delays: [0.0, 5.0, 0.0] } }.validate()
+  Reporting { closures: Channel { delays: [0.0, 5.0, 0.0] } }.validate("reporting")
 }
 
 test "a chance can't be above 1, or a mean size below it" {
@@ -55,7 +55,7 @@ test "a chance can't be above 1, or a mean size below it" {
   expect refused(Industry { ..shops, growth: 1.01 }) == "industries[1].growth"
   expect refused(Industry { ..shops, mean_workplaces: 0.99 }) == "industries[1].mean_workplaces"
   expect refused(Industry { ..shops, mean_employees: 0.99 }) == "industries[1].mean_employees"
-  expect Reporting { return_months: -1 }.validate() fails InvalidSetting {
+  expect Reporting { return_months: -1 }.validate("reporting") fails InvalidSetting {
     name: "reporting.return_months",
     ..,
   }

@@ -3,13 +3,18 @@
 import random { Rng }
 import /model/economy { Economy }
 import /model/history { Event }
-import /model/settings { Settings }
+import /model/settings { Reform, Reporting, Settings }
 import /model/units { Month, WorkplaceId }
 import ./notices { Notice }
 import ./post { Delivery, Post, Source, is_traced }
 import ./register { Register, keeps_numbers, strikes_off_closures }
 
-pub type Office { pub readonly register: Register, post: Post, return_months: Int }
+pub type Office {
+  first_reporting: Reporting,
+  reforms: List<Reform>,
+  pub readonly register: Register,
+  post: Post,
+}
 
 // The month's arrivals, and those of the month's own notices that will never arrive.
 pub data Mail { deliveries: List<Delivery>, lost: List<Notice> = [] }
@@ -17,10 +22,15 @@ pub data Mail { deliveries: List<Delivery>, lost: List<Notice> = [] }
 // The post has its own generator, so that its flaws don't change which numbers are issued.
 pub fn Office.new(settings: Settings, take register_rng: Rng, take post_rng: Rng) -> Office {
   Office {
-    register: Register.new(settings.reporting.reregistration, register_rng),
-    post: Post.new(settings.reporting, settings.industries.size, post_rng),
-    return_months: settings.reporting.return_months,
+    first_reporting: settings.reporting,
+    reforms: settings.reforms,
+    register: Register.new(register_rng),
+    post: Post.new(settings.industries.size, post_rng),
   }
+}
+
+fn Office.reporting_in(self, month: Month) -> Reporting {
+  @reforms.last_where(reform => reform.from <= month)?.reporting else @first_reporting
 }
 
 // Takes a month's events, and the economy as they left it.
@@ -30,7 +40,8 @@ pub fn Office.run_month(edit self, month: Month, events: [Event], economy: Econo
   claim strikes_off_closures(old @register, @register, events)
   claim every delivery in result.deliveries { is_traced(delivery.notice, delivery.source, month) }
 
-  var filings = @register.record(events, month)
+  reporting = @reporting_in(month)
+  var filings = @register.record(events, month, reporting.reregistration)
   if month == 0 {
     // The office starts with a perfect register, so that any later error is its method's own.
     exact = filings.map(filing => Notice { dated: month, filing })
@@ -42,7 +53,7 @@ pub fn Office.run_month(edit self, month: Month, events: [Event], economy: Econo
     }
   }
 
-  if @return_months > 0 and month % @return_months == 0 {
+  if reporting.return_months > 0 and month % reporting.return_months == 0 {
     for at, workplace in economy.workplaces {
       if workplace.closed is not none { continue }
       filings.push(:employment_return(@register.form(economy.site(WorkplaceId(at)))))
@@ -52,7 +63,7 @@ pub fn Office.run_month(edit self, month: Month, events: [Event], economy: Econo
   var lost = List<Notice>()
   for filing in filings {
     notice = Notice { dated: month, filing }
-    if not @post.send(notice) { lost.push(notice) }
+    if not @post.send(notice, reporting) { lost.push(notice) }
   }
 
   Mail { deliveries: @post.deliver(month), lost }

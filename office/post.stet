@@ -16,7 +16,6 @@ pub data Source {
 pub data Delivery { notice: Notice, source: Source }
 
 pub type Post {
-  reporting: Reporting,
   industry_count: Size,
   rng: Rng,
   // What's on its way, by the month in which it will arrive.
@@ -34,14 +33,12 @@ pub spec fn is_traced(notice: Notice, source: Source, arrival: Month) -> Bool {
     and (notice.dated == source.accurate.dated or notice.dated == arrival)
 }
 
-// The settings have to be valid.
-pub fn Post.new(reporting: Reporting, industry_count: Size, take rng: Rng) -> Post {
-  Post { reporting, industry_count, rng }
-}
+pub fn Post.new(industry_count: Size, take rng: Rng) -> Post { Post { industry_count, rng } }
 
-// Sends a notice in the month of its date. Returns false if it's lost.
-pub fn Post.send(edit self, accurate: Notice) -> Bool {
-  channel = channel_for(@reporting, accurate.filing)
+// Sends a notice in the month of its date, under that month's reporting, which has to be valid.
+// Returns false if it's lost.
+pub fn Post.send(edit self, accurate: Notice, reporting: Reporting) -> Bool {
+  channel = channel_for(reporting, accurate.filing)
   if @rng.chance(channel.loss) { return false }
 
   var delay = draw_delay(edit @rng, channel), repeat_delay: Int? = none
@@ -50,10 +47,10 @@ pub fn Post.send(edit self, accurate: Notice) -> Bool {
     (delay, repeat_delay) = (min(delay, other), max(delay, other))
   }
 
-  filing = @garbled(accurate.filing)
-  @schedule(filing, Source { accurate, is_duplicate: false }, delay)
+  filing = @garbled(accurate.filing, reporting)
+  @schedule(filing, Source { accurate, is_duplicate: false }, delay, reporting.misdating)
   if repeat_delay is some(later) {
-    @schedule(filing, Source { accurate, is_duplicate: true }, later)
+    @schedule(filing, Source { accurate, is_duplicate: true }, later, reporting.misdating)
   }
 
   true
@@ -84,28 +81,28 @@ fn draw_delay(edit rng: Rng, channel: Channel) -> Int {
   rng.weighted(channel.delays) else panic("the weights were validated")
 }
 
-fn Post.schedule(edit self, filing: Filing, source: Source, delay: Int) {
+fn Post.schedule(edit self, filing: Filing, source: Source, delay: Int, misdating: F64) {
   proved require are_alike(filing, source.accurate.filing) and delay >= 0
 
   arrival = source.accurate.dated + delay
-  dated = if @rng.chance(@reporting.misdating) { arrival } else { source.accurate.dated }
+  dated = if @rng.chance(misdating) { arrival } else { source.accurate.dated }
   @pending.get_or_insert(arrival, []).push(Delivery { notice: Notice { dated, filing }, source })
 }
 
 // Identifiers and addresses are always right.
-fn Post.garbled(edit self, take filing: Filing) -> Filing {
+fn Post.garbled(edit self, take filing: Filing, reporting: Reporting) -> Filing {
   claim are_alike(result, old filing)
 
   match edit filing {
     :firm_registered(form) | :firm_deregistered(form) | :firm_reclassified(form) => {
-      form.industry = @coded(form.industry)
+      form.industry = @coded(form.industry, reporting.miscoding)
     }
     :workplace_registered(form)
         | :workplace_deregistered(form)
         | :workplace_transferred(form)
         | :employment_return(form) => {
-      form.industry = @coded(form.industry)
-      noise = @reporting.staff_noise
+      form.industry = @coded(form.industry, reporting.miscoding)
+      noise = reporting.staff_noise
       error = (noise * @rng.normal() - noise * noise / 2.0).exp()
 
       // Even a wrong figure is one that a workplace could have.
@@ -118,7 +115,7 @@ fn Post.garbled(edit self, take filing: Filing) -> Filing {
 }
 
 // A wrong code is any industry but the right one.
-fn Post.coded(edit self, industry: IndustryId) -> IndustryId {
-  if @industry_count == 1 or not @rng.chance(@reporting.miscoding) { return industry }
+fn Post.coded(edit self, industry: IndustryId, miscoding: F64) -> IndustryId {
+  if @industry_count == 1 or not @rng.chance(miscoding) { return industry }
   IndustryId((Int(industry) + @rng.between(1, @industry_count - 1)) % @industry_count)
 }

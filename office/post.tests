@@ -16,9 +16,11 @@ fn form(number: Int) -> WorkplaceForm {
 
 // Sends openings in month 5. Returns how many were lost, and the arrivals of months 5 to 8.
 fn post_openings(reporting: Reporting) -> (Int, List<List<Delivery>>) {
-  var post = Post.new(reporting, 3, random.new(3)), lost = 0
+  var post = Post.new(3, random.new(3)), lost = 0
   for number in 0..sent {
-    if not post.send(Notice { dated: 5, filing: :workplace_registered(form(number)) }) { lost += 1 }
+    if not post.send(Notice { dated: 5, filing: :workplace_registered(form(number)) }, reporting) {
+      lost += 1
+    }
   }
 
   (lost, List.filled_by(4, delay => post.deliver(5 + delay)))
@@ -68,8 +70,8 @@ test "each kind of filing takes its own channel" {
     changes: Channel { delays: [0.0, 0.0, 1.0] },
   }
 
-  var post = Post.new(reporting, 3, random.new(3))
-  expect post.send(Notice { dated: 5, filing })
+  var post = Post.new(3, random.new(3))
+  expect post.send(Notice { dated: 5, filing }, reporting)
   expect post.deliver(5 + delay).size == 1
 }
 
@@ -95,8 +97,8 @@ test "a miscoded notice has any other industry, if there is one" {
   (industry, share) = each((0, 0.2), (1, 0.6), (2, 0.2))
   expect is_share(arrived.count(each => Int(each.industry) == industry), share)
 
-  var post = Post.new(Reporting { miscoding: 1.0 }, 1, random.new(3))
-  expect post.coded(IndustryId(0)) == IndustryId(0)
+  var post = Post.new(1, random.new(3))
+  expect post.coded(IndustryId(0), 1.0) == IndustryId(0)
 }
 
 test "a misdated notice bears the month of its arrival" {
@@ -132,8 +134,8 @@ fn coded_filings(industry: IndustryId) -> List<Filing> {
 test "any filing with an industry can be miscoded, and its source stays right" {
   kind = each(0..7)
   accurate = Notice { dated: 5, filing: coded_filings(IndustryId(1))[kind] }
-  var post = Post.new(Reporting { miscoding: 1.0 }, 2, random.new(3))
-  expect post.send(accurate)
+  var post = Post.new(2, random.new(3))
+  expect post.send(accurate, Reporting { miscoding: 1.0 })
   expect post.deliver(5) == [
     Delivery {
       notice: Notice { dated: 5, filing: coded_filings(IndustryId(0))[kind] },
@@ -160,8 +162,8 @@ test "a lost notice has no duplicate, and a delivered one isn't kept" {
   (lost, months) = post_openings(Reporting { openings: Channel { loss: 0.5, duplication: 1.0 } })
   expect is_share(lost, 0.5) and months[0].size == 2 * (sent - lost)
 
-  var post = Post.new(Reporting {}, 3, random.new(3))
-  expect post.send(Notice { dated: 5, filing: :workplace_registered(form(0)) })
+  var post = Post.new(3, random.new(3))
+  expect post.send(Notice { dated: 5, filing: :workplace_registered(form(0)) }, Reporting {})
   expect post.deliver(5).size == 1 and post.pending.is_empty()
 }
 

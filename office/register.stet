@@ -17,7 +17,6 @@ pub type Register {
   pub readonly entries: List<Registration> = [],
   // The latest number of each workplace.
   latest: List<RegistrationId> = [],
-  reregistration: F64,
   rng: Rng,
 }
   claim every at, id in @latest {
@@ -68,13 +67,16 @@ pub spec fn strikes_off_closures(was: Register, now: Register, events: [Event]) 
   }
 }
 
-// `reregistration` is the chance that a workplace gets a new number when it changes owners.
-pub fn Register.new(reregistration: F64, take rng: Rng) -> Register {
-  Register { reregistration, rng }
-}
+pub fn Register.new(take rng: Rng) -> Register { Register { rng } }
 
 // Returns what has to be filed for a month's events. It has to be given every event, in order.
-pub fn Register.record(edit self, events: [Event], month: Month) -> List<Filing> {
+// `reregistration` is the chance that a workplace gets a new number when it changes owners.
+pub fn Register.record(
+  edit self,
+  events: [Event],
+  month: Month,
+  reregistration: F64,
+) -> List<Filing> {
   proved require @can_record(events)
   claim strikes_off_closures(old self, self, events)
 
@@ -92,7 +94,7 @@ pub fn Register.record(edit self, events: [Event], month: Month) -> List<Filing>
       :parent_changed(change) => filings.push(:parent_declared(change))
       :workplace_opened(site) => filings.push(@open(site, month))
       :workplace_closed(site) => filings.push(@close(site, month))
-      :workplace_moved(move) => filings.append(@transfer(move, month))
+      :workplace_moved(move) => filings.append(@transfer(move, month, reregistration))
       // The office is never told of a link, and learns of growth only from later forms.
       :firm_succeeded(_) | :workplace_resized(_) => {}
     }
@@ -122,11 +124,11 @@ fn Register.close(edit self, site: Site, month: Month) -> Filing {
 }
 
 // With a new number, a change of owners looks just like a closure and an opening.
-fn Register.transfer(edit self, move: Move, month: Month) -> List<Filing> {
+fn Register.transfer(edit self, move: Move, month: Month, reregistration: F64) -> List<Filing> {
   proved require not @has_struck_off(move.site.workplace)
 
   site = move.site
-  if not @rng.chance(@reregistration) { return [:workplace_transferred(@form(site))] }
+  if not @rng.chance(reregistration) { return [:workplace_transferred(@form(site))] }
 
   closure = @close(Site { ..site, owner: move.from }, month)
   next = RegistrationId(@entries.size)

@@ -1,7 +1,7 @@
 // Sets the notices of whole runs beside their truth.
 
 import /firmsim { Report, Simulation }
-import /model/settings { Channel, Industry, Reporting, Settings }
+import /model/settings { Channel, Industry, Reform, Reporting, Settings }
 import /model/units { RegistrationId }
 import /office/notices { Notice, WorkplaceForm }
 import ./scenarios { Scenario }
@@ -170,4 +170,44 @@ test "returns are filed in every month that's a multiple of their interval" {
     is_due = return_months > 0 and month % return_months == 0
     expect simulation.next_month().notices.size == if is_due { 2 } else { 0 }
   }
+}
+
+test "a reform changes neither the economy nor an earlier report" (scenario: Scenario, start: u8) {
+  from = 1 + Int(start) % 8
+  reforms: List<Reform> = [Reform { from, reporting: Reporting { return_months: 1 } }]
+  plain = reports(scenario.settings(), flawed)
+  reformed = reports(Settings { ..scenario.settings(), reforms }, flawed)
+  expect reformed[..from] == plain[..from]
+  expect reformed.map(report => report.truth.events) == plain.map(report => report.truth.events)
+}
+
+test "a reform that repeats the reporting changes nothing" {
+  reforms: List<Reform> = [Reform { from: each(1, 4), reporting: flawed }]
+  expect reports(Settings { ..scenarios.busy(1), reforms }, flawed)
+    == reports(scenarios.busy(1), flawed)
+}
+
+test "a reform replaces the whole reporting" {
+  (first, reporting) = each((flawed, Reporting {}), (Reporting {}, flawed))
+  expect reports(Settings { ..scenarios.busy(1), reforms: [Reform { from: 1, reporting }] }, first)
+    == reports(scenarios.busy(1), reporting)
+}
+
+fn sent_before(month: Int, report: Report) -> Map<Notice, Int> {
+  var times = Map<Notice, Int>()
+  for at, source in report.truth.sources {
+    if source.accurate.dated < month { times.increment(report.notices[at]) }
+  }
+
+  times
+}
+
+test "notices that are on their way at a reform keep their delays and flaws" {
+  reporting = each(Reporting {}, Reporting { misdating: 1.0, miscoding: 1.0, staff_noise: 1.0 })
+  plain = reports(scenarios.busy(1), flawed)
+  reformed =
+    reports(Settings { ..scenarios.busy(1), reforms: [Reform { from: 5, reporting }] }, flawed)
+  expect not sent_before(5, plain[7]).is_empty()
+  expect reformed.map(report => sent_before(5, report))
+    == plain.map(report => sent_before(5, report))
 }

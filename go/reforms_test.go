@@ -1,0 +1,29 @@
+package firmsim
+
+import "testing"
+
+func noticeCount(r Report) int { return len(r.Notices) }
+
+func TestEachReformHoldsUntilTheNext(t *testing.T) {
+	settings := economyOf(soleTraders(1))
+	settings.Reporting.ReturnMonths = 1
+	settings.Reforms = []Reform{{2, Reporting{ReturnMonths: 3}}, {7, Reporting{ReturnMonths: 2}}, {From: 10}}
+	_, reports := run(t, settings, 13)
+	expectEqual(t, monthly(reports[1:], noticeCount), []int{1, 0, 1, 0, 0, 1, 0, 1, 0, 0, 0, 0})
+}
+
+func TestBadReformsAreNamed(t *testing.T) {
+	with := func(reforms ...Reform) Settings {
+		settings := economyOf(soleTraders(100))
+		settings.Reforms = reforms
+		return settings
+	}
+	expectRefused(t, with(Reform{From: 0}), "reforms[0].from")
+	expectRefused(t, with(Reform{From: 6}, Reform{From: 6}), "reforms[1].from")
+	expectRefused(t, with(Reform{From: 1}, Reform{From: 6}, Reform{From: 5}), "reforms[2].from")
+	expectRefused(t, with(Reform{6, Reporting{Closures: Channel{Loss: 2}}}), "reforms[0].reporting.closures.loss")
+	expectFieldsChecked(t, "reforms[1].reporting.", func(s *Settings) any {
+		s.Reforms = []Reform{{From: 1}, {From: 2}}
+		return &s.Reforms[1].Reporting
+	})
+}

@@ -11,7 +11,7 @@ import ./model/rates { Rates }
 import ./model/settings { InvalidSetting, Reform, Reporting, Settings, Shock }
 import ./model/units { FirmId, IndustryId, Month, RegistrationId, WorkplaceId }
 import ./office/notices { Notice }
-import ./office/office { Office }
+import ./office/office { Mail, Office }
 import ./office/post { Source, is_traced }
 import ./office/register { Registration, keeps_numbers }
 
@@ -54,6 +54,8 @@ pub data Truth {
   sources: List<Source>,
   // The notices of this month that will never arrive.
   lost: List<Notice>,
+  // How many notices aren't yet due at the month's end, duplicates included.
+  in_post: Int,
 }
 
 pub data FirmRecord {
@@ -132,13 +134,11 @@ export fn Simulation.next_month(edit self) -> Report uses nothing {
   // The starting firms were already there, so they aren't births.
   flows = if month == 0 { events[..0] } else { events[..] }
   industry_counts = counts.by_industry(@economy, flows, @industry_count)
-  mail = @office.run_month(month, events, @economy)
-  notices = mail.deliveries.map(delivery => delivery.notice)
-  sources = mail.deliveries.map(delivery => delivery.source)
+  Mail { notices, sources, lost, in_post } = @office.run_month(month, events, @economy)
   Report {
     month,
     notices,
-    truth: Truth { events, counts: industry_counts, rates: in_force, sources, lost: mail.lost },
+    truth: Truth { events, counts: industry_counts, rates: in_force, sources, lost, in_post },
   }
 }
 

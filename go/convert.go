@@ -111,6 +111,7 @@ func fromReport(r *C.firmsim_Report) Report {
 			Rates:   fromList(r.truth.rates.data, r.truth.rates.size, fromRates),
 			Sources: fromList(r.truth.sources.data, r.truth.sources.size, fromSource),
 			Lost:    fromList(r.truth.lost.data, r.truth.lost.size, fromNotice),
+			InPost:  int64(r.truth.in_post),
 		},
 	}
 }
@@ -146,7 +147,7 @@ func fromNotice(notice *C.firmsim_Notice) Notice {
 }
 
 func fromSource(s *C.firmsim_Source) Source {
-	return Source{fromNotice(&s.accurate), bool(s.is_duplicate)}
+	return Source{fromNotice(&s.accurate), bool(s.is_duplicate), Month(s.due)}
 }
 
 func fromRegistration(r *C.firmsim_Registration) Registration {

@@ -39,6 +39,8 @@ type Source struct {
 	Accurate Notice
 	// Another copy arrives too, in this month or an earlier one.
 	IsDuplicate bool
+	// The month in which its delay had passed.
+	Due Month
 }
 
 // Registration is the truth about a number. If it was withdrawn and its Successor is None, the

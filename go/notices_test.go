@@ -47,7 +47,7 @@ func TestPerfectNoticesMatchTheEvents(t *testing.T) {
 		}
 		for i, notice := range report.Notices {
 			got[notice]++
-			expectEqual(t, report.Truth.Sources[i], Source{Accurate: notice})
+			expectEqual(t, report.Truth.Sources[i], Source{Accurate: notice, Due: report.Month})
 		}
 		expectEqual(t, got, want)
 	}
@@ -89,7 +89,7 @@ func TestAShopThatChangesOwnersLooksLikeAClosureAndAnOpening(t *testing.T) {
 	accurate := Notice{WorkplaceRegistered, 1, 1, None, 1, 0, address, 1}
 	misdated := accurate
 	misdated.Dated = 2
-	expectEqual(t, copies, map[Source]Notice{{accurate, false}: misdated, {accurate, true}: misdated})
+	expectEqual(t, copies, map[Source]Notice{{accurate, false, 2}: misdated, {accurate, true, 2}: misdated})
 }
 
 // If every change of owners brings a new number, the numbers follow from the events alone.

@@ -33,6 +33,8 @@ type Truth struct {
 	Sources []Source
 	// The notices of this month that will never arrive.
 	Lost []Notice
+	// How many notices aren't yet due at the month's end, duplicates included.
+	InPost int64
 }
 
 // Counts describes one industry in one month. Firms count under their main industry, and workplaces

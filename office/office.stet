@@ -6,7 +6,7 @@ import /model/history { Event }
 import /model/settings { Reform, Reporting, Settings }
 import /model/units { Month, WorkplaceId }
 import ./notices { Notice }
-import ./post { Delivery, Post, Source, is_traced }
+import ./post { Post, Source, is_traced }
 import ./register { Register, keeps_numbers, strikes_off_closures }
 
 pub type Office {
@@ -16,8 +16,13 @@ pub type Office {
   post: Post,
 }
 
-// The month's arrivals, and those of the month's own notices that will never arrive.
-pub data Mail { deliveries: List<Delivery>, lost: List<Notice> = [] }
+// The month's arrivals, and the office's part of the truth.
+pub data Mail {
+  notices: List<Notice>,
+  sources: List<Source>,
+  lost: List<Notice> = [],
+  in_post: Int = 0,
+}
 
 // The post has its own generator, so that its flaws don't change which numbers are issued.
 pub fn Office.new(settings: Settings, take register_rng: Rng, take post_rng: Rng) -> Office {
@@ -38,19 +43,16 @@ pub fn Office.run_month(edit self, month: Month, events: [Event], economy: Econo
   proved require @register.can_record(events)
   claim keeps_numbers(old @register, @register)
   claim strikes_off_closures(old @register, @register, events)
-  claim every delivery in result.deliveries { is_traced(delivery.notice, delivery.source, month) }
+  claim result.sources.size == result.notices.size
+    and every at, notice in result.notices { is_traced(notice, result.sources[at], month) }
 
   reporting = @reporting_in(month)
   var filings = @register.record(events, month, reporting.reregistration)
   if month == 0 {
     // The office starts with a perfect register, so that any later error is its method's own.
     exact = filings.map(filing => Notice { dated: month, filing })
-    return Mail {
-      deliveries: exact.map(notice => Delivery {
-        notice,
-        source: Source { accurate: notice, is_duplicate: false },
-      }),
-    }
+    sources = exact.map(accurate => Source { accurate, is_duplicate: false, due: month })
+    return Mail { notices: exact, sources }
   }
 
   if reporting.return_months > 0 and month % reporting.return_months == 0 {
@@ -66,5 +68,11 @@ pub fn Office.run_month(edit self, month: Month, events: [Event], economy: Econo
     if not @post.send(notice, reporting) { lost.push(notice) }
   }
 
-  Mail { deliveries: @post.deliver(month), lost }
+  arrivals = @post.deliver(month)
+  Mail {
+    notices: arrivals.map(letter => letter.notice(month)),
+    sources: arrivals.map(letter => letter.source),
+    lost,
+    in_post: @post.letter_count(),
+  }
 }

@@ -11,25 +11,37 @@ pub data Source {
   accurate: Notice,
   // Another copy arrives too, in this month or an earlier one.
   is_duplicate: Bool,
+  // The month in which its delay had passed.
+  due: Month,
 }
 
-pub data Delivery { notice: Notice, source: Source }
+// One copy of a notice, on its way. If it's misdated, its date isn't known until it arrives.
+pub data Letter { filing: Filing, is_misdated: Bool, source: Source }
+
+pub fn Letter.notice(self, arrival: Month) -> Notice {
+  Notice { dated: if @is_misdated { arrival } else { @source.accurate.dated }, filing: @filing }
+}
+
+// It has its source's kind, identifiers and address, and isn't due before what it reports.
+pub spec fn Letter.is_sound(self) -> Bool {
+  are_alike(@filing, @source.accurate.filing) and @source.accurate.dated <= @source.due
+}
 
 pub type Post {
   industry_count: Size,
   rng: Rng,
-  // What's on its way, by the month in which it will arrive.
-  pending: Map<Month, List<Delivery>> = Map(),
+  // What's on its way, by the month in which it falls due.
+  pending: Map<Month, List<Letter>> = Map(),
 }
-  claim every month, deliveries in @pending {
-    every delivery in deliveries { is_traced(delivery.notice, delivery.source, month) }
+  claim every month, letters in @pending {
+    every letter in letters { letter.is_sound() and letter.source.due == month }
   }
 
-// A notice has its source's kind, identifiers and address. It doesn't arrive before what it
-// reports, and bears either that date or that of its arrival.
+// A notice has its source's kind, identifiers and address. It isn't due before what it reports, and
+// doesn't arrive before it's due. It bears either the true date or that of its arrival.
 pub spec fn is_traced(notice: Notice, source: Source, arrival: Month) -> Bool {
   are_alike(notice.filing, source.accurate.filing)
-    and source.accurate.dated <= arrival
+    and source.accurate.dated <= source.due <= arrival
     and (notice.dated == source.accurate.dated or notice.dated == arrival)
 }
 
@@ -48,22 +60,33 @@ pub fn Post.send(edit self, accurate: Notice, reporting: Reporting) -> Bool {
   }
 
   filing = @garbled(accurate.filing, reporting)
-  @schedule(filing, Source { accurate, is_duplicate: false }, delay, reporting.misdating)
+  @schedule(
+    filing,
+    Source { accurate, is_duplicate: false, due: accurate.dated + delay },
+    reporting.misdating,
+  )
   if repeat_delay is some(later) {
-    @schedule(filing, Source { accurate, is_duplicate: true }, later, reporting.misdating)
+    @schedule(
+      filing,
+      Source { accurate, is_duplicate: true, due: accurate.dated + later },
+      reporting.misdating,
+    )
   }
 
   true
 }
 
-// Returns a month's arrivals. They're shuffled, or their order would show which belong together.
-pub fn Post.deliver(edit self, month: Month) -> List<Delivery> {
-  claim every delivery in result { is_traced(delivery.notice, delivery.source, month) }
+// Returns the letters that fall due in a month. They're shuffled, or their order would show which
+// belong together.
+pub fn Post.deliver(edit self, month: Month) -> List<Letter> {
+  claim every letter in result { letter.is_sound() and letter.source.due == month }
 
-  var arrivals = @pending.swap_remove(month) else []
-  @rng.shuffle(edit arrivals)
-  arrivals
+  var due = @pending.swap_remove(month) else []
+  @rng.shuffle(edit due)
+  due
 }
+
+pub fn Post.letter_count(self) -> Int { @pending.map((_, letters) => letters.size).sum() }
 
 fn channel_for(reporting: Reporting, filing: Filing) -> read Channel {
   match filing {
@@ -81,12 +104,11 @@ fn draw_delay(edit rng: Rng, channel: Channel) -> Int {
   rng.weighted(channel.delays) else panic("the weights were validated")
 }
 
-fn Post.schedule(edit self, filing: Filing, source: Source, delay: Int, misdating: F64) {
-  proved require are_alike(filing, source.accurate.filing) and delay >= 0
+fn Post.schedule(edit self, filing: Filing, source: Source, misdating: F64) {
+  proved require are_alike(filing, source.accurate.filing) and source.accurate.dated <= source.due
 
-  arrival = source.accurate.dated + delay
-  dated = if @rng.chance(misdating) { arrival } else { source.accurate.dated }
-  @pending.get_or_insert(arrival, []).push(Delivery { notice: Notice { dated, filing }, source })
+  is_misdated = @rng.chance(misdating)
+  @pending.get_or_insert(source.due, []).push(Letter { filing, is_misdated, source })
 }
 
 // Identifiers and addresses are always right.

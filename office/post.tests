@@ -4,6 +4,13 @@ import ./notices { FirmForm, WorkplaceForm }
 
 const sent = 4000
 
+type Delivery { notice: Notice, source: Source }
+
+// Returns what arrives in a month if nothing has to wait.
+fn Post.arrivals(edit self, month: Month) -> List<Delivery> {
+  @deliver(month).map(letter => Delivery { notice: letter.notice(month), source: letter.source })
+}
+
 fn form(number: Int) -> WorkplaceForm {
   WorkplaceForm {
     registration: RegistrationId(number),
@@ -23,7 +30,7 @@ fn post_openings(reporting: Reporting) -> (Int, List<List<Delivery>>) {
     }
   }
 
-  (lost, List.filled_by(4, delay => post.deliver(5 + delay)))
+  (lost, List.filled_by(4, delay => post.arrivals(5 + delay)))
 }
 
 fn forms(deliveries: [Delivery]) -> List<WorkplaceForm> {
@@ -136,10 +143,10 @@ test "any filing with an industry can be miscoded, and its source stays right" {
   accurate = Notice { dated: 5, filing: coded_filings(IndustryId(1))[kind] }
   var post = Post.new(2, random.new(3))
   expect post.send(accurate, Reporting { miscoding: 1.0 })
-  expect post.deliver(5) == [
+  expect post.arrivals(5) == [
     Delivery {
       notice: Notice { dated: 5, filing: coded_filings(IndustryId(0))[kind] },
-      source: Source { accurate, is_duplicate: false },
+      source: Source { accurate, is_duplicate: false, due: 5 },
     },
   ]
 }

@@ -211,3 +211,13 @@ test "notices that are on their way at a reform keep their delays and flaws" {
   expect reformed.map(report => sent_before(5, report))
     == plain.map(report => sent_before(5, report))
 }
+
+test "what's counted as in the post is just what falls due later" (scenario: Scenario) {
+  run = reports(scenario.settings(), flawed)
+  sources = run.flat_map(report => report.truth.sources)
+  for report in run[..run.size - longest_delay] {
+    expect report.truth.sources.all(source => source.due == report.month)
+    expect report.truth.in_post
+      == sources.count(source => source.accurate.dated <= report.month < source.due)
+  }
+}

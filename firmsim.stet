@@ -54,7 +54,9 @@ pub data Truth {
   sources: List<Source>,
   // The notices of this month that will never arrive.
   lost: List<Notice>,
-  // How many notices aren't yet due at the month's end, duplicates included.
+  // How many notices are due but haven't arrived at the month's end, and how many aren't yet due.
+  // Both include duplicates.
+  waiting: Int,
   in_post: Int,
 }
 
@@ -81,7 +83,12 @@ export fn Simulation.new(settings: Settings) -> Simulation fails InvalidSetting 
     shocks: settings.shocks,
     economy: Economy.new(),
     market: Market.new(settings, random.stream(settings.seed, 0)),
-    office: Office.new(settings, random.stream(settings.seed, 1), random.stream(settings.seed, 2)),
+    office: Office.new(
+      settings,
+      random.stream(settings.seed, 1),
+      random.stream(settings.seed, 2),
+      random.stream(settings.seed, 3),
+    ),
   }
 }
 
@@ -134,11 +141,19 @@ export fn Simulation.next_month(edit self) -> Report uses nothing {
   // The starting firms were already there, so they aren't births.
   flows = if month == 0 { events[..0] } else { events[..] }
   industry_counts = counts.by_industry(@economy, flows, @industry_count)
-  Mail { notices, sources, lost, in_post } = @office.run_month(month, events, @economy)
+  Mail { notices, sources, lost, waiting, in_post } = @office.run_month(month, events, @economy)
   Report {
     month,
     notices,
-    truth: Truth { events, counts: industry_counts, rates: in_force, sources, lost, in_post },
+    truth: Truth {
+      events,
+      counts: industry_counts,
+      rates: in_force,
+      sources,
+      lost,
+      waiting,
+      in_post,
+    },
   }
 }
 

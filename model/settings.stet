@@ -87,6 +87,11 @@ pub data Reporting {
   staff_noise: F64 = 0.0,
   // Every open workplace files an employment return this often, or never if it's 0.
   return_months: Int = 0,
+
+  // The most notices that a report after month 0 may hold, or 0 for no limit. The rest wait.
+  capacity: Int = 0,
+  // A report after month 0 holds no notices, whatever the capacity.
+  stopped: Bool = false,
 }
 
 // This reporting replaces the whole of the one before, and holds until the next reform.
@@ -146,6 +151,7 @@ fn Reporting.validate(self, name: Str) fails InvalidSetting {
   @closures.validate("{name}.closures")
   @changes.validate("{name}.changes")
   demand(@return_months >= 0, "{name}.return_months", "must not be negative")
+  demand(@capacity >= 0, "{name}.capacity", "must not be negative")
   demand_fractions(name, [
     ("reregistration", @reregistration),
     ("miscoding", @miscoding),

@@ -5,6 +5,7 @@ import /model/economy { Economy }
 import /model/history { Event }
 import /model/settings { Reform, Reporting, Settings }
 import /model/units { Month, WorkplaceId }
+import ./backlog { Backlog }
 import ./notices { Notice }
 import ./post { Post, Source, is_traced }
 import ./register { Register, keeps_numbers, strikes_off_closures }
@@ -14,6 +15,7 @@ pub type Office {
   reforms: List<Reform>,
   pub readonly register: Register,
   post: Post,
+  backlog: Backlog,
 }
 
 // The month's arrivals, and the office's part of the truth.
@@ -21,21 +23,35 @@ pub data Mail {
   notices: List<Notice>,
   sources: List<Source>,
   lost: List<Notice> = [],
+  waiting: Int = 0,
   in_post: Int = 0,
 }
 
-// The post has its own generator, so that its flaws don't change which numbers are issued.
-pub fn Office.new(settings: Settings, take register_rng: Rng, take post_rng: Rng) -> Office {
+// The post has its own generator, so that its flaws don't change which numbers are issued. So
+// has the backlog, so that it doesn't change those flaws.
+pub fn Office.new(
+  settings: Settings,
+  take register_rng: Rng,
+  take post_rng: Rng,
+  take backlog_rng: Rng,
+) -> Office {
   Office {
     first_reporting: settings.reporting,
     reforms: settings.reforms,
     register: Register.new(register_rng),
     post: Post.new(settings.industries.size, post_rng),
+    backlog: Backlog.new(backlog_rng),
   }
 }
 
 fn Office.reporting_in(self, month: Month) -> Reporting {
   @reforms.last_where(reform => reform.from <= month)?.reporting else @first_reporting
+}
+
+// Returns the most notices that a report may hold.
+fn room(reporting: Reporting) -> Int {
+  if reporting.stopped { return 0 }
+  if reporting.capacity == 0 { Int.max_value() } else { reporting.capacity }
 }
 
 // Takes a month's events, and the economy as they left it.
@@ -68,11 +84,12 @@ pub fn Office.run_month(edit self, month: Month, events: [Event], economy: Econo
     if not @post.send(notice, reporting) { lost.push(notice) }
   }
 
-  arrivals = @post.deliver(month)
+  arrivals = @backlog.admit(@post.deliver(month), room(reporting))
   Mail {
     notices: arrivals.map(letter => letter.notice(month)),
     sources: arrivals.map(letter => letter.source),
     lost,
+    waiting: @backlog.waiting.size,
     in_post: @post.letter_count(),
   }
 }

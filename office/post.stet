@@ -11,12 +11,18 @@ pub data Source {
   accurate: Notice,
   // Another copy arrives too, in this month or an earlier one.
   is_duplicate: Bool,
-  // The month in which its delay had passed.
+  // The month in which its delay had passed. A backlog can make it arrive later.
   due: Month,
 }
 
 // One copy of a notice, on its way. If it's misdated, its date isn't known until it arrives.
-pub data Letter { filing: Filing, is_misdated: Bool, source: Source }
+pub data Letter {
+  // An original and its duplicate share this. Two different notices can say just the same.
+  number: Int,
+  filing: Filing,
+  is_misdated: Bool,
+  source: Source,
+}
 
 pub fn Letter.notice(self, arrival: Month) -> Notice {
   Notice { dated: if @is_misdated { arrival } else { @source.accurate.dated }, filing: @filing }
@@ -30,6 +36,7 @@ pub spec fn Letter.is_sound(self) -> Bool {
 pub type Post {
   industry_count: Size,
   rng: Rng,
+  next_number: Int = 0,
   // What's on its way, by the month in which it falls due.
   pending: Map<Month, List<Letter>> = Map(),
 }
@@ -73,6 +80,7 @@ pub fn Post.send(edit self, accurate: Notice, reporting: Reporting) -> Bool {
     )
   }
 
+  @next_number += 1
   true
 }
 
@@ -108,7 +116,8 @@ fn Post.schedule(edit self, filing: Filing, source: Source, misdating: F64) {
   proved require are_alike(filing, source.accurate.filing) and source.accurate.dated <= source.due
 
   is_misdated = @rng.chance(misdating)
-  @pending.get_or_insert(source.due, []).push(Letter { filing, is_misdated, source })
+  @pending.get_or_insert(source.due, [])
+    .push(Letter { number: @next_number, filing, is_misdated, source })
 }
 
 // Identifiers and addresses are always right.

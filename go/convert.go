@@ -39,6 +39,8 @@ func toReporting(r Reporting, pinner *runtime.Pinner) C.firmsim_Reporting {
 		misdating:      C.double(r.Misdating),
 		staff_noise:    C.double(r.StaffNoise),
 		return_months:  C.int64_t(r.ReturnMonths),
+		capacity:       C.int64_t(r.Capacity),
+		stopped:        C.bool(r.Stopped),
 	}
 }
 
@@ -111,6 +113,7 @@ func fromReport(r *C.firmsim_Report) Report {
 			Rates:   fromList(r.truth.rates.data, r.truth.rates.size, fromRates),
 			Sources: fromList(r.truth.sources.data, r.truth.sources.size, fromSource),
 			Lost:    fromList(r.truth.lost.data, r.truth.lost.size, fromNotice),
+			Waiting: int64(r.truth.waiting),
 			InPost:  int64(r.truth.in_post),
 		},
 	}

@@ -39,7 +39,7 @@ type Source struct {
 	Accurate Notice
 	// Another copy arrives too, in this month or an earlier one.
 	IsDuplicate bool
-	// The month in which its delay had passed.
+	// The month in which its delay had passed. A backlog can make it arrive later.
 	Due Month
 }
 

@@ -103,11 +103,18 @@ type Reporting struct {
 	// Every open workplace files an employment return in each month that's a multiple of this, or
 	// never if it's 0.
 	ReturnMonths int64
+
+	// The most notices that a report after month 0 may hold, duplicates included, or 0 for no limit.
+	// Those that don't fit wait, however long it takes, and take up memory meanwhile. The earliest due
+	// go first, and among those due in the same month the choice is random.
+	Capacity int64
+	// A report after month 0 holds no notices, whatever the Capacity. They all wait.
+	Stopped bool
 }
 
 // Reform replaces the whole Reporting, until the next reform. Reregistration, ReturnMonths, and a
 // notice's delay, loss, duplication and flaws go by the month that's reported on. So notices already
-// on their way keep theirs.
+// on their way keep theirs. Capacity and Stopped go by the report's own month.
 type Reform struct {
 	// Its first month, which is at least 1, and later than that of the reform before.
 	From      Month

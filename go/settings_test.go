@@ -87,6 +87,8 @@ func fill(value reflect.Value, count *int64) {
 		value.SetInt(math.MaxInt64 - *count)
 	case reflect.String:
 		value.Set(reflect.ValueOf(GrowthRate))
+	case reflect.Bool:
+		value.SetBool(true)
 	default:
 		value.SetFloat(math.Pi / float64(1000+*count))
 	}

@@ -33,8 +33,9 @@ type Truth struct {
 	Sources []Source
 	// The notices of this month that will never arrive.
 	Lost []Notice
-	// How many notices aren't yet due at the month's end, duplicates included.
-	InPost int64
+	// How many notices are due but haven't arrived at the month's end, and how many aren't yet due.
+	// Both include duplicates.
+	Waiting, InPost int64
 }
 
 // Counts describes one industry in one month. Firms count under their main industry, and workplaces

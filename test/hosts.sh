@@ -15,6 +15,11 @@ other=$(table 2)
 [ "$first" = "$again" ]
 [ "$first" != "$other" ]
 
+# In a recession, fewer workplaces open, and the backlog makes both methods miss most of those.
+go run ./cmd/compare -firms 2000 -years 2 -recession |
+  awk 'NR == 2 { before = $3 } NR == 3 { ok = $3 < 0.7 * before && $4 < $3 / 2 && $6 < $3 / 2 }
+    END { exit !ok }'
+
 # A country's worth of firms. The linked count should err less than the naive one, and both upward.
 go run ./cmd/compare -firms 1000000 -years 1 |
   awk 'NR == 2 { print; ok = $2 > 1000000 && $3 < $6 && $6 < $4 } END { exit !ok }'

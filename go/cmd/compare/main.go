@@ -20,8 +20,13 @@ func main() {
 	firms := flag.Int64("firms", 20_000, "about how many firms to start with")
 	years := flag.Int("years", 5, "how many years to count")
 	seed := flag.Uint64("seed", 1, "the seed")
+	recession := flag.Bool("recession", false, "stage a slump with a backlog in year 2, and then a recovery")
 	flag.Parse()
-	if err := compare(os.Stdout, economy(*firms, *seed), *years); err != nil {
+	settings := economy(*firms, *seed)
+	if *recession {
+		settings = withRecession(settings, *firms)
+	}
+	if err := compare(os.Stdout, settings, *years); err != nil {
 		log.Fatal(err)
 	}
 }
@@ -49,6 +54,25 @@ func economy(firms int64, seed uint64) firmsim.Settings {
 			Reregistration: 0.7, Miscoding: 0.04, Misdating: 0.25, StaffNoise: 0.1, ReturnMonths: 12,
 		},
 	}
+}
+
+// withRecession stages a slump in year 2 and a recovery in year 3. The office falls behind in the
+// slump, and doesn't catch up until year 4.
+func withRecession(settings firmsim.Settings, firms int64) firmsim.Settings {
+	settings.Shocks = []firmsim.Shock{
+		{Rate: firmsim.BirthRate, First: 13, Last: 24, Size: 0.5},
+		{Rate: firmsim.DeathRate, First: 13, Last: 24, Size: 2},
+		{Rate: firmsim.BuyoutRate, First: 13, Last: 24, Size: 2},
+		{Rate: firmsim.GrowthRate, First: 13, Last: 24, Size: -0.01},
+		{Rate: firmsim.BirthRate, First: 25, Last: 36, Size: 2},
+	}
+	behind := settings.Reporting
+	behind.Capacity = max(firms/16, 1) // A capacity of 0 would be no limit.
+	settings.Reforms = []firmsim.Reform{
+		{From: 13, Reporting: behind},
+		{From: 37, Reporting: settings.Reporting},
+	}
+	return settings
 }
 
 func compare(out io.Writer, settings firmsim.Settings, years int) error {

@@ -55,6 +55,17 @@ year  workplaces    opened             naive            linked
 `)
 }
 
+func TestTheRecessionsTableIsTheReadmes(t *testing.T) {
+	expectTable(t, withRecession(economy(20_000, 1), 20_000), 5, `
+year  workplaces    opened             naive            linked
+   1       25948      2914       3697 (+27%)        3179 (+9%)
+   2       22764      1615        555 (-66%)        509 (-68%)
+   3       25092      4883        4940 (+1%)       4364 (-11%)
+   4       25183      2821       5542 (+96%)       4638 (+64%)
+   5       25385      2973       3986 (+34%)       3313 (+11%)
+`)
+}
+
 // smallDisk is full after some number of writes.
 type smallDisk struct{ writes int }
 

@@ -11,7 +11,7 @@ import ./model/rates { Rates }
 import ./model/settings { InvalidSetting, Reform, Reporting, Settings, Shock }
 import ./model/units { FirmId, IndustryId, Month, RegistrationId, WorkplaceId }
 import ./office/notices { Notice }
-import ./office/office { Mail, Office }
+import ./office/office { Mail, Office, is_filled }
 import ./office/post { Source, is_traced }
 import ./office/register { Registration, keeps_numbers }
 
@@ -27,6 +27,7 @@ pub type Simulation {
   claim has_no_shared_address(@economy) and is_housed(@economy, @market.premises)
   // Every event has been reported.
   claim @economy.events.is_empty()
+  claim @office.backlog.is_due_by(@economy.month)
   // A workplace is left with no number in use only if it has really closed.
   claim every id: WorkplaceId {
     if @office.register.has_struck_off(id) { @economy.has_closed(id) }
@@ -39,6 +40,10 @@ pub type Simulation {
   }
   claim every method { identical(@market.industries, old @market.industries) }
   claim every method { identical(@shocks, old @shocks) }
+  claim every method {
+    identical(@office.first_reporting, old @office.first_reporting)
+      and identical(@office.reforms, old @office.reforms)
+  }
   claim every method { keeps_numbers(old @office.register, @office.register) }
 
 // The notices are what the office received in this month.
@@ -73,6 +78,8 @@ export fn Simulation.new(settings: Settings) -> Simulation fails InvalidSetting 
   claim if succeeds { result.market.period == settings.main_industry_months }
   claim if succeeds { identical(result.market.industries, settings.industries) }
   claim if succeeds { identical(result.shocks, settings.shocks) }
+  claim if succeeds { identical(result.office.first_reporting, settings.reporting) }
+  claim if succeeds { identical(result.office.reforms, settings.reforms) }
   claim if succeeds { result.industry_count == settings.industries.size }
 
   settings.validate()
@@ -122,6 +129,16 @@ export fn Simulation.next_month(edit self) -> Report uses nothing {
 
   claim result.truth.sources.size == result.notices.size and every at, notice in result.notices {
     is_traced(notice, result.truth.sources[at], result.month)
+  }
+
+  // The report is as full as its own month's reporting allows, and the earliest due have gone
+  // first.
+  claim if result.month != 0 {
+    result.truth.waiting == @office.backlog.waiting.size
+      and is_filled(@office.reporting_in(result.month), result.notices.size, result.truth.waiting)
+      and every source in result.truth.sources {
+        every letter in @office.backlog.waiting.items() { source.due <= letter.source.due }
+      }
   }
 
   // The truth comes from one run of the market, which never sees the office, and from nothing else.

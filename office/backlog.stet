@@ -1,23 +1,54 @@
 // Holds the letters that are due, until a report has room for them.
 
 import random { Rng }
+import /model/units { Month }
 import ./post { Letter }
 
 // The letters are in the order in which they will arrive.
 pub type Backlog { pub readonly waiting: Deque<Letter> = Deque(), rng: Rng }
+  claim every letter in @waiting.items() { letter.is_sound() }
+  claim every j, later in @waiting.items() {
+    every i in 0..j { @waiting.items()[i].source.due <= later.source.due }
+  }
+
+pub spec fn Backlog.is_due_by(self, month: Month) -> Bool {
+  every letter in @waiting.items() { letter.source.due <= month }
+}
+
+// None of the first letters was due after any of the second.
+spec fn are_due_no_later(first: [Letter], second: [Letter]) -> Bool {
+  every one in first {
+    every other in second { one.source.due <= other.source.due }
+  }
+}
 
 pub fn Backlog.new(take rng: Rng) -> Backlog { Backlog { rng } }
 
 // Takes the letters that fall due in a month, in a random order, and returns those that arrive.
 pub fn Backlog.admit(edit self, take due: List<Letter>, room: Int) -> List<Letter> {
+  proved require every letter in due { letter.is_sound() }
+  proved require are_due_no_later(@waiting.items(), due) and are_due_no_later(due, due)
+  claim result.size == min(max(room, 0), old @waiting.size + old due.size)
+  claim are_due_no_later(result, @waiting.items())
+
+  // No letter is lost, repeated or altered.
+  claim is_permutation(result + @waiting.items(), old @waiting.items() + old due)
+
   // A limit that holds nothing up leaves the report just as it would be without one.
   if @waiting.is_empty() and due.size <= room { return due }
 
   put_originals_first(edit due)
-  for letter in take due { @waiting.push_back(letter) }
+  spec joining = due
+  for at, letter in take due {
+    invariant @waiting.items() == old @waiting.items() + joining[..at]
+
+    @waiting.push_back(letter)
+  }
 
   var arrivals = List<Letter>()
   while arrivals.size < room {
+    invariant arrivals + @waiting.items() == old @waiting.items() + joining
+
     letter = @waiting.pop_front() else break
     arrivals.push(letter)
   }
@@ -30,6 +61,8 @@ pub fn Backlog.admit(edit self, take due: List<Letter>, room: Int) -> List<Lette
 // A duplicate that's ahead of its original changes places with it. No other letter moves, so an
 // original has no advantage over another notice's duplicate.
 fn put_originals_first(edit letters: List<Letter>) {
+  claim is_permutation(letters, old letters)
+
   var duplicates = Map<Int, Int>()
   for at in 0..letters.size {
     number = letters[at].number

@@ -11,12 +11,15 @@ import ./post { Post, Source, is_traced }
 import ./register { Register, keeps_numbers, strikes_off_closures }
 
 pub type Office {
-  first_reporting: Reporting,
-  reforms: List<Reform>,
+  pub readonly first_reporting: Reporting,
+  pub readonly reforms: List<Reform>,
   pub readonly register: Register,
   post: Post,
-  backlog: Backlog,
+  pub readonly backlog: Backlog,
 }
+  claim every method {
+    identical((@first_reporting, @reforms), (old @first_reporting, old @reforms))
+  }
 
 // The month's arrivals, and the office's part of the truth.
 pub data Mail {
@@ -44,7 +47,14 @@ pub fn Office.new(
   }
 }
 
-fn Office.reporting_in(self, month: Month) -> Reporting {
+pub fn Office.reporting_in(self, month: Month) -> Reporting {
+  claim if @reforms.all(reform => month < reform.from) { identical(result, @first_reporting) }
+  claim every at, reform in @reforms {
+    if reform.from <= month and @reforms[at + 1..].all(next => month < next.from) {
+      identical(result, reform.reporting)
+    }
+  }
+
   @reforms.last_where(reform => reform.from <= month)?.reporting else @first_reporting
 }
 
@@ -54,13 +64,39 @@ fn room(reporting: Reporting) -> Int {
   if reporting.capacity == 0 { Int.max_value() } else { reporting.capacity }
 }
 
+// A report of this many notices is within its limit, and has no room for any that are waiting.
+pub spec fn is_filled(reporting: Reporting, count: Int, waiting: Int) -> Bool {
+  if reporting.stopped { return count == 0 }
+  (reporting.capacity <= 0 or count <= reporting.capacity)
+    and (waiting == 0 or (reporting.capacity != 0 and count >= reporting.capacity))
+}
+
 // Takes a month's events, and the economy as they left it.
 pub fn Office.run_month(edit self, month: Month, events: [Event], economy: Economy) -> Mail {
   proved require @register.can_record(events)
+  proved require @backlog.is_due_by(month)
+  claim @backlog.is_due_by(month)
   claim keeps_numbers(old @register, @register)
   claim strikes_off_closures(old @register, @register, events)
   claim result.sources.size == result.notices.size
     and every at, notice in result.notices { is_traced(notice, result.sources[at], month) }
+
+  claim result.waiting == @backlog.waiting.size or month == 0
+  claim month == 0 or is_filled(@reporting_in(month), result.notices.size, result.waiting)
+
+  // All that falls due goes to the backlog, and the mail is just what that lets through.
+  claim Post.deliver.calls.size == Int(month != 0) and Backlog.admit.calls.size == Int(month != 0)
+  claim before Backlog.admit(queue, due, _) {
+    identical(queue, old @backlog)
+      and last Post.deliver(_, month) returned letters
+      and letters == due
+  }
+
+  claim every Backlog.admit(queue, _, _) returned letters {
+    identical(queue, @backlog)
+      and result.notices == letters.map(letter => letter.notice(month))
+      and result.sources == letters.map(letter => letter.source)
+  }
 
   reporting = @reporting_in(month)
   var filings = @register.record(events, month, reporting.reregistration)

@@ -25,6 +25,7 @@ pub type Simulation {
   claim @economy.has_no_empty_firm()
   claim is_within_limits(@economy, @market.industries)
   claim has_no_shared_address(@economy) and is_housed(@economy, @market.premises)
+  claim every shock in @shocks { shock.has_valid_months() }
   // Every event has been reported.
   claim @economy.events.is_empty()
   claim @office.backlog.is_due_by(@economy.month)
@@ -143,12 +144,16 @@ export fn Simulation.next_month(edit self) -> Report uses nothing {
 
   // The truth comes from one run of the market, which never sees the office, and from nothing else.
   claim Market.run_month.calls.size == 1
+  claim identical(result.truth.rates, rates.in_force(@market.industries, @shocks, result.month))
   claim before Market.run_month(market, economy, _) {
     identical((market, economy), (old @market, old @economy))
   }
 
-  claim every Market.run_month(market, economy, _) returned events {
-    identical((market, economy, events), (@market, @economy, result.truth.events))
+  claim every Market.run_month(market, economy, used) returned events {
+    identical(
+      (market, economy, used, events),
+      (@market, @economy, result.truth.rates, result.truth.events),
+    )
   }
 
   month = @economy.month
@@ -172,6 +177,24 @@ export fn Simulation.next_month(edit self) -> Report uses nothing {
       in_post,
     },
   }
+}
+
+// Without the shocks and reforms that haven't begun, a month has the same report, and leaves the
+// same state. So two runs that differ only in those have the same past. Nothing calls this. It's
+// a function because a claim can't make a call that edits.
+pub fn month_ignores_the_future(take one: Simulation) -> ProofOnly<Bool> {
+  claim result
+
+  month = one.economy.month
+  proof rates.ignores_later_shocks(one.shocks, month)
+  var other = without_future(one, month)
+  report = one.next_month()
+  other_report = other.next_month()
+  proof_only(identical(report, other_report) and identical(without_future(one, month), other))
+}
+
+fn without_future(simulation: Simulation, month: Month) -> Simulation {
+  Simulation { ..simulation, shocks: simulation.shocks.filter(shock => shock.first <= month) }
 }
 
 // Returns the truth about a firm, open or not, or none if there has never been such a firm.

@@ -21,7 +21,29 @@ type Effect { rate: Rate, size: F64 }
 
 // Returns each industry's rates in a month. The settings have to be valid.
 pub fn in_force(industries: [Industry], shocks: [Shock], month: Month) -> List<Rates> {
-  under(industries, shocks.filter(shock => covers(shock, month)))
+  under(industries, covering(shocks, month))
+}
+
+fn covering(shocks: [Shock], month: Month) -> List<Shock> {
+  shocks.filter(shock => covers(shock, month))
+}
+
+// A month has the same shocks with or without those that haven't begun.
+pub proof fn ignores_later_shocks(shocks: [Shock], month: Month) {
+  require every shock in shocks { shock.has_valid_months() }
+  claim identical(
+    covering(shocks, month),
+    covering(shocks.filter(shock => shock.first <= month), month),
+  )
+
+  narrower_filter(shocks, shock => shock.first <= month, shock => covers(shock, month))
+}
+
+proof fn narrower_filter(shocks: [Shock], wide: fn(Shock) -> Bool, narrow: fn(Shock) -> Bool) {
+  require every shock in shocks { wide(shock) or not narrow(shock) }
+  claim identical(shocks.filter(wide).filter(narrow), shocks.filter(narrow))
+
+  if shocks.size > 0 { narrower_filter(shocks[..shocks.size - 1], wide, narrow) }
 }
 
 fn covers(shock: Shock, month: Month) -> Bool {

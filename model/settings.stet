@@ -61,6 +61,8 @@ pub data Shock {
   size: F64,
 }
 
+pub spec fn Shock.has_valid_months(self) -> Bool { 1 <= @first <= @last and @every >= 0 }
+
 // How one class of notice travels to the office.
 pub data Channel {
   // The relative weight of each delay, from 0 months up. With none, every notice is on time.
@@ -110,6 +112,10 @@ pub data Settings {
 pub data InvalidSetting { name: Text, requirement: Text }
 
 pub fn Settings.validate(self) fails InvalidSetting {
+  claim if succeeds {
+    every shock in @shocks { shock.has_valid_months() }
+  }
+
   demand(not @industries.is_empty(), "industries", "must not be empty")
   demand(@main_industry_months >= 1, "main_industry_months", "must be at least 1")
   for at, industry in @industries { industry.validate("industries[{at}]") }

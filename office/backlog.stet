@@ -62,14 +62,45 @@ pub fn Backlog.admit(edit self, take due: List<Letter>, room: Int) -> List<Lette
 // original has no advantage over another notice's duplicate.
 fn put_originals_first(edit letters: List<Letter>) {
   claim is_permutation(letters, old letters)
+  claim if has_one_duplicate_each(old letters) { has_originals_first(letters) }
 
   var duplicates = Map<Int, Int>()
   for at in 0..letters.size {
+    invariant if has_one_duplicate_each(old letters) {
+      has_one_duplicate_each(letters)
+        and has_originals_first(letters[..at])
+        and every i in 0..at {
+          if letters[i].source.is_duplicate { duplicates.get(letters[i].number) == i }
+        }
+        and every key, i in duplicates {
+          0 <= i < at and letters[i].number == key and letters[i].source.is_duplicate
+        }
+    }
+
     number = letters[at].number
     if letters[at].source.is_duplicate {
       duplicates[number] = at
     } else if duplicates.get(number) is some(ahead) {
       letters.swap(ahead, at)
+      duplicates[number] = at
+    }
+  }
+}
+
+spec fn has_one_duplicate_each(letters: [Letter]) -> Bool {
+  every j, later in letters {
+    every i in 0..j {
+      if letters[i].source.is_duplicate and later.source.is_duplicate {
+        letters[i].number != later.number
+      }
+    }
+  }
+}
+
+spec fn has_originals_first(letters: [Letter]) -> Bool {
+  every j, later in letters {
+    every i in 0..j {
+      if letters[i].source.is_duplicate { letters[i].number != later.number }
     }
   }
 }

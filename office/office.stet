@@ -58,6 +58,17 @@ pub fn Office.reporting_in(self, month: Month) -> Reporting {
   @reforms.last_where(reform => reform.from <= month)?.reporting else @first_reporting
 }
 
+// Taking away the reforms that haven't begun leaves a month's reporting as it is.
+pub proof fn ignores_later_reforms(office: Office, month: Month) {
+  claim identical(
+    office.reporting_in(month),
+    Office {
+      ..office,
+      reforms: office.reforms.filter(reform => reform.from <= month),
+    }.reporting_in(month),
+  )
+}
+
 // Returns the most notices that a report may hold.
 fn room(reporting: Reporting) -> Int {
   if reporting.stopped { return 0 }

@@ -84,6 +84,20 @@ pub fn Post.send(edit self, accurate: Notice, reporting: Reporting) -> Bool {
   true
 }
 
+// Whether a notice is lost or repeated, when it's due and its flaws don't depend on any limit.
+pub proof fn sending_ignores_limits(post: Post, accurate: Notice, reporting: Reporting) {
+  claim identical(
+    after_sending(post, accurate, reporting),
+    after_sending(post, accurate, Reporting { ..reporting, capacity: 0, stopped: false }),
+  )
+}
+
+// This is only for that claim, which can't make a call that edits.
+fn after_sending(take post: Post, accurate: Notice, reporting: Reporting) -> (Post, Bool) {
+  is_sent = post.send(accurate, reporting)
+  (post, is_sent)
+}
+
 // Returns the letters that fall due in a month. They're shuffled, or their order would show which
 // belong together.
 pub fn Post.deliver(edit self, month: Month) -> List<Letter> {

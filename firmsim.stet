@@ -13,11 +13,15 @@ import ./model/units { FirmId, IndustryId, Month, RegistrationId, WorkplaceId }
 import ./office/notices { Notice }
 import ./office/office { Mail, Office, is_filled }
 import ./office/post { Source, is_traced }
+import ./office/reforms
 import ./office/register { Registration, keeps_numbers }
 
 pub type Simulation {
   industry_count: Size,
+  // The market and the office never see these, but only what's in force in each month.
   shocks: List<Shock>,
+  reporting: Reporting,
+  reforms: List<Reform>,
   economy: Economy,
   market: Market,
   office: Office,
@@ -40,10 +44,8 @@ pub type Simulation {
     @market.period == old @market.period and @industry_count == old @industry_count
   }
   claim every method { identical(@market.industries, old @market.industries) }
-  claim every method { identical(@shocks, old @shocks) }
   claim every method {
-    identical(@office.first_reporting, old @office.first_reporting)
-      and identical(@office.reforms, old @office.reforms)
+    identical((@shocks, @reporting, @reforms), (old @shocks, old @reporting, old @reforms))
   }
   claim every method { keeps_numbers(old @office.register, @office.register) }
 
@@ -79,8 +81,8 @@ export fn Simulation.new(settings: Settings) -> Simulation fails InvalidSetting 
   claim if succeeds { result.market.period == settings.main_industry_months }
   claim if succeeds { identical(result.market.industries, settings.industries) }
   claim if succeeds { identical(result.shocks, settings.shocks) }
-  claim if succeeds { identical(result.office.first_reporting, settings.reporting) }
-  claim if succeeds { identical(result.office.reforms, settings.reforms) }
+  claim if succeeds { identical(result.reporting, settings.reporting) }
+  claim if succeeds { identical(result.reforms, settings.reforms) }
   claim if succeeds { result.industry_count == settings.industries.size }
 
   settings.validate()
@@ -89,10 +91,12 @@ export fn Simulation.new(settings: Settings) -> Simulation fails InvalidSetting 
   Simulation {
     industry_count: settings.industries.size,
     shocks: settings.shocks,
+    reporting: settings.reporting,
+    reforms: settings.reforms,
     economy: Economy.new(),
     market: Market.new(settings, random.stream(settings.seed, 0)),
     office: Office.new(
-      settings,
+      settings.industries.size,
       random.stream(settings.seed, 1),
       random.stream(settings.seed, 2),
       random.stream(settings.seed, 3),
@@ -100,15 +104,18 @@ export fn Simulation.new(settings: Settings) -> Simulation fails InvalidSetting 
   }
 }
 
-// The reporting settings and their reforms have no say in how the true economy starts.
-pub proof fn start_ignores_reporting(
-  settings: Settings,
-  reporting: Reporting,
-  reforms: List<Reform>,
-) {
+// The reporting, shocks and reforms have no say in how the economy, market or office starts.
+pub proof fn start_ignores_reporting_and_shocks(settings: Settings, rival: Settings) {
+  require settings.seed == rival.seed and identical(settings.industries, rival.industries)
+  require settings.main_industry_months == rival.main_industry_months
   claim if Simulation.new(settings) returns one {
-    if Simulation.new(Settings { ..settings, reporting, reforms }) returns other {
-      identical(one, Simulation { ..other, office: one.office })
+    if Simulation.new(rival) returns other {
+      identical(one, Simulation {
+        ..other,
+        shocks: one.shocks,
+        reporting: one.reporting,
+        reforms: one.reforms,
+      })
     }
   }
 }
@@ -136,7 +143,11 @@ export fn Simulation.next_month(edit self) -> Report uses nothing {
   // first.
   claim if result.month != 0 {
     result.truth.waiting == @office.backlog.waiting.size
-      and is_filled(@office.reporting_in(result.month), result.notices.size, result.truth.waiting)
+      and is_filled(
+        reforms.in_force(@reporting, @reforms, result.month),
+        result.notices.size,
+        result.truth.waiting,
+      )
       and every source in result.truth.sources {
         every letter in @office.backlog.waiting.items() { source.due <= letter.source.due }
       }
@@ -157,20 +168,22 @@ export fn Simulation.next_month(edit self) -> Report uses nothing {
   }
 
   month = @economy.month
-  in_force = rates.in_force(@market.industries, @shocks, month)
-  events = @market.run_month(edit @economy, in_force)
+  industry_rates = rates.in_force(@market.industries, @shocks, month)
+  events = @market.run_month(edit @economy, industry_rates)
 
   // The starting firms were already there, so they aren't births.
   flows = if month == 0 { events[..0] } else { events[..] }
   industry_counts = counts.by_industry(@economy, flows, @industry_count)
-  Mail { notices, sources, lost, waiting, in_post } = @office.run_month(month, events, @economy)
+  reporting = reforms.in_force(@reporting, @reforms, month)
+  Mail { notices, sources, lost, waiting, in_post } =
+    @office.run_month(month, events, @economy, reporting)
   Report {
     month,
     notices,
     truth: Truth {
       events,
       counts: industry_counts,
-      rates: in_force,
+      rates: industry_rates,
       sources,
       lost,
       waiting,
@@ -183,10 +196,11 @@ export fn Simulation.next_month(edit self) -> Report uses nothing {
 // same state. So two runs that differ only in those have the same past. Nothing calls this. It's
 // a function because a claim can't make a call that edits.
 pub fn month_ignores_the_future(take one: Simulation) -> ProofOnly<Bool> {
-  claim result
+  claim result by { unfold Simulation.next_month }
 
   month = one.economy.month
   proof rates.ignores_later_shocks(one.shocks, month)
+  proof reforms.ignores_later_reforms(one.reporting, one.reforms, month)
   var other = without_future(one, month)
   report = one.next_month()
   other_report = other.next_month()
@@ -194,7 +208,11 @@ pub fn month_ignores_the_future(take one: Simulation) -> ProofOnly<Bool> {
 }
 
 fn without_future(simulation: Simulation, month: Month) -> Simulation {
-  Simulation { ..simulation, shocks: simulation.shocks.filter(shock => shock.first <= month) }
+  Simulation {
+    ..simulation,
+    shocks: simulation.shocks.filter(shock => shock.first <= month),
+    reforms: simulation.reforms.filter(reform => reform.from <= month),
+  }
 }
 
 // Returns the truth about a firm, open or not, or none if there has never been such a firm.

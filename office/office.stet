@@ -3,23 +3,14 @@
 import random { Rng }
 import /model/economy { Economy }
 import /model/history { Event }
-import /model/settings { Reform, Reporting, Settings }
+import /model/settings { Reporting }
 import /model/units { Month, WorkplaceId }
 import ./backlog { Backlog }
 import ./notices { Notice }
 import ./post { Post, Source, is_traced }
 import ./register { Register, keeps_numbers, strikes_off_closures }
 
-pub type Office {
-  pub readonly first_reporting: Reporting,
-  pub readonly reforms: List<Reform>,
-  pub readonly register: Register,
-  post: Post,
-  pub readonly backlog: Backlog,
-}
-  claim every method {
-    identical((@first_reporting, @reforms), (old @first_reporting, old @reforms))
-  }
+pub type Office { pub readonly register: Register, post: Post, pub readonly backlog: Backlog }
 
 // The month's arrivals, and the office's part of the truth.
 pub data Mail {
@@ -33,40 +24,16 @@ pub data Mail {
 // The post has its own generator, so that its flaws don't change which numbers are issued. So
 // has the backlog, so that it doesn't change those flaws.
 pub fn Office.new(
-  settings: Settings,
+  industry_count: Size,
   take register_rng: Rng,
   take post_rng: Rng,
   take backlog_rng: Rng,
 ) -> Office {
   Office {
-    first_reporting: settings.reporting,
-    reforms: settings.reforms,
     register: Register.new(register_rng),
-    post: Post.new(settings.industries.size, post_rng),
+    post: Post.new(industry_count, post_rng),
     backlog: Backlog.new(backlog_rng),
   }
-}
-
-pub fn Office.reporting_in(self, month: Month) -> Reporting {
-  claim if @reforms.all(reform => month < reform.from) { identical(result, @first_reporting) }
-  claim every at, reform in @reforms {
-    if reform.from <= month and @reforms[at + 1..].all(next => month < next.from) {
-      identical(result, reform.reporting)
-    }
-  }
-
-  @reforms.last_where(reform => reform.from <= month)?.reporting else @first_reporting
-}
-
-// Taking away the reforms that haven't begun leaves a month's reporting as it is.
-pub proof fn ignores_later_reforms(office: Office, month: Month) {
-  claim identical(
-    office.reporting_in(month),
-    Office {
-      ..office,
-      reforms: office.reforms.filter(reform => reform.from <= month),
-    }.reporting_in(month),
-  )
 }
 
 // Returns the most notices that a report may hold.
@@ -82,8 +49,14 @@ pub spec fn is_filled(reporting: Reporting, count: Int, waiting: Int) -> Bool {
     and (waiting == 0 or (reporting.capacity != 0 and count >= reporting.capacity))
 }
 
-// Takes a month's events, and the economy as they left it.
-pub fn Office.run_month(edit self, month: Month, events: [Event], economy: Economy) -> Mail {
+// Takes a month's events, the economy as they left it, and the reporting that's in force.
+pub fn Office.run_month(
+  edit self,
+  month: Month,
+  events: [Event],
+  economy: Economy,
+  reporting: Reporting,
+) -> Mail {
   proved require @register.can_record(events)
   proved require @backlog.is_due_by(month)
   claim @backlog.is_due_by(month)
@@ -93,7 +66,10 @@ pub fn Office.run_month(edit self, month: Month, events: [Event], economy: Econo
     and every at, notice in result.notices { is_traced(notice, result.sources[at], month) }
 
   claim result.waiting == @backlog.waiting.size or month == 0
-  claim month == 0 or is_filled(@reporting_in(month), result.notices.size, result.waiting)
+  claim month == 0 or is_filled(reporting, result.notices.size, result.waiting)
+  claim month == 0 or every source in result.sources {
+    every letter in @backlog.waiting.items() { source.due <= letter.source.due }
+  }
 
   // All that falls due goes to the backlog, and the mail is just what that lets through.
   claim Post.deliver.calls.size == Int(month != 0) and Backlog.admit.calls.size == Int(month != 0)
@@ -109,7 +85,6 @@ pub fn Office.run_month(edit self, month: Month, events: [Event], economy: Econo
       and result.sources == letters.map(letter => letter.source)
   }
 
-  reporting = @reporting_in(month)
   var filings = @register.record(events, month, reporting.reregistration)
   if month == 0 {
     // The office starts with a perfect register, so that any later error is its method's own.

@@ -63,7 +63,7 @@ None.
   workplaces on average.
 - In a backlog, every copy that's due in the same month has the same chance of each place in the
   queue. If a duplicate draws a place ahead of its original, the two change places.
-- `Stopped` overrides any `Capacity`, though a negative one is still refused.
+- A negative `Capacity` is refused even under `Stopped`.
 - A limit that's never reached changes nothing, not even a report's order.
 - A shock with no `Rate` is refused, as `shocks[0].rate`. One with an unknown industry is refused as
   `shocks[0].industries`, without the position in that list.

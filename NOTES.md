@@ -22,6 +22,8 @@ None.
     month with the same flaws. Each copy that's due has arrived once or is waiting, and no report
     after month 0 exceeds its capacity.
 12. A marked duplicate never comes in an earlier month than its original.
+13. A firm reopens at most once, and only in the 24 months after its death.
+14. Each firm that reopens is linked to the new one. Nothing else in its record changes.
 
 ## Other rules
 - An industry leads only if it has more of the firm's employees than any other, so a tied month
@@ -32,9 +34,14 @@ None.
   for workplaces. It's never told of a firm's successor.
 - In a month, workplaces grow first. Then the other events happen in a random order, and last, main
   industries are reviewed.
-- Events are drawn for what was open when the month began. One falls through if its subject or buyer
-  has since closed, if the buyer is the target or is owned by it, or if a parent would acquire its own
-  subsidiary. So at high rates, or in a tiny industry, fewer happen than the rate suggests.
+- Events are drawn for what was open, or could reopen, when the month began. One falls through if its
+  subject or buyer has since closed, if the buyer is the target or is owned by it, or if a parent would
+  acquire its own subsidiary. So at high rates, or in a tiny industry, fewer happen than the rate
+  suggests.
+- A reopening falls through unless its address is vacant, because of rule 9. The firm can be drawn
+  again in the rest of its 24 months. If two dead firms had one address, the first to reopen gets it.
+- Whether a firm died with one workplace goes by the moment of its death, so a branch that it lost or
+  gained earlier in that month counts as lost or gained.
 - Births are in proportion to an industry's open firms, so it has none while it has no firms.
 - A diversifying branch is equally likely to be in any industry, however small, including its own.
   A buyer from the whole economy is equally likely to be any firm.
@@ -51,7 +58,8 @@ None.
 - A workplace never changes its industry or address.
 - What the limits on staff add or take away is shared among the industry's workplaces that have room,
   in proportion to their staff.
-- An address can be reused from the month after it's vacated.
+- An address can be reused from the month after it's vacated, by a reopening too. It isn't held for a
+  firm that might reopen.
 - The starting firms have events and notices in month 0, but don't count as births or openings.
 - The office learns of growth only from a workplace's later notices. Employment returns are filed by
   all open workplaces together, in each month that's a multiple of the `ReturnMonths` in force.

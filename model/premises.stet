@@ -1,24 +1,25 @@
 // Gives each new workplace an address that no other has.
 
 import random { Rng }
-import ./rosters { has_no_repeats }
 import ./units { Address, IndustryId, address_count }
 
 pub type Premises {
   // Every address that the run has had.
   pub readonly known: Set<Address> = Set(),
-  // Each industry's vacant addresses, with the latest last.
+  // Each address that's vacant, and the industry that vacated it.
+  vacant: Map<Address, IndustryId> = Map(),
+  // What each industry has vacated, with the latest last. To save a search, an address that's
+  // reoccupied stays here until `occupy` comes to it.
   vacancies: List<List<Address>>,
 }
   claim every address: Address {
     if @known.has(address) { 0 <= Int(address) < 1 << 53 }
   }
-  claim every list in @vacancies {
-    has_no_repeats(list) and every address in list { @known.has(address) }
-  }
-  claim every i, one in @vacancies {
-    every j, other in @vacancies {
-      i == j or every address in one { not other.has(address) }
+  claim every address: Address {
+    if @vacant.get(address) is some(industry) {
+      @known.has(address)
+        and 0 <= Int(industry) < @vacancies.size
+        and @vacancies[Int(industry)].has(address)
     }
   }
   claim every method {
@@ -29,7 +30,7 @@ pub type Premises {
 
 // The address has been given out, and hasn't been vacated since.
 pub spec fn Premises.is_taken(self, address: Address) -> Bool {
-  @known.has(address) and every list in @vacancies { not list.has(address) }
+  @known.has(address) and not @vacant.has(address)
 }
 
 pub fn Premises.new(industries: Size) -> Premises {
@@ -44,10 +45,17 @@ pub fn Premises.occupy(edit self, industry: IndustryId, reuse: F64, edit rng: Rn
     other == result or @is_taken(other) == (old self).is_taken(other)
   }
 
-  claim not (old @known).has(result) or (old @vacancies)[Int(industry)].last() == result
+  claim not (old @known).has(result)
+    or (old @vacancies)[Int(industry)].last_where(each => (old @vacant).get(each) == industry)
+      == result
 
   if rng.chance(reuse) {
-    if @vacancies[Int(industry)].pop() is some(vacant) { return vacant }
+    while @vacancies[Int(industry)].pop() is some(address) {
+      if @vacant.get(address) == industry {
+        @vacant.swap_remove(address)
+        return address
+      }
+    }
   }
 
   // Any order among new addresses would tell the office how many workplaces have really opened.
@@ -57,11 +65,23 @@ pub fn Premises.occupy(edit self, industry: IndustryId, reuse: F64, edit rng: Rn
   }
 }
 
+// Takes this very address. Returns false, and changes nothing, unless it's vacant.
+pub fn Premises.reoccupy(edit self, address: Address) -> Bool {
+  claim result == ((old @known).has(address) and not (old self).is_taken(address))
+  claim if result { @is_taken(address) } else { identical(self, old self) }
+  claim every other: Address {
+    other == address or @is_taken(other) == (old self).is_taken(other)
+  }
+
+  @vacant.swap_remove(address) is not none
+}
+
 pub fn Premises.vacate(edit self, industry: IndustryId, address: Address) {
   proved require @is_taken(address)
   claim every other: Address {
     @is_taken(other) == (other != address and (old self).is_taken(other))
   }
 
+  @vacant[address] = industry
   @vacancies[Int(industry)].push(address)
 }

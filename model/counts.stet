@@ -12,7 +12,8 @@ pub data Counts {
   workplaces: Int = 0,
   employees: Int = 0,
 
-  // A firm that starts or ends through a deal is neither a birth nor a death.
+  // A firm that starts or ends through a deal is neither a birth nor a death. A reopening is an
+  // opening, but not a birth.
   births: Int = 0,
   deaths: Int = 0,
   openings: Int = 0,

@@ -2,7 +2,7 @@
 //
 // An identifier is a position in a list that only grows, so what has closed keeps its record.
 
-part changes, deals
+part changes, deals, reopenings
 
 import ./history {
   Deal, Event, FirmEnd, FirmStart, IndustryChange, Move, ParentChange, Resize, Site, Succession,
@@ -28,6 +28,8 @@ pub data Firm {
   ended: Month? = none,
   workplaces: List<WorkplaceId> = [],
   successors: List<Succession> = [],
+  // The workplace that it died with, if it had just one. A firm that ends through a deal has none.
+  last_workplace: WorkplaceId? = none,
 }
 
 // What it takes to open a workplace.
@@ -93,10 +95,15 @@ pub type Economy {
     adds_no_link(old self, self, apart_from: none)
   }
   claim every pub method { links_every_move(old self, self) }
-  // Only founding, growth and closure change employment. This covers a deal that's added later.
-  claim every pub method except [found_firm, open_workplace, resize, close_branch, close_firm] {
-    @employment() == (old self).employment()
-  }
+  // Only opening, growth and closure change employment. This covers a deal that's added later.
+  claim every pub method except [
+    found_firm,
+    reopen,
+    open_workplace,
+    resize,
+    close_branch,
+    close_firm,
+  ] { @employment() == (old self).employment() }
   claim every pub method {
     if (old self).has_no_empty_firm() { @has_no_empty_firm() }
   }
@@ -179,6 +186,7 @@ pub fn Economy.close_firm(edit self, firm: FirmId) {
   proved require @has_open_firm(firm)
   claim spares_other_firms(old self, self, firm) and not @has_open_firm(firm)
 
+  sole: WorkplaceId? = if @firm(firm).workplaces is [only] { only } else { none }
   while @firm(firm).workplaces.last() is some(id) {
     invariant spares_other_firms(old self, self, firm)
 
@@ -187,6 +195,7 @@ pub fn Economy.close_firm(edit self, firm: FirmId) {
 
   @pass_on_subsidiaries(firm, @ownership.parent(firm))
   @end_firm(firm, successor: none)
+  @firms[Int(firm)].last_workplace = sole
 }
 
 // Reviews the main industry of every open firm, and moves on to the next month.

@@ -152,3 +152,70 @@ test "a firm that absorbs its own offshoot is its successor's successor" {
   expect economy.firm(firm).successors.map(link => link.successor) == [offshoot]
   expect economy.firm(offshoot).successors.map(link => link.successor) == [firm]
 }
+
+test "a dead subsidiary reopens as an independent firm, with its last staff" {
+  var (economy, _, dead, _) = group_of_three()
+  economy.resize(WorkplaceId(1), 8)
+  economy.close_firm(dead)
+  economy.end_month(2)
+  _ = economy.take_events()
+  before = economy
+  firm = economy.reopen(dead)
+
+  link = Succession { month: 1, deal: :reopening, predecessor: dead, successor: firm }
+  expect economy.take_events() == [
+    :firm_started(FirmStart { firm, industry: retail, predecessor: dead }),
+    :workplace_opened(shop(3, firm, 8)),
+    :firm_succeeded(link),
+  ]
+  expect economy.ownership.parent(firm) is none and economy.ownership.subsidiaries(firm).is_empty()
+  expect economy.firm(dead).successors == [link] and economy.firm(dead).ended == 0
+  expect economy.workplaces[..3] == before.workplaces
+}
+
+test "a firm can reopen in just the 24 months after its death" {
+  var economy = Economy.new()
+  firm = economy.found_firm(opening(retail, 3))
+  for month in 0..30 {
+    if month == 1 { economy.close_firm(firm) }
+    expect (economy.dormant_workplace(firm) is not none) == (2 <= month <= 25)
+    economy.end_month(2)
+  }
+}
+
+test "a firm reopens once, even if the new firm dies too" {
+  var economy = Economy.new()
+  first = economy.found_firm(opening(retail, 3))
+  economy.close_firm(first)
+  economy.end_month(2)
+  second = economy.reopen(first)
+  economy.close_firm(second)
+  economy.end_month(2)
+  expect economy.dormant_workplace(first) is none and economy.dormant_workplace(second) is not none
+}
+
+test "a firm that ended through a deal, or died with two workplaces, can't reopen" {
+  var (economy, head, middle, bottom) = group_of_three()
+  _ = economy.buy_out(bottom)
+  expect economy.merge(head, middle)
+  economy.close_firm(head)
+  economy.end_month(2)
+  expect economy.dormant_workplace(each(head, middle, bottom)) is none
+}
+
+test "a firm that was down to one workplace reopens in that one's industry" {
+  var economy = Economy.new()
+  dead = economy.found_firm(opening(retail, 5))
+  _ = economy.open_workplace(dead, opening(baking, 2))
+  if each(false, true) {
+    _ = economy.spin_off(dead, [WorkplaceId(0)])
+  } else {
+    expect economy.close_branch(WorkplaceId(0))
+  }
+
+  economy.close_firm(dead)
+  economy.end_month(2)
+  firm = economy.reopen(dead)
+  expect economy.firm(firm).main_industry.current == baking
+  expect economy.firm(dead).main_industry.current == retail
+}

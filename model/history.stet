@@ -20,11 +20,12 @@ pub data FirmStart { firm: FirmId, industry: IndustryId, predecessor: FirmId? = 
 pub data FirmEnd { firm: FirmId, industry: IndustryId, successor: FirmId? = none }
 
 pub type Deal =
-  | merger    // An existing firm absorbed the predecessor.
-  | buyout    // A new firm replaced the predecessor, as when a shop changes owners.
-  | spin_off  // A new firm took some of the predecessor's workplaces, and both carry on.
+  | merger     // An existing firm absorbed the predecessor.
+  | buyout     // A new firm replaced the predecessor, as when a shop changes owners.
+  | spin_off   // A new firm took some of the predecessor's workplaces, and both carry on.
+  | reopening  // The predecessor had died, and its business came back as a new firm.
 
-// Links a firm to one that took over some or all of its workplaces.
+// Links a firm to one that took over some or all of its workplaces, or reopened its business.
 pub data Succession { month: Month, deal: Deal, predecessor: FirmId, successor: FirmId }
 
 pub data IndustryChange { firm: FirmId, from: IndustryId, to: IndustryId }

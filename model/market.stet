@@ -41,6 +41,7 @@ type Action =
   | spin_off(FirmId)
   | branch_opening(WorkplaceId)
   | branch_closure(WorkplaceId)
+  | reopening(FirmId)
 
 // The firms that were open when the month began.
 type Buyers { all: List<FirmId>, by_industry: List<List<FirmId>> }
@@ -224,7 +225,23 @@ fn Market.draw_actions(
     }
   }
 
+  actions.append(@draw_reopenings(economy, rates))
   @rng.shuffle(edit actions)
+  actions
+}
+
+// A rate of 0 uses no random number, so a run without reopenings doesn't depend on who could have.
+fn Market.draw_reopenings(edit self, economy: Economy, rates: [Rates]) -> List<Action> {
+  // This spares most runs a pass over all the firms that they've ever had.
+  if rates.all(each => each.reopening == 0.0) { return [] }
+
+  var actions = List<Action>()
+  for at in 0..economy.firms.size {
+    workplace = economy.dormant_workplace(FirmId(at)) else continue
+    chance = rates[Int(workplace.industry)].reopening
+    if chance > 0.0 and @rng.chance(chance) { actions.push(:reopening(FirmId(at))) }
+  }
+
   actions
 }
 
@@ -239,7 +256,7 @@ fn Market.carry_out(edit self, edit economy: Economy, action: Action, buyers: Bu
   }
 
   is_open = match action {
-    :birth(_) => true
+    :birth(_) | :reopening(_) => true
     :death(firm) | :merger(firm) | :acquisition(firm) | :buyout(firm) | :spin_off(firm) =>
       economy.has_open_firm(firm)
     :branch_opening(id) | :branch_closure(id) => economy.has_open_workplace(id)
@@ -260,7 +277,14 @@ fn Market.carry_out(edit self, edit economy: Economy, action: Action, buyers: Bu
     :spin_off(firm) => @spin_off(edit economy, firm)
     :branch_opening(id) => @open_branch(edit economy, id)
     :branch_closure(id) => _ = economy.close_branch(id)
+    :reopening(firm) => @reopen(edit economy, firm)
   }
+}
+
+// This falls through if another workplace has taken the address, since two never share one.
+fn Market.reopen(edit self, edit economy: Economy, firm: FirmId) {
+  workplace = economy.dormant_workplace(firm) else panic("a firm is drawn to reopen once a month")
+  if @premises.reoccupy(workplace.address) { _ = economy.reopen(firm) }
 }
 
 fn Market.draw_new_workplace(edit self, industry: IndustryId) -> Opening {

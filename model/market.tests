@@ -353,6 +353,68 @@ test "the firm that a merger's rate picks is the one that ends" {
   expect deals.any(link => Int(link.successor) < 200)
 }
 
+test "a firm reopens at its workplace's industry's rate, and not its main industry's" {
+  var economy = Economy.new()
+  mixed = Industry { ..chains, mean_workplaces: 1.0, diversification: 1.0 }
+  var market = Market.new(
+    Settings { seed: 0, industries: [mixed, mixed], main_industry_months: 99 },
+    random.new(5),
+  )
+
+  // Each firm opens a branch in either industry, closes either workplace, and dies.
+  quiet = unshocked([mixed])[0]
+  for rates in [
+    quiet,
+    Rates { ..quiet, branch_opening: 1.0 },
+    Rates { ..quiet, branch_closure: 1.0 },
+    Rates { ..quiet, death: 1.0 },
+  ] {
+    _ = market.run_month(edit economy, [rates, rates])
+  }
+
+  events = market.run_month(edit economy, [quiet, Rates { ..quiet, reopening: 0.2 }])
+  expect in_industry(opened(events), 0).is_empty() and is_about(opened(events).size, 800.0)
+  mains = links(events).map(link => economy.firm(link.predecessor).main_industry.current)
+  expect is_about(mains.count(main => main == IndustryId(0)), 200.0)
+}
+
+// Half of the firms die in month 1. In month 2, each of those would reopen, and each of the others
+// has a birth that would take a vacant address.
+test "a reopening and a birth that want one address take their turns, and only the first has it" {
+  shops = Industry { firms: 2000, max_employees: 1, address_reuse: 1.0 }
+  var economy = Economy.new()
+  var market =
+    Market.new(Settings { seed: 0, industries: [shops], main_industry_months: 3 }, random.new(5))
+  quiet = unshocked([shops])[0]
+  _ = market.run_month(edit economy, [quiet])
+  dead = closed(market.run_month(edit economy, [Rates { ..quiet, death: 0.5 }]))
+  events = market.run_month(edit economy, [Rates { ..quiet, birth: 1.0, reopening: 1.0 }])
+
+  addresses = Set.of(opened(events).map(site => site.address))
+  expect addresses.size == opened(events).size and dead.all(site => addresses.has(site.address))
+
+  // In a random order, the vacancies run out when births have taken all but 1 / e of them.
+  expect is_about(links(events).size, F64(dead.size) / 1.0.exp())
+
+  // The losers stay dead while their addresses are taken.
+  expect market.run_month(edit economy, [Rates { ..quiet, reopening: 1.0 }]).is_empty()
+  everyone = market.run_month(edit economy, [Rates { ..quiet, death: 1.0, reopening: 1.0 }])
+  expect opened(everyone).is_empty()
+
+  // A month after the newcomers have died too, either tenant of an address is as likely to get it.
+  returns = market.run_month(edit economy, [Rates { ..quiet, reopening: 1.0 }])
+  expect opened(returns).map(site => site.address).sorted()
+    == closed(everyone).map(site => site.address).sorted()
+  late = links(returns).count(link => economy.firm(link.predecessor).ended == 1)
+  expect is_about(late, F64(dead.size - links(events).size) / 2.0)
+}
+
+// A search of the vacant addresses for each one would take more steps than a test may.
+test "600,000 firms can reopen in a month" {
+  shops = Industry { firms: 600_000, max_employees: 1, death: 1.0, reopening: 1.0 }
+  expect links(run([shops], 2).1).size == 600_000
+}
+
 // A search of the firm's list for each workplace would take more steps than a test may.
 test "a firm of 600,000 workplaces can close all its branches in a month" {
   var economy = firms_of(List.filled(600_000, 0), 1)

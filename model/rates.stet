@@ -14,6 +14,7 @@ pub data Rates {
   branch_opening: F64,
   branch_closure: F64,
   growth: F64,
+  reopening: F64,
 }
 
 // What a shock does to each of its industries.
@@ -77,6 +78,7 @@ fn affected(industry: Industry, effects: [Effect]) -> Rates {
     branch_opening: multiplied(industry.branch_opening, sizes(effects, :branch_opening)),
     branch_closure: multiplied(industry.branch_closure, sizes(effects, :branch_closure)),
     growth: (industry.growth + sizes(effects, :growth).sum()).clamp(-1.0, 1.0),
+    reopening: multiplied(industry.reopening, sizes(effects, :reopening)),
   }
 }
 

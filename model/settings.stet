@@ -29,6 +29,10 @@ pub data Industry {
   branch_opening: F64 = 0.0,
   branch_closure: F64 = 0.0,  // Only the workplaces of firms with two or more count.
 
+  // This is per firm that died with one workplace in the 24 months before and hasn't reopened, by
+  // that workplace's industry.
+  reopening: F64 = 0.0,
+
   // The chance that a buyer, or a new branch's industry, is drawn from the whole economy.
   diversification: F64 = 0.0,
   // The chance that a new workplace takes the address that its industry vacated last.
@@ -46,6 +50,7 @@ pub type Rate =
   | branch_opening
   | branch_closure
   | growth
+  | reopening
 
 // A change to one rate, for a span of months. Overlapping shocks all apply.
 pub data Shock {
@@ -207,6 +212,7 @@ fn Industry.validate(self, name: Str) fails InvalidSetting {
     ("spin_off", @spin_off),
     ("branch_opening", @branch_opening),
     ("branch_closure", @branch_closure),
+    ("reopening", @reopening),
     ("diversification", @diversification),
     ("address_reuse", @address_reuse),
   ])

@@ -21,6 +21,7 @@ test "the ends of each range are allowed" {
 test "a number that's out of range is refused by its name" {
   bad = each(-1.01, F64.nan(), F64.infinity())
   expect refused(Industry { ..shops, death: bad }) == "industries[1].death"
+  expect refused(Industry { ..shops, reopening: bad }) == "industries[1].reopening"
   expect refused(Industry { ..shops, growth: bad }) == "industries[1].growth"
   expect refused(Industry { ..shops, mean_workplaces: bad }) == "industries[1].mean_workplaces"
   expect refused(Industry { ..shops, mean_employees: bad }) == "industries[1].mean_employees"

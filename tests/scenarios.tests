@@ -17,6 +17,7 @@ pub data Scenario {
   spin_off: Rate,
   branch_opening: Rate,
   branch_closure: Rate,
+  reopening: Rate,
   diversification: Rate,
 }
 
@@ -44,6 +45,7 @@ pub fn Scenario.settings(self) -> Settings {
     buyout: chance(@buyout),
     spin_off: chance(@spin_off),
     branch_closure: chance(@branch_closure),
+    reopening: chance(@reopening),
     diversification: chance(@diversification),
     address_reuse: 0.5,
   }
@@ -72,6 +74,7 @@ pub fn busy(seed: u64) -> Settings {
     spin_off: 0.08,
     branch_opening: 0.04,
     branch_closure: 0.06,
+    reopening: 0.3,
     diversification: 0.5,
     address_reuse: 0.5,
   }

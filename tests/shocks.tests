@@ -21,6 +21,7 @@ fn shocked(take industry: Industry, rate: Rate) -> Industry {
     :branch_opening => industry.branch_opening *= 0.5
     :branch_closure => industry.branch_closure *= 0.5
     :growth => industry.growth += 0.5
+    :reopening => industry.reopening *= 0.5
   }
 
   industry

@@ -14,6 +14,8 @@ type ReplayedFirm {
   is_open: Bool = true,
   successors: List<Succession> = [],
   leaders: List<IndustryId?> = [],
+  died: Int? = none,
+  last_closure: Site? = none,
 }
 
 type Replay {
@@ -39,7 +41,9 @@ fn Replay.apply(edit self, event: Event, month: Int) {
       expect end.successor
         == firm.successors.first_where(link => link.deal is not :spin_off)?.successor
       firm.is_open = false
+      if end.successor is none { firm.died = month }
     }
+    :firm_succeeded(link) if link.deal is :reopening => @apply_reopening(link, month)
     :firm_succeeded(link) => {
       expect link.month == month and not @unexplained.is_empty()
       expect @unexplained.all(move => move == (link.predecessor, link.successor))
@@ -58,10 +62,14 @@ fn Replay.apply(edit self, event: Event, month: Int) {
     }
     :workplace_opened(site) => {
       expect Int(site.workplace) == @workplaces_ever
+      expect @sites.all((_, other) => other.address != site.address)
       @workplaces_ever += 1
       @sites[site.workplace] = site
     }
-    :workplace_closed(site) => expect @sites.swap_remove(site.workplace) == site
+    :workplace_closed(site) => {
+      expect @sites.swap_remove(site.workplace) == site
+      @firm(site.owner).last_closure = site
+    }
     :workplace_resized(resize) => {
       expect @sites[resize.site.workplace] == Site { ..resize.site, employees: resize.from }
       @sites[resize.site.workplace] = resize.site
@@ -72,6 +80,21 @@ fn Replay.apply(edit self, event: Event, month: Int) {
       @unexplained.push((move.from, move.site.owner))
     }
   }
+}
+
+fn Replay.apply_reopening(edit self, link: Succession, month: Int) {
+  dead = @firm(link.predecessor)
+  expect link.month == month and dead.died is some(died) and died < month <= died + 24
+  expect dead.successors.all(earlier => earlier.deal is :spin_off)
+
+  // The newest firm and workplace are the business that came back.
+  former = dead.last_closure else panic("a dead firm has closed a workplace")
+  workplace = WorkplaceId(@workplaces_ever - 1)
+  expect @sites[workplace] == Site { ..former, workplace, owner: link.successor }
+  expect Int(link.successor) == @firms.size - 1
+  expect @firm(link.successor)
+    == ReplayedFirm { industry: former.industry, predecessor: link.predecessor }
+  @firm(link.predecessor).successors.push(link)
 }
 
 fn leader(sites: [Site]) -> IndustryId? {

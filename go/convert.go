@@ -54,6 +54,7 @@ var rateCodes = map[Rate]C.firmsim_Rate{
 	BranchOpeningRate: C.firmsim_Rate_branch_opening,
 	BranchClosureRate: C.firmsim_Rate_branch_closure,
 	GrowthRate:        C.firmsim_Rate_growth,
+	ReopeningRate:     C.firmsim_Rate_reopening,
 }
 
 // checkRates refuses an unknown Rate. The library checks all else, but its type can't hold one.
@@ -98,6 +99,7 @@ func toIndustry(i Industry) C.firmsim_Industry {
 		spin_off:           C.double(i.SpinOff),
 		branch_opening:     C.double(i.BranchOpening),
 		branch_closure:     C.double(i.BranchClosure),
+		reopening:          C.double(i.Reopening),
 		diversification:    C.double(i.Diversification),
 		address_reuse:      C.double(i.AddressReuse),
 	}
@@ -173,7 +175,7 @@ func fromRates(r *C.firmsim_Rates) Rates {
 		Birth: float64(r.birth), Death: float64(r.death), Merger: float64(r.merger),
 		Acquisition: float64(r.acquisition), Buyout: float64(r.buyout), SpinOff: float64(r.spin_off),
 		BranchOpening: float64(r.branch_opening), BranchClosure: float64(r.branch_closure),
-		Growth: float64(r.growth),
+		Growth: float64(r.growth), Reopening: float64(r.reopening),
 	}
 }
 
@@ -209,9 +211,10 @@ func fromEvent(event *C.firmsim_Event) Event {
 }
 
 var deals = [...]Deal{
-	C.firmsim_Deal_merger:   Merger,
-	C.firmsim_Deal_buyout:   Buyout,
-	C.firmsim_Deal_spin_off: SpinOff,
+	C.firmsim_Deal_merger:    Merger,
+	C.firmsim_Deal_buyout:    Buyout,
+	C.firmsim_Deal_spin_off:  SpinOff,
+	C.firmsim_Deal_reopening: Reopening,
 }
 
 func fromSuccession(s *C.firmsim_Succession) Succession {

@@ -39,7 +39,8 @@ func TestTheTruthHasEachIndustrysRates(t *testing.T) {
 	lively := quiet
 	lively.Birth, lively.Death, lively.Merger, lively.Acquisition, lively.Buyout = 0.1, 0.2, 0.3, 0.4, 0.5
 	lively.SpinOff, lively.BranchOpening, lively.BranchClosure, lively.Growth = 0.6, 0.7, 0.8, -0.9
+	lively.Reopening = 0.05
 	watch(economyOf(quiet, lively), 2, func(report Report) {
-		expectEqual(t, report.Truth.Rates, []Rates{{}, {0.1, 0.2, 0.3, 0.4, 0.5, 0.6, 0.7, 0.8, -0.9}})
+		expectEqual(t, report.Truth.Rates, []Rates{{}, {0.1, 0.2, 0.3, 0.4, 0.5, 0.6, 0.7, 0.8, -0.9, 0.05}})
 	})
 }

@@ -49,6 +49,10 @@ type Industry struct {
 	// This is per workplace of a firm with two or more, by the workplace's own industry. If your rate
 	// was measured over all workplaces, divide it by the share of workplaces that are in such firms.
 	BranchClosure float64
+	// This is per firm that died with exactly one workplace in the 24 months before and hasn't
+	// reopened, by that workplace's industry. A reopening falls through unless its address is vacant,
+	// so with AddressReuse fewer happen than this suggests.
+	Reopening float64
 
 	// The chance that a buyer, or a new branch's industry, is drawn from the whole economy.
 	Diversification float64
@@ -85,6 +89,7 @@ const (
 	BranchOpeningRate Rate = "branch opening"
 	BranchClosureRate Rate = "branch closure"
 	GrowthRate        Rate = "growth"
+	ReopeningRate     Rate = "reopening"
 )
 
 // Reporting sets the flaws of the notices. With its zero value, the office hears of every change at

@@ -79,13 +79,13 @@ func TestSeasonsRepeatOnlyAfterTheirFirstMonth(t *testing.T) {
 func TestEachRateNamesItsOwnFigure(t *testing.T) {
 	i := soleTraders(0)
 	i.Birth, i.Death, i.Merger, i.Acquisition, i.Buyout, i.SpinOff = 1, 1, 1, 1, 1, 1
-	i.BranchOpening, i.BranchClosure = 1, 1
+	i.BranchOpening, i.BranchClosure, i.Reopening = 1, 1, 1
 	var want Rates
 	for rate, figure := range map[Rate]*float64{
 		BirthRate: &want.Birth, DeathRate: &want.Death, MergerRate: &want.Merger,
 		AcquisitionRate: &want.Acquisition, BuyoutRate: &want.Buyout, SpinOffRate: &want.SpinOff,
 		BranchOpeningRate: &want.BranchOpening, BranchClosureRate: &want.BranchClosure,
-		GrowthRate: &want.Growth,
+		GrowthRate: &want.Growth, ReopeningRate: &want.Reopening,
 	} {
 		settings := economyOf(i)
 		settings.Shocks = []Shock{{Rate: rate, First: 1, Last: 1, Size: 0.5}}

@@ -43,7 +43,8 @@ type Truth struct {
 type Counts struct {
 	// What's open at the end of the month.
 	Firms, Workplaces, Employees int64
-	// A firm that starts or ends through a deal is neither a birth nor a death.
+	// A firm that starts or ends through a deal is neither a birth nor a death. A reopening is an
+	// opening but not a birth, and the earlier death and closure stay counted.
 	Births, Deaths int64
 	// A workplace that changes owners neither closes nor opens.
 	Openings, Closures int64
@@ -53,7 +54,7 @@ type Counts struct {
 type Rates struct {
 	Birth, Death, Merger, Acquisition, Buyout, SpinOff float64
 	BranchOpening, BranchClosure                       float64
-	Growth                                             float64
+	Growth, Reopening                                  float64
 }
 
 // Total adds up the counts of all industries.
@@ -87,7 +88,8 @@ type (
 		Successor FirmID
 	}
 	// Succession links a firm to one that took over some or all of its workplaces. It comes just
-	// after their WorkplaceMoved events.
+	// after their WorkplaceMoved events. That of a Reopening comes just after the new firm's
+	// FirmStarted and WorkplaceOpened.
 	Succession struct {
 		Month                  Month
 		Deal                   Deal
@@ -127,9 +129,10 @@ func (WorkplaceMoved) isEvent()   {}
 type Deal string
 
 const (
-	Merger  Deal = "merger"   // An existing firm absorbed the predecessor.
-	Buyout  Deal = "buyout"   // A new firm replaced the predecessor, as when a shop changes owners.
-	SpinOff Deal = "spin-off" // A new firm took some of its workplaces, and both carry on.
+	Merger    Deal = "merger"    // An existing firm absorbed the predecessor.
+	Buyout    Deal = "buyout"    // A new firm replaced the predecessor, as when a shop changes owners.
+	SpinOff   Deal = "spin-off"  // A new firm took some of its workplaces, and both carry on.
+	Reopening Deal = "reopening" // The predecessor had died, and its business came back as a new firm.
 )
 
 // Site is a workplace, as an event left it.
@@ -147,7 +150,8 @@ type Firm struct {
 	MainIndustry   IndustryID
 	Parent         FirmID
 	Workplaces     []WorkplaceID
-	// Following these can lead back to this firm, as when it absorbs its own spin-off.
+	// Following these can lead back to this firm, as when it absorbs its own spin-off. A firm that
+	// has died can still gain one, if it reopens.
 	Successors []Succession
 }
 

@@ -25,13 +25,15 @@ spec fn spares_the_closed(was: Economy, now: Economy) -> Bool {
 }
 
 // Every identifier still names the same firm or workplace, and what had closed stays just as it
-// was.
+// was, but for the link of a firm that has reopened.
 pub spec fn keeps_identities(was: Economy, now: Economy) -> Bool {
   was.firms.size <= now.firms.size
     and was.workplaces.size <= now.workplaces.size
     and every at, firm in was.firms {
       now.firms[at].started == firm.started
-        and (firm.ended is none or identical(now.firms[at], firm))
+        and (firm.ended is none
+          or identical(now.firms[at], firm)
+          or only_reopened(firm, now.firms[at]))
     }
     and every at, workplace in was.workplaces {
       now.workplaces[at].opened == workplace.opened
@@ -39,6 +41,15 @@ pub spec fn keeps_identities(was: Economy, now: Economy) -> Bool {
         and now.workplaces[at].industry == workplace.industry
         and (workplace.closed is none or now.workplaces[at] == workplace)
     }
+}
+
+// The record has gained its first reopening, and nothing else in it has changed.
+spec fn only_reopened(was: Firm, now: Firm) -> Bool {
+  identical(now, Firm { ..was, successors: now.successors })
+    and every earlier in was.successors { earlier.deal is not :reopening }
+    and now.successors.last() is some(link)
+    and link.deal is :reopening
+    and now.successors == was.successors + [link]
 }
 
 // No firm has started, and no firm's record has changed but this one's.
@@ -150,6 +161,11 @@ pub spec fn is_later_in_month(was: Economy, now: Economy) -> Bool {
     and tells_changes(was, now, now.events)
     and spares_the_closed(was, now)
     and (not was.has_no_empty_firm() or now.has_no_empty_firm())
+}
+
+pub proof fn later_still(first: Economy, second: Economy, third: Economy) {
+  require is_later_in_month(first, second) and is_later_in_month(second, third)
+  claim is_later_in_month(first, third)
 }
 
 // One month has passed. Each older firm that's still open has had one review, on the workplaces

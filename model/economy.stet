@@ -91,7 +91,7 @@ pub type Economy {
   claim every method { spares_the_closed(old self, self) }
   claim every method { keeps_identities(old self, self) }
   claim every method { keeps_links(old self, self) }
-  claim every method except [merge, buy_out, spin_off, absorb, hand_over] {
+  claim every method except [merge, buy_out, spin_off, reopen, absorb, hand_over] {
     adds_no_link(old self, self, apart_from: none)
   }
   claim every pub method { links_every_move(old self, self) }

@@ -5,7 +5,7 @@ part guarantees
 import random { Rng }
 import ./economy {
   Economy, Opening, changes_only_owners, has_had_one_review, is_later_in_month, keeps_identities,
-  keeps_links, tells_changes,
+  keeps_links, later_still, tells_changes,
 }
 import ./growth
 import ./history { Event }
@@ -97,7 +97,9 @@ pub fn Market.run_month(edit self, edit economy: Economy, rates: [Rates]) -> Lis
       invariant is_later_in_month(old economy, economy)
       invariant takes_free_addresses(old economy, economy, old @premises, @premises)
 
+      spec before = economy
       @carry_out(edit economy, action, buyers)
+      proof later_still(old economy, before, economy)
     }
   }
 

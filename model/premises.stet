@@ -33,6 +33,10 @@ pub spec fn Premises.is_taken(self, address: Address) -> Bool {
   @known.has(address) and not @vacant.has(address)
 }
 
+spec fn Premises.latest_vacancy(self, industry: IndustryId) -> Address? {
+  try (try @vacancies.get(Int(industry))).last_where(address => @vacant.get(address) == industry)
+}
+
 pub fn Premises.new(industries: Size) -> Premises {
   Premises { vacancies: List.filled(industries, List<Address>()) }
 }
@@ -45,12 +49,12 @@ pub fn Premises.occupy(edit self, industry: IndustryId, reuse: F64, edit rng: Rn
     other == result or @is_taken(other) == (old self).is_taken(other)
   }
 
-  claim not (old @known).has(result)
-    or (old @vacancies)[Int(industry)].last_where(each => (old @vacant).get(each) == industry)
-      == result
+  claim not (old @known).has(result) or (old self).latest_vacancy(industry) == result
 
   if rng.chance(reuse) {
     while @vacancies[Int(industry)].pop() is some(address) {
+      invariant @latest_vacancy(industry) == (old self).latest_vacancy(industry)
+
       if @vacant.get(address) == industry {
         @vacant.swap_remove(address)
         return address

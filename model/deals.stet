@@ -105,7 +105,7 @@ pub fn Economy.spin_off(edit self, firm: FirmId, ids: [WorkplaceId]) -> FirmId {
 
 fn Economy.absorb(edit self, buyer: FirmId, target: FirmId, deal: Deal) {
   proved require @has_open_firm(buyer) and @has_open_firm(target)
-  proved require buyer != target
+  proved require buyer != target and deal is not :reopening
   claim @employment() == (old self).employment()
   claim only_moved(old self, self, (old self).firm(target).workplaces, buyer)
   claim is_linked(old self, self, deal, target, buyer)
@@ -123,7 +123,7 @@ fn Economy.absorb(edit self, buyer: FirmId, target: FirmId, deal: Deal) {
 // This is the only way for workplaces to change owners, so none does without a link.
 fn Economy.hand_over(edit self, ids: [WorkplaceId], from: FirmId, to: FirmId, deal: Deal) {
   proved require @has_open_firm(from) and @has_open_firm(to)
-  proved require from != to and @can_sell(from, ids)
+  proved require from != to and @can_sell(from, ids) and deal is not :reopening
   claim @employment() == (old self).employment()
   claim only_moved(old self, self, ids, to)
   claim is_linked(old self, self, deal, from, to)

@@ -79,6 +79,8 @@ pub type Economy {
         and link.successor != link.predecessor
     }
   }
+  claim every firm in @firms { reopens_once_and_in_time(firm) }
+  claim every firm in @firms { firm.last_workplace is none or firm.ended is not none }
   // A closure in the history is real, and is the last word on its workplace.
   claim every event in @events {
     if event is :workplace_closed(site) {
@@ -94,6 +96,7 @@ pub type Economy {
   claim every method except [merge, buy_out, spin_off, reopen, absorb, hand_over] {
     adds_no_link(old self, self, apart_from: none)
   }
+  claim every method except [close_firm] { keeps_last_workplaces(old self, self) }
   claim every pub method { links_every_move(old self, self) }
   // Only opening, growth and closure change employment. This covers a deal that's added later.
   claim every pub method except [
@@ -185,6 +188,9 @@ pub fn Economy.close_branch(edit self, id: WorkplaceId) -> Bool {
 pub fn Economy.close_firm(edit self, firm: FirmId) {
   proved require @has_open_firm(firm)
   claim spares_other_firms(old self, self, firm) and not @has_open_firm(firm)
+  claim every id: WorkplaceId {
+    (@firms[Int(firm)].last_workplace == id) == ((old @firms)[Int(firm)].workplaces == [id])
+  }
 
   sole: WorkplaceId? = if @firm(firm).workplaces is [only] { only } else { none }
   while @firm(firm).workplaces.last() is some(id) {

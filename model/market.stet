@@ -103,7 +103,17 @@ pub fn Market.run_month(edit self, edit economy: Economy, rates: [Rates]) -> Lis
     }
   }
 
+  prove is_later_in_month(old economy, economy)
   economy.end_month(@period)
+  prove tells_changes(old economy, economy, economy.events)
+  prove every at, each in economy.workplaces {
+    (old economy).has_closed(WorkplaceId(at)) or @premises.is_taken(each.address)
+  }
+
+  prove every event in economy.events {
+    if event is :workplace_closed(site) { not (old economy).has_closed(site.workplace) }
+  }
+
   events = economy.take_events()
   @vacate(events)
   events

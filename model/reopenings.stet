@@ -5,8 +5,38 @@ part of economy
 // A firm can reopen in this many months after that of its death.
 const reopening_months = 24
 
+// A reopening is a firm's last link, and came in the 24 months after it died with one workplace.
+spec fn reopens_once_and_in_time(firm: Firm) -> Bool {
+  every at, link in firm.successors {
+    if link.deal is :reopening {
+      at == firm.successors.size - 1
+        and firm.last_workplace is not none
+        and firm.ended is some(death)
+        and death < link.month <= death + 24
+    }
+  }
+}
+
+// No firm has gained or lost a workplace that it could reopen with.
+spec fn keeps_last_workplaces(was: Economy, now: Economy) -> Bool {
+  every at, firm in now.firms {
+    firm.last_workplace == if at < was.firms.size { was.firms[at].last_workplace } else { none }
+  }
+}
+
 // Returns the workplace that a firm died with, if the firm can reopen in this month.
 pub fn Economy.dormant_workplace(self, id: FirmId) -> Workplace? {
+  require 0 <= Int(id) < @firms.size
+  spec record = @firms[Int(id)]
+  claim (result is not none)
+    == (record.last_workplace is not none
+      and record.ended is some(death)
+      and death < @month <= death + 24
+      and every link in record.successors { link.deal is not :reopening })
+  claim if result is some(workplace) {
+    record.last_workplace is some(last) and workplace == @workplaces[Int(last)]
+  }
+
   firm = @firm(id)
   ended = try firm.ended
   if not 1 <= @month - ended <= reopening_months { return none }
@@ -18,6 +48,15 @@ pub fn Economy.dormant_workplace(self, id: FirmId) -> Workplace? {
 // to it that the address is free.
 pub fn Economy.reopen(edit self, dead: FirmId) -> FirmId {
   proved require 0 <= Int(dead) < @firms.size and @dormant_workplace(dead) is not none
+  claim Int(result) == old @firms.size and @has_open_firm(result)
+  claim @ownership.members[Int(result)].parent is none
+  claim is_linked(old self, self, :reopening, dead, result)
+  claim (old self).dormant_workplace(dead) is some(former)
+    and only_opened(old self, self, result, Opening {
+      industry: former.industry,
+      address: former.address,
+      employees: former.employees,
+    })
 
   Workplace { industry, address, employees, .. } =
     @dormant_workplace(dead) else panic("only a dormant firm reopens")

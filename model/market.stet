@@ -106,6 +106,8 @@ pub fn Market.run_month(edit self, edit economy: Economy, rates: [Rates]) -> Lis
   prove is_later_in_month(old economy, economy)
   economy.end_month(@period)
   prove tells_changes(old economy, economy, economy.events)
+
+  // The addresses of this month's closures are still taken, and no open workplace has one of them.
   prove every at, each in economy.workplaces {
     (old economy).has_closed(WorkplaceId(at)) or @premises.is_taken(each.address)
   }
@@ -115,6 +117,11 @@ pub fn Market.run_month(edit self, edit economy: Economy, rates: [Rates]) -> Lis
   }
 
   events = economy.take_events()
+  prove has_no_shared_address(economy)
+  prove every each in economy.workplaces {
+    each.closed is not none or every event in events { not vacates(event, each.address) }
+  }
+
   @vacate(events)
   events
 }

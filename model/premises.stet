@@ -82,6 +82,7 @@ pub fn Premises.reoccupy(edit self, address: Address) -> Bool {
 
 pub fn Premises.vacate(edit self, industry: IndustryId, address: Address) {
   proved require @is_taken(address)
+  claim @latest_vacancy(industry) == address
   claim every other: Address {
     @is_taken(other) == (other != address and (old self).is_taken(other))
   }

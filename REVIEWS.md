@@ -48,3 +48,91 @@ A scratch copy with all five of these slips still proved every claim, though it 
 - A buyout's new firm has no predecessor, so it's counted as a birth.
 - The post drops one due notice a month, before the backlog sees it.
 - A number is withdrawn with the wrong date.
+
+## 2027-01-08, second review, at 9fd733a
+**One bug was found.**
+
+### Bug: asking for an unknown firm can kill the whole harness
+**Input.** `Firm` with an identifier that no firm has, such as `None`, while other goroutines are busy.
+This program runs 16 seeds side by side, on a release build, with Go 1.26.8 and its default settings:
+
+```go
+package main
+
+import (
+	"sync"
+
+	"firmsim"
+)
+
+func ask(simulation *firmsim.Simulation, depth int) {
+	if depth > 0 {
+		simulation.Firm(firmsim.None)
+		ask(simulation, depth-1)
+	}
+}
+
+func main() {
+	for range 2000 {
+		var runs sync.WaitGroup
+		for seed := range uint64(16) {
+			runs.Add(1)
+			go func() {
+				defer runs.Done()
+				simulation, _ := firmsim.New(firmsim.Settings{
+					Seed: seed, MainIndustryMonths: 24,
+					Industries: []firmsim.Industry{{
+						Firms: 100, MeanWorkplaces: 1, MeanEmployees: 5, MeanNewEmployees: 1, MaxEmployees: 50,
+					}},
+				})
+				defer simulation.Close()
+				simulation.NextMonth()
+				ask(simulation, 1000)
+			}()
+		}
+		runs.Wait()
+	}
+}
+```
+
+**The right answer.** Each call returns `ErrUnknown`, as the package documents, and the program ends
+normally. The package also says that goroutines may share a run, and that separate runs go in parallel.
+
+**What it did.** In 10 runs of 10, it died within 0.2 s with exit code 2 and
+`fatal error: found bad pointer in Go heap (incorrect use of unsafe or cgo?)`. A harness can't recover
+from that, so it loses every run in the process.
+- `Firm(100)`, one past the last firm, does the same. Other programs sometimes died with
+  `fatal error: found pointer to free object`.
+- With `Firm(0)`, `Workplace(None)` and `Registration(None)` in its place, 5 runs of 5 ended normally.
+- The recursion only makes it quick. A harness that looked up each firm and then its `Parent`, which is
+  `None` for an independent firm, with a goroutine for each, died in 3 of 14 tries, after 11 to 34 s.
+  It was never seen with a single run on a single goroutine.
+
+### What else was tried
+All of it went through the Go package, and none of it showed a bug.
+- How often each of the nine kinds of event happens, against `Truth.Rates`, for 300,000 firms under
+  shocks. All were within 2%. Mean staff at 13 extremes, and the shares of delays, losses and flaws,
+  were as set. Only delay weights as small as 5e-324 were drawn unevenly.
+- Shocks that cancel, reforms that change nothing, rescaled weights and the largest limits.
+- Profiling, signals, changing the settings after `New`, and `Close` during a month. Memory stayed level
+  over 500,000 months, and over 450,000 simulations that were closed, refused or given tiny limits.
+- A century of 20,000 firms, long chains of owners that merge or collapse, firms in 1,000 industries,
+  and a year's backlog of monthly returns released at once. No month took over 4.5 s.
+- README.md's sample harness runs, and its table of growth is right to within 2 points.
+
+### For the owner to decide
+"The shops" are as in the first review.
+
+1. **A reopening is easy to tell from a birth at an old address.** A birth takes the latest vacancy, so
+   it follows a closure at once. Over five years of the shops with `Reopening` 0.02, all 16,760 births
+   at an old address came in the month after it was vacated, and 93% of the 8,995 reopenings came
+   later. So a method can score well by that gap alone, as it might not on a real register.
+2. **Larger workplaces shrink to pay for those with one employee,** since what the lower limit adds is
+   taken from the rest, as NOTES.md says. With 200,000 workplaces, mean staff 2, `Volatility` 0.04 and
+   `Growth` 0, those that began with ten or more lost 49% of their staff in ten years. With mean staff
+   6, they lost 7%. The total is right, but a study of growth by size would find a trend nobody set.
+3. **Small workplaces vary far more than `Volatility` says,** since staff is whole. At 0.04, the standard
+   deviation of a month's log growth was 0.145 with two employees, 0.082 with five and 0.042 with 30.
+4. **With high `Volatility` and no real maximum, most runs shrink at `Growth` 0,** since the average
+   rests on a few that soar. With 2,000 workplaces of mean staff 40 and a maximum of a billion, the
+   median of 100 seeds lost 8% in ten years at 0.2, 32% at 0.3 and 86% at 0.5. At 0.1 it lost nothing.

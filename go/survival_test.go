@@ -3,6 +3,10 @@ package firmsim
 // If one of these tests finds what it looks for, Go's runtime ends the process with a fatal error.
 
 import (
+	"math"
+	"math/rand/v2"
+	"reflect"
+	"runtime/debug"
 	"sync"
 	"testing"
 )
@@ -57,5 +61,54 @@ func TestUnknownIdentifiersInRunsSideBySide(t *testing.T) {
 				}
 			})
 		}
+	}
+}
+
+// drawCall returns any call, and the error that it should give. The simulation has count firms,
+// workplaces and numbers.
+func drawCall(random *rand.Rand, s *Simulation, count int64) (call func() error, want error) {
+	ids := []int64{random.Int64N(count + 1), count - 1, count, None, math.MinInt64, math.MaxInt64}
+	id := ids[random.IntN(len(ids))]
+	if id < 0 || id >= count {
+		want = ErrUnknown
+	}
+	switch random.IntN(6) {
+	case 0:
+		return func() error { return errorOf(s.Firm(FirmID(id))) }, want
+	case 1:
+		return func() error { return errorOf(s.Workplace(WorkplaceID(id))) }, want
+	case 2:
+		return func() error { return errorOf(s.Registration(RegistrationID(id))) }, want
+	case 3:
+		return func() error { return errorOf(s.NextMonth()) }, nil
+	case 4:
+		starved := busy()
+		starved.MemoryLimit = 1
+		return func() error { return errorOf(New(starved)) }, ErrOutOfMemory
+	default:
+		return func() error { return errorOf(New(Settings{})) }, &SettingError{"industries", "must not be empty"}
+	}
+}
+
+func TestAnyCallGetsItsAnswerWhileGarbageIsCollected(t *testing.T) {
+	defer debug.SetGCPercent(debug.SetGCPercent(10))
+	for round := range uint64(400) {
+		sideBySide(16, func(uint64) {
+			random := rand.New(rand.NewPCG(round, 0)) // All of a round's runs make the same call.
+			industry := soleTraders(random.Int64N(20))
+			industry.Death, industry.Merger, industry.Acquisition = 0.1, 0.1, 0.1
+			simulation := must(New(economyOf(industry)))
+			defer simulation.Close()
+			for range 1 + random.IntN(5) {
+				must(simulation.NextMonth())
+			}
+
+			call, want := drawCall(random, simulation, industry.Firms)
+			descend(1000, func() {
+				if got := call(); !reflect.DeepEqual(got, want) {
+					t.Errorf("in round %d, got %v, want %v", round, got, want)
+				}
+			})
+		})
 	}
 }

@@ -24,6 +24,8 @@ None.
 12. A marked duplicate never comes in an earlier month than its original.
 13. A firm reopens at most once, and only in the 24 months after its death.
 14. Each firm that reopens is linked to the new one. Nothing else in its record changes.
+15. No call brings down the harness, whatever identifier it's given and however many runs go side by
+    side.
 
 ## Other rules
 - An industry leads only if it has more of the firm's employees than any other, so a tied month

@@ -6,11 +6,22 @@ package firmsim
 // #include <stdlib.h>
 // #include "lib/firmsim.h"
 //
-// // The library keeps pointers to its heap, so that has to be in C's memory.
-// typedef struct { firmsim_Heap heap; firmsim_Simulation handle; } State;
+// // All that the library writes has to be in C's memory. It keeps pointers to its heap, and it
+// // leaves stray bytes in the unused parts of a result, which Go's collector would take for pointers.
+// // So read a result where it lies, and never copy one to a Go variable.
+// typedef struct {
+//   firmsim_Heap heap;
+//   firmsim_Simulation handle;
+//   firmsim_SimulationOrInvalidSetting started;
+//   firmsim_Report report;
+//   firmsim_FirmRecordOrNone firm;
+//   firmsim_WorkplaceOrNone workplace;
+//   firmsim_RegistrationOrNone registration;
+// } State;
 import "C"
 
 import (
+	"cmp"
 	_ "embed"
 	"errors"
 	"fmt"
@@ -64,9 +75,9 @@ func New(settings Settings) (*Simulation, error) {
 	var pinner runtime.Pinner
 	defer pinner.Unpin()
 	lent := toSettings(settings, &pinner)
-	var result C.firmsim_SimulationOrInvalidSetting
+	result := &state.started
 	err := s.call(func(state *C.State) C.firmsim_TryStatus {
-		return C.firmsim_try_Simulation_new(&state.heap, &lent, &result)
+		return C.firmsim_try_Simulation_new(&state.heap, &lent, result)
 	})
 	if err != nil {
 		return nil, err
@@ -83,63 +94,58 @@ func New(settings Settings) (*Simulation, error) {
 // notices that are exact and on time.
 func (s *Simulation) NextMonth() (report Report, err error) {
 	err = s.call(func(state *C.State) C.firmsim_TryStatus {
-		var result C.firmsim_Report
-		status := C.firmsim_try_Simulation_next_month(&state.heap, &state.handle, &result)
+		result := &state.report
+		status := C.firmsim_try_Simulation_next_month(&state.heap, &state.handle, result)
 		if status != C.firmsim_RETURNED {
 			return status
 		}
-		report = fromReport(&result)
-		return C.firmsim_try_drop_Report(&state.heap, &result)
+		report = fromReport(result)
+		return C.firmsim_try_drop_Report(&state.heap, result)
 	})
 	return report, err
 }
 
 // Firm returns the truth about a firm, open or not.
 func (s *Simulation) Firm(id FirmID) (firm Firm, err error) {
-	isKnown := false
+	unknown := ErrUnknown
 	err = s.call(func(state *C.State) C.firmsim_TryStatus {
-		var result C.firmsim_FirmRecordOrNone
-		status := C.firmsim_try_Simulation_firm(&state.heap, &state.handle, C.int64_t(id), &result)
+		result := &state.firm
+		status := C.firmsim_try_Simulation_firm(&state.heap, &state.handle, C.int64_t(id), result)
 		if status != C.firmsim_RETURNED || !result.is_some {
 			return status
 		}
-		firm, isKnown = fromFirm(&result.value), true
-		return C.firmsim_try_drop_FirmRecordOrNone(&state.heap, &result)
+		firm, unknown = fromFirm(&result.value), nil
+		return C.firmsim_try_drop_FirmRecordOrNone(&state.heap, result)
 	})
-	if err == nil && !isKnown {
-		err = ErrUnknown
-	}
-	return firm, err
+	return firm, cmp.Or(err, unknown)
 }
 
 // Workplace returns the truth about a workplace, open or not.
-func (s *Simulation) Workplace(id WorkplaceID) (Workplace, error) {
-	var result C.firmsim_WorkplaceOrNone
-	err := s.call(func(state *C.State) C.firmsim_TryStatus {
-		return C.firmsim_try_Simulation_workplace(&state.heap, &state.handle, C.int64_t(id), &result)
+func (s *Simulation) Workplace(id WorkplaceID) (workplace Workplace, err error) {
+	unknown := ErrUnknown
+	err = s.call(func(state *C.State) C.firmsim_TryStatus {
+		result := &state.workplace
+		status := C.firmsim_try_Simulation_workplace(&state.heap, &state.handle, C.int64_t(id), result)
+		if status == C.firmsim_RETURNED && result.is_some {
+			workplace, unknown = fromWorkplace(id, &result.value), nil
+		}
+		return status
 	})
-	if err != nil {
-		return Workplace{}, err
-	}
-	if !result.is_some {
-		return Workplace{}, ErrUnknown
-	}
-	return fromWorkplace(id, &result.value), nil
+	return workplace, cmp.Or(err, unknown)
 }
 
 // Registration returns the truth about a registration number.
-func (s *Simulation) Registration(id RegistrationID) (Registration, error) {
-	var result C.firmsim_RegistrationOrNone
-	err := s.call(func(state *C.State) C.firmsim_TryStatus {
-		return C.firmsim_try_Simulation_registration(&state.heap, &state.handle, C.int64_t(id), &result)
+func (s *Simulation) Registration(id RegistrationID) (registration Registration, err error) {
+	unknown := ErrUnknown
+	err = s.call(func(state *C.State) C.firmsim_TryStatus {
+		result := &state.registration
+		status := C.firmsim_try_Simulation_registration(&state.heap, &state.handle, C.int64_t(id), result)
+		if status == C.firmsim_RETURNED && result.is_some {
+			registration, unknown = fromRegistration(&result.value), nil
+		}
+		return status
 	})
-	if err != nil {
-		return Registration{}, err
-	}
-	if !result.is_some {
-		return Registration{}, ErrUnknown
-	}
-	return fromRegistration(&result.value), nil
+	return registration, cmp.Or(err, unknown)
 }
 
 // Close frees the simulation's memory. It's safe to call it again.

@@ -6,6 +6,7 @@ import (
 	"math"
 	"math/rand/v2"
 	"reflect"
+	"runtime"
 	"runtime/debug"
 	"sync"
 	"testing"
@@ -110,5 +111,22 @@ func TestAnyCallGetsItsAnswerWhileGarbageIsCollected(t *testing.T) {
 				}
 			})
 		})
+	}
+}
+
+// Go allows 10,000 threads. A lower limit shows the same with less strain on the machine.
+func TestThereCanBeFarMoreRunsThanThreads(t *testing.T) {
+	defer debug.SetMaxThreads(debug.SetMaxThreads(500 + 4*runtime.NumCPU()))
+	const runs = 20_000
+	simulations := make([]*Simulation, runs)
+	sideBySide(runs, func(i uint64) { simulations[i] = must(New(economyOf(soleTraders(50)))) })
+	for _, call := range []func(*Simulation){
+		func(s *Simulation) { must(s.NextMonth()) },
+		func(s *Simulation) { must(s.Firm(49)) },
+		func(s *Simulation) { must(s.Workplace(49)) },
+		func(s *Simulation) { must(s.Registration(49)) },
+		(*Simulation).Close,
+	} {
+		sideBySide(runs, func(i uint64) { call(simulations[i]) })
 	}
 }

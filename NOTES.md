@@ -77,4 +77,5 @@ None.
 - A limit that's never reached changes nothing, not even a report's order.
 - A shock with no `Rate` is refused, as `shocks[0].rate`. One with an unknown industry is refused as
   `shocks[0].industries`, without the position in that list.
+- Across all runs, 256 calls go on at once, or two per processor if that's more. Others wait their turn.
 - A seed repeats its run with the same build. Another version of this library or of Stet may differ.

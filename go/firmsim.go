@@ -45,8 +45,15 @@ var (
 	ErrOutOfMemory = errors.New("firmsim: out of memory")
 )
 
-// Simulation is one run. Goroutines may share it, and separate runs go in parallel. What its methods
-// return is the caller's own, and stays valid after Close.
+// A call into C holds a thread, and Go ends a process that has 10,000. So each call takes a turn, and
+// the rest wait without a thread. There are enough that a lookup seldom waits for other runs' months.
+var turns = make(chan struct{}, max(256, 2*runtime.NumCPU()))
+
+func takeTurn() { turns <- struct{}{} }
+func endTurn()  { <-turns }
+
+// Simulation is one run. Goroutines may share it, and any number of runs can go side by side. What its
+// methods return is the caller's own, and stays valid after Close.
 type Simulation struct {
 	mutex sync.Mutex
 	state *C.State // This is nil once it's closed.
@@ -65,7 +72,7 @@ func New(settings Settings) (*Simulation, error) {
 	if err := checkRates(settings.Shocks); err != nil {
 		return nil, err
 	}
-	state := (*C.State)(C.calloc(1, C.sizeof_State))
+	state := newState()
 	if state == nil {
 		return nil, ErrOutOfMemory
 	}
@@ -88,6 +95,12 @@ func New(settings Settings) (*Simulation, error) {
 	}
 	state.handle = *(*C.firmsim_Simulation)(unsafe.Pointer(&result.anon0))
 	return s, nil
+}
+
+func newState() *C.State {
+	takeTurn()
+	defer endTurn()
+	return (*C.State)(C.calloc(1, C.sizeof_State))
 }
 
 // NextMonth runs a month. The first call gives month 0, in which the starting firms appear, with
@@ -152,6 +165,8 @@ func (s *Simulation) Registration(id RegistrationID) (registration Registration,
 func (s *Simulation) Close() {
 	s.mutex.Lock()
 	defer s.mutex.Unlock()
+	takeTurn()
+	defer endTurn()
 	s.free()
 }
 
@@ -170,6 +185,8 @@ func (s *Simulation) call(run func(*C.State) C.firmsim_TryStatus) error {
 	if s.state == nil {
 		return ErrClosed
 	}
+	takeTurn()
+	defer endTurn()
 
 	// Why a call stopped belongs to the thread, so stay on one.
 	runtime.LockOSThread()

@@ -74,6 +74,33 @@ spec fn adds_no_link(was: Economy, now: Economy, apart_from: FirmId?) -> Bool {
   }
 }
 
+// A firm's end doesn't change its parent, and nor does anything that happens later.
+spec fn keeps_last_parents(was: Economy, now: Economy) -> Bool {
+  every at, member in was.ownership.members {
+    now.has_open_firm(FirmId(at)) or now.ownership.members[at].parent == member.parent
+  }
+}
+
+// If a new event says that a firm became independent, it has outlived an independent parent.
+spec fn tells_only_real_independence(was: Economy, now: Economy) -> Bool {
+  every at in was.events.size..now.events.size {
+    if now.events[at] is :parent_changed(change) and change.parent is none {
+      now.has_open_firm(change.firm)
+        and now.ownership.members[Int(change.firm)].parent is none
+        and was.ownership.members[Int(change.firm)].parent is some(former)
+        and was.ownership.members[Int(former)].parent is none
+        and has_just_died(was, now, former)
+    }
+  }
+}
+
+// The firm has ended since `was`, and not through a deal.
+spec fn has_just_died(was: Economy, now: Economy, id: FirmId) -> Bool {
+  was.has_open_firm(id)
+    and not now.has_open_firm(id)
+    and now.firms[Int(id)].successors.size == was.firms[Int(id)].successors.size
+}
+
 // No workplace has opened, and nothing about one has changed but its owner.
 pub spec fn changes_only_owners(was: Economy, now: Economy) -> Bool {
   now.workplaces.size == was.workplaces.size and every at, workplace in was.workplaces {

@@ -25,6 +25,8 @@ type Replay {
   workplaces_ever: Int = 0,
   // The old and new owners of workplaces that have moved, until a link explains it.
   unexplained: List<(FirmId, FirmId)> = [],
+  // The former parents of firms that have become independent, until a death explains it.
+  deserted: List<FirmId> = [],
 }
 
 fn Replay.firm(self, id: FirmId) -> edit ReplayedFirm { @firms[Int(id)] }
@@ -42,6 +44,10 @@ fn Replay.apply(edit self, event: Event, month: Int) {
         == firm.successors.first_where(link => link.deal is not :spin_off)?.successor
       firm.is_open = false
       if end.successor is none { firm.died = month }
+
+      is_independent_death = end.successor is none and firm.parent is none
+      expect @deserted.all(former => former == end.firm and is_independent_death)
+      @deserted.clear()
     }
     :firm_succeeded(link) if link.deal is :reopening => @apply_reopening(link, month)
     :firm_succeeded(link) => {
@@ -57,7 +63,11 @@ fn Replay.apply(edit self, event: Event, month: Int) {
       firm.industry = change.to
     }
     :parent_changed(change) => {
-      expect @firm(change.firm).parent != change.parent
+      expect @firm(change.firm).is_open and @firm(change.firm).parent != change.parent
+      if change.parent is none and @firm(change.firm).parent is some(former) {
+        @deserted.push(former)
+      }
+
       @firm(change.firm).parent = change.parent
     }
     :workplace_opened(site) => {
@@ -154,7 +164,7 @@ fn Replay.check_month(edit self, report: Report) {
     if event is :industry_changed(change) { reclassified_from[change.firm] = change.from }
   }
 
-  expect @unexplained.is_empty()
+  expect @unexplained.is_empty() and @deserted.is_empty()
   expect @sites.all((_, site) => @firm(site.owner).is_open)
   for at in 0..@firms.size {
     id = FirmId(at)

@@ -26,6 +26,7 @@ None.
 14. Each firm that reopens is linked to the new one. Nothing else in its record changes.
 15. No call brings down the harness, whatever identifier it's given and however many runs go side by
     side.
+16. The truth and the office are told that a firm became independent only if it really did.
 
 ## Other rules
 - An industry leads only if it has more of the firm's employees than any other, so a tied month
@@ -54,6 +55,8 @@ None.
   them, so a firm with one can't split. Subsidiaries stay behind.
 - When a firm ends, its subsidiaries pass to its successor. If it died, they pass to its parent, or
   become independent.
+- A firm's own end gives it no `ParentChanged` or `ParentDeclared`. Its record keeps the `Parent` that
+  it had then, whatever becomes of that parent.
 - The sizes of starting firms, and the staff that a workplace opens with, are drawn from geometric
   distributions. Staff is capped at its industry's maximum and still has the mean that was set, so
   the nearer that is to the maximum, the more workplaces open at the maximum.

@@ -72,6 +72,7 @@ pub data FirmRecord {
   started: Month,
   ended: Month?,
   main_industry: IndustryId,
+  // Once a firm has ended, this stays as it was then.
   parent: FirmId?,
   workplaces: List<WorkplaceId>,
   successors: List<Succession>,

@@ -34,7 +34,7 @@ func flawed() Reporting {
 	}
 }
 
-// The hash was taken before there were shocks, reforms or backlogs, and covers the order too.
+// The hash covers the order too. Take it again only for a change that's meant to alter these runs.
 func TestOrdinaryRunsKeepTheirEventsAndNotices(t *testing.T) {
 	hash := fnv.New64a()
 	for seed := range uint64(5) {
@@ -47,7 +47,22 @@ func TestOrdinaryRunsKeepTheirEventsAndNotices(t *testing.T) {
 			}
 		})
 	}
-	expectEqual(t, hash.Sum64(), uint64(13012903167249785242))
+	expectEqual(t, hash.Sum64(), uint64(353823796056853364))
+}
+
+// The hash is that of the first version with reopenings, less its ParentChanged at a firm's own end.
+func TestRunsWithoutAddressReuseOrDiversificationKeepTheirEvents(t *testing.T) {
+	hash := fnv.New64a()
+	for seed := range uint64(20) {
+		settings := busy()
+		settings.Seed = seed
+		for i := range settings.Industries {
+			industry := &settings.Industries[i]
+			industry.AddressReuse, industry.Diversification, industry.Reopening = 0, 0, 0.1
+		}
+		watch(settings, 36, func(report Report) { fmt.Fprintln(hash, report.Truth.Events) })
+	}
+	expectEqual(t, hash.Sum64(), uint64(14454141253950120236))
 }
 
 // From month 1, some one-person shops open a larger factory, which then leads for good.

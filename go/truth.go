@@ -100,7 +100,8 @@ type (
 		Firm     FirmID
 		From, To IndustryID
 	}
-	// ParentChanged gives a firm a new owner, or makes it independent if Parent is None.
+	// ParentChanged gives a firm a new owner, or makes it independent if Parent is None. That
+	// happens only when an independent parent dies. A firm's own end gives it no ParentChanged.
 	ParentChanged struct{ Firm, Parent FirmID }
 
 	WorkplaceOpened  struct{ Site }
@@ -148,7 +149,7 @@ type Site struct {
 type Firm struct {
 	Started, Ended Month // Ended is None while it's open.
 	MainIndustry   IndustryID
-	Parent         FirmID
+	Parent         FirmID // Once the firm has ended, this stays as it was then.
 	Workplaces     []WorkplaceID
 	// Following these can lead back to this firm, as when it absorbs its own spin-off. A firm that
 	// has died can still gain one, if it reopens.

@@ -34,6 +34,8 @@ pub spec fn keeps_identities(was: Economy, now: Economy) -> Bool {
         and (firm.ended is none
           or identical(now.firms[at], firm)
           or only_reopened(firm, now.firms[at]))
+        and (firm.ended is none
+          or now.ownership.members[at].parent == was.ownership.members[at].parent)
     }
     and every at, workplace in was.workplaces {
       now.workplaces[at].opened == workplace.opened
@@ -85,7 +87,8 @@ spec fn keeps_last_parents(was: Economy, now: Economy) -> Bool {
 spec fn tells_only_real_independence(was: Economy, now: Economy) -> Bool {
   every at in was.events.size..now.events.size {
     if now.events[at] is :parent_changed(change) and change.parent is none {
-      now.has_open_firm(change.firm)
+      was.has_open_firm(change.firm)
+        and now.has_open_firm(change.firm)
         and now.ownership.members[Int(change.firm)].parent is none
         and was.ownership.members[Int(change.firm)].parent is some(former)
         and was.ownership.members[Int(former)].parent is none
@@ -99,6 +102,22 @@ spec fn has_just_died(was: Economy, now: Economy, id: FirmId) -> Bool {
   was.has_open_firm(id)
     and not now.has_open_firm(id)
     and now.firms[Int(id)].successors.size == was.firms[Int(id)].successors.size
+}
+
+// Only this firm's subsidiaries have a new parent, which is the heir, and each new event says so.
+spec fn only_passed_on(was: Economy, now: Economy, firm: FirmId, heir: FirmId?) -> Bool {
+  now.firms.size == was.firms.size
+    and every at, member in was.ownership.members {
+      parent = now.ownership.members[at].parent
+      parent == member.parent or (parent == heir and member.parent == firm and not member.has_ended)
+    }
+    and every at in was.events.size..now.events.size {
+      now.events[at] is :parent_changed(change)
+        and change.parent == heir
+        and was.has_open_firm(change.firm)
+        and was.ownership.members[Int(change.firm)].parent == firm
+        and now.ownership.members[Int(change.firm)].parent == heir
+    }
 }
 
 // No workplace has opened, and nothing about one has changed but its owner.

@@ -110,6 +110,10 @@ fn Economy.absorb(edit self, buyer: FirmId, target: FirmId, deal: Deal) {
   claim only_moved(old self, self, (old self).firm(target).workplaces, buyer)
   claim is_linked(old self, self, deal, target, buyer)
   claim not @has_open_firm(target)
+  claim every at in (old @events.size)..@events.size {
+    if @events[at] is :parent_changed(change) { change.parent == buyer }
+  }
+
   claim @firms[Int(buyer)].workplaces.size >= (old @firms)[Int(target)].workplaces.size
   claim @firms.size == old @firms.size and every at, firm in old @firms {
     at == Int(buyer) or at == Int(target) or identical(@firms[at], firm)

@@ -64,12 +64,13 @@ pub type Economy {
   claim every firm in @firms { has_no_repeats(firm.workplaces) }
   claim @positions.size == @workplaces.size
   claim every firm in @firms { is_indexed(firm.workplaces, @positions) }
-  // A firm that has ended neither owns nor is owned.
+  // A firm that has ended has no subsidiaries, and isn't one.
   claim @ownership.members.size == @firms.size
   claim every at, member in @ownership.members {
-    if member.parent is some(parent) {
-      @firms[at].ended is none and @firms[Int(parent)].ended is none
-    }
+    member.has_ended == (@firms[at].ended is not none)
+  }
+  claim every member in @ownership.members {
+    if member.parent is some(parent) { member.has_ended or @firms[Int(parent)].ended is none }
   }
   // A link is on its predecessor's record, and leads to another firm.
   claim every at, firm in @firms {
@@ -197,6 +198,7 @@ pub fn Economy.close_firm(edit self, firm: FirmId) {
   sole: WorkplaceId? = if @firm(firm).workplaces is [only] { only } else { none }
   while @firm(firm).workplaces.last() is some(id) {
     invariant spares_other_firms(old self, self, firm)
+    invariant every at in (old @events.size)..@events.size { @events[at] is :workplace_closed(_) }
 
     @close_workplace(id)
   }
@@ -250,7 +252,7 @@ fn Economy.end_firm(edit self, firm: FirmId, successor: FirmId?) {
   proved require @ownership.subsidiaries(firm).is_empty()
   claim spares_other_firms(old self, self, firm) and not @has_open_firm(firm)
 
-  if @ownership.parent(firm) is not none { _ = @set_parent(firm, none) }
+  @ownership.end_firm(firm)
   @firms[Int(firm)].ended = @month
   @events.push(:firm_ended(FirmEnd {
     firm,
@@ -272,8 +274,11 @@ fn Economy.set_parent(edit self, firm: FirmId, parent: FirmId?) -> Bool {
 fn Economy.pass_on_subsidiaries(edit self, firm: FirmId, heir: FirmId?) {
   proved require if heir is some(owner) { @has_open_firm(owner) }
   claim identical(@firms, old @firms)
+  claim only_passed_on(old self, self, firm, heir) and @ownership.subsidiaries(firm).is_empty()
 
   while @ownership.subsidiaries(firm).last() is some(subsidiary) {
+    invariant only_passed_on(old self, self, firm, heir)
+
     if not @set_parent(subsidiary, heir) { panic("a firm's heir is never its subsidiary") }
   }
 }

@@ -97,6 +97,21 @@ test "a closed firm's subsidiaries pass to its parent, or become independent" {
   expect economy.ownership.parent(bottom) is none
 }
 
+test "a subsidiary that ends keeps its last parent, whatever becomes of that" {
+  var (economy, head, middle, bottom) = group_of_three()
+  for firm in [bottom, middle] {
+    match each(0..3) {
+      0 => economy.close_firm(firm)
+      1 => _ = economy.merge(head, firm)
+      else => _ = economy.buy_out(firm)
+    }
+  }
+
+  economy.close_firm(head)
+  expect economy.events.all(event => event is not :parent_changed(_))
+  expect economy.ownership.chain_from(bottom) == [bottom, middle, head]
+}
+
 test "a merger moves the target's workplaces and subsidiaries, and links it to the buyer" {
   var (economy, head, middle, bottom) = group_of_three()
   buyer = economy.found_firm(opening(baking, 9))
@@ -108,7 +123,6 @@ test "a merger moves the target's workplaces and subsidiaries, and links it to t
     :workplace_moved(Move { site: shop(1, buyer, 2), from: middle }),
     :firm_succeeded(link),
     :parent_changed(ParentChange { firm: bottom, parent: buyer }),
-    :parent_changed(ParentChange { firm: middle, parent: none }),
     :firm_ended(FirmEnd { firm: middle, industry: retail, successor: buyer }),
   ]
   expect economy.firm(middle).successors == [link]
@@ -154,7 +168,7 @@ test "a firm that absorbs its own offshoot is its successor's successor" {
 }
 
 test "a dead subsidiary reopens as an independent firm, with its last staff" {
-  var (economy, _, dead, _) = group_of_three()
+  var (economy, head, dead, _) = group_of_three()
   economy.resize(WorkplaceId(1), 8)
   economy.close_firm(dead)
   economy.end_month(2)
@@ -170,6 +184,7 @@ test "a dead subsidiary reopens as an independent firm, with its last staff" {
   ]
   expect economy.ownership.parent(firm) is none and economy.ownership.subsidiaries(firm).is_empty()
   expect economy.firm(dead).successors == [link] and economy.firm(dead).ended == 0
+  expect economy.ownership.parent(dead) == head
   expect economy.workplaces[..3] == before.workplaces
 }
 

@@ -3,7 +3,8 @@
 import ./rosters { has_no_repeats }
 import ./units { FirmId }
 
-pub data Member { parent: FirmId? = none, subsidiaries: List<FirmId> = [] }
+// A firm that has ended keeps its last parent, but is no longer among that one's subsidiaries.
+pub data Member { parent: FirmId? = none, subsidiaries: List<FirmId> = [], has_ended: Bool = false }
 
 // Only proofs use this. Every firm is deeper than its parent, which is why there can't be a loop.
 spec data Depth { value: Int }
@@ -16,7 +17,7 @@ pub type Ownership {
   claim every at, member in @members {
     if member.parent is some(parent) {
       0 <= Int(parent) < @members.size
-        and @members[Int(parent)].subsidiaries.has(FirmId(at))
+        and @members[Int(parent)].subsidiaries.has(FirmId(at)) != member.has_ended
         and @depths[Int(parent)].value < @depths[at].value
     }
   }
@@ -78,6 +79,7 @@ pub fn Ownership.chain_from(self, firm: FirmId) -> List<FirmId> {
 // loop.
 pub fn Ownership.set_parent(edit self, firm: FirmId, parent: FirmId?) -> Bool {
   require 0 <= Int(firm) < @members.size
+  proved require not @members[Int(firm)].has_ended
   claim @members.size == old @members.size
   claim result == (parent is not some(owner) or not (old self).chain_from(owner).has(firm))
   claim if result { @parent(firm) == parent } else { @members == old @members }
@@ -103,4 +105,14 @@ pub fn Ownership.set_parent(edit self, firm: FirmId, parent: FirmId?) -> Bool {
   if parent is some(owner) { @members[Int(owner)].subsidiaries.push(firm) }
   @members[Int(firm)].parent = parent
   true
+}
+
+pub fn Ownership.end_firm(edit self, firm: FirmId) {
+  require 0 <= Int(firm) < @members.size
+
+  if @parent(firm) is some(parent) {
+    rosters.remove(edit @members[Int(parent)].subsidiaries, firm)
+  }
+
+  @members[Int(firm)].has_ended = true
 }

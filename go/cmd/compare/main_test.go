@@ -49,20 +49,20 @@ func expectTable(t *testing.T, settings firmsim.Settings, years int, want string
 func TestTheOrdinaryTableIsTheReadmes(t *testing.T) {
 	expectTable(t, economy(20_000, 1), 3, `
 year  workplaces    opened             naive            linked
-   1       25948      2914       3866 (+33%)        3181 (+9%)
-   2       25977      2879       3956 (+37%)       3236 (+12%)
-   3       26033      2915       3851 (+32%)       3202 (+10%)
+   1       25948      2914       3873 (+33%)       3205 (+10%)
+   2       25977      2879       3938 (+37%)       3270 (+14%)
+   3       26033      2915       3856 (+32%)       3217 (+10%)
 `)
 }
 
 func TestTheRecessionsTableIsTheReadmes(t *testing.T) {
 	expectTable(t, withRecession(economy(20_000, 1), 20_000), 5, `
 year  workplaces    opened             naive            linked
-   1       25948      2914       3697 (+27%)        3179 (+9%)
-   2       22764      1615        555 (-66%)        509 (-68%)
-   3       25092      4883        4940 (+1%)       4364 (-11%)
-   4       25183      2821       5542 (+96%)       4638 (+64%)
-   5       25385      2973       3986 (+34%)       3313 (+11%)
+   1       25948      2914       3705 (+27%)       3205 (+10%)
+   2       22764      1615        580 (-64%)        531 (-67%)
+   3       25092      4883        4924 (+1%)       4363 (-11%)
+   4       25183      2821       5565 (+97%)       4621 (+64%)
+   5       25385      2973       3928 (+32%)       3261 (+10%)
 `)
 }
 

@@ -63,3 +63,52 @@ func TestAddressesDependOnTheSeedAndNotOnReporting(t *testing.T) {
 		t.Error("the reporting settings changed the addresses")
 	}
 }
+
+// waitsOfBirths counts the births by how many months their address had been vacant. Those at any
+// other address count under None.
+func waitsOfBirths(settings Settings, last Month) map[Month]float64 {
+	waits, vacated := map[Month]float64{}, map[Address]Month{}
+	watch(settings, last, func(report Report) {
+		isBorn := map[FirmID]bool{}
+		for _, event := range report.Truth.Events {
+			switch e := event.(type) {
+			case FirmStarted:
+				isBorn[e.Firm] = e.Predecessor == None && report.Month > 0
+			case WorkplaceClosed:
+				vacated[e.Address] = report.Month
+			case WorkplaceOpened:
+				wait := Month(None)
+				if month, ok := vacated[e.Address]; ok {
+					wait = report.Month - month
+				}
+				delete(vacated, e.Address)
+				if isBorn[e.Owner] {
+					waits[wait]++
+				}
+			}
+		}
+	})
+	return waits
+}
+
+func TestABirthTakesAnOlderVacancyAsReadilyAsANewerOne(t *testing.T) {
+	industry := soleTraders(10_000)
+	industry.Death, industry.Birth, industry.AddressReuse = 0.25, 0.2, 1
+	settings := economyOf(industry)
+	settings.Shocks = append(onlyIn(DeathRate, 1, 2), onlyIn(BirthRate, 3, 3)...)
+	waits := waitsOfBirths(settings, 3)
+	expectEqual(t, waits[None]+waits[0], 0.0)
+	expectBetween(t, "the share that was vacated in month 1", waits[2]/(waits[1]+waits[2]), 0.51, 0.64)
+}
+
+func TestTheWaitAtAnAddressDoesNotGiveReopeningsAway(t *testing.T) {
+	industry := soleTraders(20_000)
+	industry.Birth, industry.Death, industry.Reopening, industry.AddressReuse = 0.009, 0.008, 0.02, 0.3
+	waits := waitsOfBirths(economyOf(industry), 60)
+	delete(waits, None)
+	var all float64
+	for _, births := range waits {
+		all += births
+	}
+	expectBetween(t, "the share that came a month later", waits[1]/all, 0.07, 0.16)
+}

@@ -63,6 +63,8 @@ None.
 - A workplace never changes its industry or address.
 - What the limits on staff add or take away is shared among the industry's workplaces that have room,
   in proportion to their staff.
+- By the chance `AddressReuse`, a new workplace takes one of the vacant addresses that its industry
+  vacated, each equally likely, however long it has been vacant. If there's none, it gets a new one.
 - An address can be reused from the month after it's vacated, by a reopening too. It isn't held for a
   firm that might reopen.
 - The starting firms have events and notices in month 0, but don't count as births or openings.

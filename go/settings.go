@@ -56,7 +56,8 @@ type Industry struct {
 
 	// The chance that a buyer, or a new branch's industry, is drawn from the whole economy.
 	Diversification float64
-	// The chance that a new workplace takes the address that its industry vacated last.
+	// The chance that a new workplace takes one of the vacant addresses that its industry vacated. Each
+	// is equally likely, however long it has been vacant. If there's none, it gets a new address.
 	AddressReuse float64
 }
 

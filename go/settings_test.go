@@ -47,7 +47,7 @@ func TestOrdinaryRunsKeepTheirEventsAndNotices(t *testing.T) {
 			}
 		})
 	}
-	expectEqual(t, hash.Sum64(), uint64(353823796056853364))
+	expectEqual(t, hash.Sum64(), uint64(9696425152796420421))
 }
 
 // The hash is that of the first version with reopenings, less its ParentChanged at a firm's own end.

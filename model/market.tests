@@ -327,15 +327,15 @@ test "a buyer comes from the whole economy by the chance of its target's industr
   expect is_about(economy.ownership.members[..4000].sum(each => each.subsidiaries.size), 400.0)
 }
 
-test "a new workplace takes the address that its industry vacated last, before this month" {
+test "a new workplace takes an address that its industry vacated before this month" {
   rates = Industry { firms: 20, max_employees: 1, birth: 1.0, death: 1.0, address_reuse: 1.0 }
   industry = each(0, 1)
   (_, first) = run([rates, rates], 1)
   (_, second) = run([rates, rates], 2)
   starting = starting_addresses([rates, rates])
   expect opened(first).all(site => not starting.has(site.address))
-  expect in_industry(opened(second), industry).map(site => site.address)
-    == in_industry(closed(first), industry).map(site => site.address).reversed()
+  expect in_industry(opened(second), industry).map(site => site.address).sorted()
+    == in_industry(closed(first), industry).map(site => site.address).sorted()
 }
 
 test "addresses are reused at their industry's rate" {

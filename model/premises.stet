@@ -8,9 +8,8 @@ pub type Premises {
   pub readonly known: Set<Address> = Set(),
   // Each address that's vacant, and the industry that vacated it.
   vacant: Map<Address, IndustryId> = Map(),
-  // What each industry has vacated, with the latest last. To save a search, an address that's
-  // reoccupied stays here until `occupy` comes to it.
-  vacancies: List<List<Address>>,
+  // The same addresses, by industry.
+  vacancies: List<Set<Address>>,
 }
   claim every address: Address {
     if @known.has(address) { 0 <= Int(address) < 1 << 53 }
@@ -20,6 +19,11 @@ pub type Premises {
       @known.has(address)
         and 0 <= Int(industry) < @vacancies.size
         and @vacancies[Int(industry)].has(address)
+    }
+  }
+  claim every at, own in @vacancies {
+    every address: Address {
+      if own.has(address) { @vacant.get(address) == IndustryId(at) }
     }
   }
   claim every method {
@@ -33,33 +37,26 @@ pub spec fn Premises.is_taken(self, address: Address) -> Bool {
   @known.has(address) and not @vacant.has(address)
 }
 
-spec fn Premises.latest_vacancy(self, industry: IndustryId) -> Address? {
-  try (try @vacancies.get(Int(industry))).last_where(address => @vacant.get(address) == industry)
-}
-
 pub fn Premises.new(industries: Size) -> Premises {
-  Premises { vacancies: List.filled(industries, List<Address>()) }
+  Premises { vacancies: List.filled(industries, Set<Address>()) }
 }
 
-// By the chance `reuse`, takes the address that the industry vacated last, if it has one. Otherwise
-// it takes a new one.
+// By the chance `reuse`, takes any one of the addresses that the industry has left vacant, each
+// equally likely. Otherwise, or if there's none, it takes a new one.
 pub fn Premises.occupy(edit self, industry: IndustryId, reuse: F64, edit rng: Rng) -> Address {
   claim not (old self).is_taken(result) and @is_taken(result)
   claim every other: Address {
     other == result or @is_taken(other) == (old self).is_taken(other)
   }
 
-  claim not (old @known).has(result) or (old self).latest_vacancy(industry) == result
+  claim not (old @known).has(result) or (old @vacant).get(result) == industry
 
-  if rng.chance(reuse) {
-    while @vacancies[Int(industry)].pop() is some(address) {
-      invariant @latest_vacancy(industry) == (old self).latest_vacancy(industry)
-
-      if @vacant.get(address) == industry {
-        @vacant.swap_remove(address)
-        return address
-      }
-    }
+  edit own = @vacancies[Int(industry)]
+  if rng.chance(reuse) and not own.is_empty() {
+    address = own.key_at(rng.below(own.size))
+    own.swap_remove(address)
+    @vacant.swap_remove(address)
+    return address
   }
 
   // Any order among new addresses would tell the office how many workplaces have really opened.
@@ -77,16 +74,18 @@ pub fn Premises.reoccupy(edit self, address: Address) -> Bool {
     other == address or @is_taken(other) == (old self).is_taken(other)
   }
 
-  @vacant.swap_remove(address) is not none
+  industry = @vacant.swap_remove(address) else return false
+  @vacancies[Int(industry)].swap_remove(address)
+  true
 }
 
 pub fn Premises.vacate(edit self, industry: IndustryId, address: Address) {
   proved require @is_taken(address)
-  claim @latest_vacancy(industry) == address
+  claim @vacant.get(address) == industry
   claim every other: Address {
     @is_taken(other) == (other != address and (old self).is_taken(other))
   }
 
   @vacant[address] = industry
-  @vacancies[Int(industry)].push(address)
+  @vacancies[Int(industry)].add(address)
 }

@@ -23,25 +23,25 @@ test "only a vacant address can be reoccupied" {
   expect not premises.reoccupy(addresses[0])
 }
 
-test "a reoccupied address isn't reused, and the others keep their order" {
+test "a reoccupied address isn't reused, and each of the others is" {
   var rng = random.new(5)
   var (premises, addresses) = three_vacancies(edit rng)
   taken = addresses[each(0..3)]
   expect premises.reoccupy(taken)
 
   given = List.filled_by(3, _ => premises.occupy(retail, 1.0, edit rng))
-  expect given[..2] == addresses.filter(address => address != taken).reversed()
+  expect given[..2].sorted() == addresses.filter(address => address != taken).sorted()
   expect not addresses.has(given[2])
 }
 
-test "an address that's reoccupied and vacated again is the latest, and is reused once" {
+test "an address that's reoccupied and vacated again is reused once" {
   var rng = random.new(5)
   var (premises, addresses) = three_vacancies(edit rng)
   expect premises.reoccupy(addresses[0])
   premises.vacate(retail, addresses[0])
 
   given = List.filled_by(4, _ => premises.occupy(retail, 1.0, edit rng))
-  expect given[..3] == [addresses[0], addresses[2], addresses[1]]
+  expect given[..3].sorted() == addresses.sorted()
   expect not addresses.has(given[3])
 }
 

@@ -35,7 +35,8 @@ pub data Industry {
 
   // The chance that a buyer, or a new branch's industry, is drawn from the whole economy.
   diversification: F64 = 0.0,
-  // The chance that a new workplace takes the address that its industry vacated last.
+  // The chance that a new workplace takes any one of the addresses that its industry has left
+  // vacant.
   address_reuse: F64 = 0.0,
 }
 

@@ -49,20 +49,20 @@ func expectTable(t *testing.T, settings firmsim.Settings, years int, want string
 func TestTheOrdinaryTableIsTheReadmes(t *testing.T) {
 	expectTable(t, economy(20_000, 1), 3, `
 year  workplaces    opened             naive            linked
-   1       25948      2914       3873 (+33%)       3205 (+10%)
-   2       25977      2879       3938 (+37%)       3270 (+14%)
-   3       26033      2915       3856 (+32%)       3217 (+10%)
+   1       25948      2861       3773 (+32%)        3113 (+9%)
+   2       25919      2898       3978 (+37%)       3261 (+13%)
+   3       26151      3033       4088 (+35%)       3419 (+13%)
 `)
 }
 
 func TestTheRecessionsTableIsTheReadmes(t *testing.T) {
 	expectTable(t, withRecession(economy(20_000, 1), 20_000), 5, `
 year  workplaces    opened             naive            linked
-   1       25948      2914       3705 (+27%)       3205 (+10%)
-   2       22764      1615        580 (-64%)        531 (-67%)
-   3       25092      4883        4924 (+1%)       4363 (-11%)
-   4       25183      2821       5565 (+97%)       4621 (+64%)
-   5       25385      2973       3928 (+32%)       3261 (+10%)
+   1       25948      2861       3614 (+26%)        3108 (+9%)
+   2       22695      1699        636 (-63%)        579 (-66%)
+   3       24789      4790        4753 (-1%)       4205 (-12%)
+   4       25005      2880       5440 (+89%)       4664 (+62%)
+   5       25216      2966       3941 (+33%)       3279 (+11%)
 `)
 }
 

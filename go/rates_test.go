@@ -44,3 +44,14 @@ func TestTheTruthHasEachIndustrysRates(t *testing.T) {
 		expectEqual(t, report.Truth.Rates, []Rates{{}, {0.1, 0.2, 0.3, 0.4, 0.5, 0.6, 0.7, 0.8, -0.9, 0.05}})
 	})
 }
+
+func TestDiversifyingBranchesGoWhereTheWorkplacesAre(t *testing.T) {
+	large, small := soleTraders(9000), soleTraders(500)
+	large.BranchOpening, large.Diversification = 1, 1
+	small.MeanWorkplaces = 2
+	_, reports := run(t, economyOf(large, small, soleTraders(0)), 2)
+	truth := reports[1].Truth
+	expectEqual(t, truth.Total().Openings, int64(9000))
+	expectBetween(t, "the small industry's openings", truth.Counts[1].Openings, 750, 1050)
+	expectEqual(t, truth.Counts[2].Openings, int64(0))
+}

@@ -196,6 +196,37 @@ test "a diversifying branch takes any industry, and that industry's size" {
   expect mean_staff(in_industry(branches, 0)) == 1.0 and mean_staff(in_industry(branches, 2)) > 70.0
 }
 
+// The first industry's workplaces diversify. The other three's belong to the same firms, and one's
+// may all have closed. During the month, the second industry doubles and the last closes down.
+test "industries share diversifying branches by their open workplaces when the month began" (
+  sizes: [u8; 3],
+  emptied: u8,
+) {
+  shape = List.filled_by(4, at => List.filled(if at == 0 { 300 } else { sizes[at - 1] }, at))
+  var economy = firms_of(shape.reversed().join([]), 3)
+  for at in 0..economy.workplaces.size {
+    id = WorkplaceId(at)
+    if Int(economy.workplace(id).industry) == 1 + emptied % 4 { _ = economy.close_branch(id) }
+  }
+
+  _ = economy.take_events()
+  open = economy.workplaces.filter(each => each.closed is none)
+  origin = Industry { ..chains, branch_opening: 1.0, diversification: 1.0 }
+  doubling = Industry { ..chains, branch_opening: 1.0 }
+  closing = Industry { ..chains, branch_closure: 1.0 }
+  branches = opened(next_month(edit economy, [origin, doubling, chains, closing]))
+
+  counts = List.filled_by(4, at => open.count(each => Int(each.industry) == at))
+  for at, count in counts {
+    arrivals = in_industry(branches, at).size - if at == 1 { count } else { 0 }
+    expected = F64(counts[0] * count) / F64(open.size)
+
+    // Many cases are drawn, and some expect only a branch or two, so this is wider than is_about.
+    expect (F64(arrivals) - expected).abs() <= 5.0 * expected.sqrt() + 5.0
+    expect count > 0 or arrivals == 0
+  }
+}
+
 test "branches open and close at their own industry's rates, and not their firm's" {
   var economy = firms_of([0, 1], 2000)
   (branch_opening, branch_closure) = each((0.2, 0.0), (0.0, 0.2))

@@ -46,8 +46,9 @@ None.
 - Whether a firm died with one workplace goes by the moment of its death, so a branch that it lost or
   gained earlier in that month counts as lost or gained.
 - Births are in proportion to an industry's open firms, so it has none while it has no firms.
-- A diversifying branch is equally likely to be in any industry, however small, including its own.
-  A buyer from the whole economy is equally likely to be any firm.
+- A diversifying branch's industry, which can still be its own, is drawn in proportion to each
+  industry's open workplaces when the month began. So an industry with none gets none.
+- A buyer from the whole economy is equally likely to be any firm.
 - A firm's chance of death or of a deal doesn't depend on its age or size.
 - A new firm has one workplace, unless a deal made it. It's independent, and starts in its largest
   industry with no months of leading carried over.

@@ -54,7 +54,10 @@ type Industry struct {
 	// so with AddressReuse fewer happen than this suggests.
 	Reopening float64
 
-	// The chance that a buyer, or a new branch's industry, is drawn from the whole economy.
+	// The chance that a buyer, or a new branch's industry, is drawn from the whole economy. Such a
+	// buyer is equally likely to be any firm. Such a branch's industry, which can still be its own, is
+	// drawn in proportion to each industry's open workplaces when the month began, so one with none
+	// gets none.
 	Diversification float64
 	// The chance that a new workplace takes one of the vacant addresses that its industry vacated. Each
 	// is equally likely, however long it has been vacant. If there's none, it gets a new address.

@@ -47,7 +47,7 @@ func TestOrdinaryRunsKeepTheirEventsAndNotices(t *testing.T) {
 			}
 		})
 	}
-	expectEqual(t, hash.Sum64(), uint64(9696425152796420421))
+	expectEqual(t, hash.Sum64(), uint64(11926905743066617342))
 }
 
 // The hash is that of the first version with reopenings, less its ParentChanged at a firm's own end.
@@ -71,13 +71,13 @@ func TestTheFirstReclassificationComesAfterThePeriod(t *testing.T) {
 		Firms: 200, MeanWorkplaces: 1, MeanEmployees: 1, MeanNewEmployees: 1, MaxEmployees: 1,
 		BranchOpening: 0.1, Diversification: 1,
 	}
-	factories := Industry{MeanWorkplaces: 1, MeanEmployees: 1, MeanNewEmployees: 500, MaxEmployees: 9999}
+	factories := Industry{Firms: 200, MeanWorkplaces: 1, MeanEmployees: 1, MeanNewEmployees: 500, MaxEmployees: 9999}
 	for _, period := range []int64{1, 2, 3, 12, 24} {
 		settings := Settings{Industries: []Industry{shops, factories}, MainIndustryMonths: period}
 		_, reports := run(t, settings, int(period)+1)
 		for _, report := range reports {
-			if manufacturers := report.Truth.Counts[1].Firms; (manufacturers > 0) != (report.Month == Month(period)) {
-				t.Errorf("with a period of %d, month %d has %d manufacturers", period, report.Month, manufacturers)
+			if converts := report.Truth.Counts[1].Firms - factories.Firms; (converts > 0) != (report.Month == Month(period)) {
+				t.Errorf("with a period of %d, month %d has %d new manufacturers", period, report.Month, converts)
 			}
 		}
 	}

@@ -93,12 +93,13 @@ pub fn Market.run_month(edit self, edit economy: Economy, rates: [Rates]) -> Lis
   } else {
     @grow(edit economy, rates)
     buyers = @buyers(economy)
+    mix = industry_mix(economy)
     for action in @draw_actions(economy, buyers.all, rates) {
       invariant is_later_in_month(old economy, economy)
       invariant takes_free_addresses(old economy, economy, old @premises, @premises)
 
       spec before = economy
-      @carry_out(edit economy, action, buyers)
+      @carry_out(edit economy, action, buyers, mix)
       proof later_still(old economy, before, economy)
     }
   }
@@ -220,6 +221,11 @@ fn Market.buyers(self, economy: Economy) -> Buyers {
   buyers
 }
 
+// Lists each industry once for each of its open workplaces.
+fn industry_mix(economy: Economy) -> List<IndustryId> {
+  economy.workplaces.filter_map(each => if each.closed is none { each.industry } else { none })
+}
+
 // The actions are shuffled, so that no kind of action and no age of firm always goes first.
 fn Market.draw_actions(
   edit self,
@@ -266,7 +272,13 @@ fn Market.draw_reopenings(edit self, economy: Economy, rates: [Rates]) -> List<A
 
 // An action falls through if its subject has closed earlier in the month, or the economy refuses
 // it.
-fn Market.carry_out(edit self, edit economy: Economy, action: Action, buyers: Buyers) {
+fn Market.carry_out(
+  edit self,
+  edit economy: Economy,
+  action: Action,
+  buyers: Buyers,
+  mix: [IndustryId],
+) {
   claim is_later_in_month(old economy, economy)
   claim keeps_limits(old economy, economy, @industries)
   claim takes_free_addresses(old economy, economy, old @premises, @premises)
@@ -294,7 +306,7 @@ fn Market.carry_out(edit self, edit economy: Economy, action: Action, buyers: Bu
     }
     :buyout(target) => _ = economy.buy_out(target)
     :spin_off(firm) => @spin_off(edit economy, firm)
-    :branch_opening(id) => @open_branch(edit economy, id)
+    :branch_opening(id) => @open_branch(edit economy, id, mix)
     :branch_closure(id) => _ = economy.close_branch(id)
     :reopening(firm) => @reopen(edit economy, firm)
   }
@@ -331,13 +343,14 @@ fn Market.spin_off(edit self, edit economy: Economy, firm: FirmId) {
   _ = economy.spin_off(firm, @rng.sample(economy.firm(firm).workplaces, count))
 }
 
-fn Market.open_branch(edit self, edit economy: Economy, beside: WorkplaceId) {
+// `mix` is the industry mix of the month's beginning.
+fn Market.open_branch(edit self, edit economy: Economy, beside: WorkplaceId, mix: [IndustryId]) {
   proved require economy.has_open_workplace(beside)
 
   workplace = economy.workplace(beside)
   is_from_anywhere = @rng.chance(@industry(workplace.industry).diversification)
   industry = if is_from_anywhere {
-    IndustryId(@rng.below(@industries.size))
+    @rng.choice(mix) else panic("this workplace was open when the month began")
   } else {
     workplace.industry
   }

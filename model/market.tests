@@ -186,7 +186,7 @@ test "a workplace that opens later has its own industry's mean for new staff" {
 }
 
 test "a diversifying branch takes any industry, and that industry's size" {
-  var economy = firms_of([0], 3000)
+  var economy = firms_of([0, 1, 2], 3000)
   origin = Industry { ..chains, branch_opening: 1.0, diversification: 0.3 }
   large = Industry { ..chains, mean_new_employees: 90.0 }
   branches = opened(next_month(edit economy, [origin, chains, large]))

@@ -33,7 +33,8 @@ pub data Industry {
   // that workplace's industry.
   reopening: F64 = 0.0,
 
-  // The chance that a buyer, or a new branch's industry, is drawn from the whole economy.
+  // The chance that a buyer, or a new branch's industry, is drawn from the whole economy. That
+  // industry is drawn in proportion to each one's open workplaces when the month began.
   diversification: F64 = 0.0,
   // The chance that a new workplace takes any one of the addresses that its industry has left
   // vacant.

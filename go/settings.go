@@ -35,6 +35,9 @@ type Industry struct {
 	// Each workplace keeps from 1 to MaxEmployees, and the industry's others make up for what that
 	// adds or takes away. If they can't, all end the month at that limit, and nothing is carried
 	// over. So an industry drifts from its Growth if its whole staff is often near a limit.
+	//
+	// That also makes growth depend on size. Even at a Growth of 0, one-person workplaces gain staff,
+	// and larger ones lose it. README.md has figures.
 	Growth float64
 	// The standard deviation of the logarithm of one workplace's growth in a month, from 0 to 1.
 	Volatility float64

@@ -277,8 +277,6 @@ fn Economy.pass_on_subsidiaries(edit self, firm: FirmId, heir: FirmId?) {
   claim only_passed_on(old self, self, firm, heir) and @ownership.subsidiaries(firm).is_empty()
 
   while @ownership.subsidiaries(firm).last() is some(subsidiary) {
-    invariant only_passed_on(old self, self, firm, heir)
-
     if not @set_parent(subsidiary, heir) { panic("a firm's heir is never its subsidiary") }
   }
 }

@@ -95,6 +95,7 @@ pub fn Market.run_month(edit self, edit economy: Economy, rates: [Rates]) -> Lis
     buyers = @buyers(economy)
     mix = industry_mix(economy)
     for action in @draw_actions(economy, buyers.all, rates) {
+      // Each action keeps this, and `later_still` chains the actions together.
       invariant is_later_in_month(old economy, economy)
       invariant takes_free_addresses(old economy, economy, old @premises, @premises)
 
@@ -118,6 +119,8 @@ pub fn Market.run_month(edit self, edit economy: Economy, rates: [Rates]) -> Lis
   }
 
   events = economy.take_events()
+
+  // No address is shared, so vacating the closures' addresses leaves every open workplace its own.
   prove has_no_shared_address(economy)
   prove every each in economy.workplaces {
     each.closed is not none or every event in events { not vacates(event, each.address) }
@@ -343,7 +346,7 @@ fn Market.spin_off(edit self, edit economy: Economy, firm: FirmId) {
   _ = economy.spin_off(firm, @rng.sample(economy.firm(firm).workplaces, count))
 }
 
-// `mix` is the industry mix of the month's beginning.
+// `mix` is what `industry_mix` gave when the month began.
 fn Market.open_branch(edit self, edit economy: Economy, beside: WorkplaceId, mix: [IndustryId]) {
   proved require economy.has_open_workplace(beside)
 

@@ -5,7 +5,11 @@ set -e
 stet build --lib c firmsim.stet -o go/lib
 cd go
 go vet ./...
-go test -count=1 -race ./...
+
+# These share no run between goroutines, and the race detector makes them several times as slow.
+long='UnknownIdentifiersInRunsSideBySide|AnyCallGetsItsAnswer|ShopsDoNotSwamp'
+go test -count=1 -race -skip "$long" ./...
+go test -count=1 -run "$long" ./...
 
 # The harness's seed repeats its table, and another seed doesn't.
 table() { go run ./cmd/compare -firms 2000 -years 1 -seed "$1"; }

@@ -29,58 +29,66 @@ None.
 16. The truth and the office are told that a firm became independent only if it really did.
 
 ## Other rules
-- An industry leads only if it has more of the firm's employees than any other, so a tied month
-  starts the count again. The months have to be consecutive.
-- A firm's own workplaces decide its main industry, and its subsidiaries' don't.
-- A takeover is any of three deals: a merger, an acquisition or a buyout.
-- The office sees firms' true identifiers, as it would company numbers, but only registration numbers
-  for workplaces. It's never told of a firm's successor.
+These are the ones that neither SPEC.md nor README.md gives.
+
+### A month's events
 - In a month, workplaces grow first. Then the other events happen in a random order, and last, main
   industries are reviewed.
 - Events are drawn for what was open, or could reopen, when the month began. One falls through if its
   subject or buyer has since closed, if the buyer is the target or is owned by it, or if a parent would
   acquire its own subsidiary. So at high rates, or in a tiny industry, fewer happen than the rate
   suggests.
-- A reopening falls through unless its address is vacant, because of rule 9. The firm can be drawn
-  again in the rest of its 24 months. If two dead firms had one address, the first to reopen gets it.
-- Whether a firm died with one workplace goes by the moment of its death, so a branch that it lost or
-  gained earlier in that month counts as lost or gained.
 - Births are in proportion to an industry's open firms, so it has none while it has no firms.
-- A diversifying branch's industry, which can still be its own, is drawn in proportion to each
-  industry's open workplaces when the month began. So an industry with none gets none.
-- A buyer from the whole economy is equally likely to be any firm.
 - A firm's chance of death or of a deal doesn't depend on its age or size.
+- By the chance `Diversification`, a buyer or a branch's industry is drawn from the whole economy. Such
+  a buyer is equally likely to be any firm. Such an industry, which can still be the branch's own, is
+  drawn in proportion to open workplaces when the month began, so an industry with none gets none.
+
+### Firms
+- A takeover is any of three deals: a merger, an acquisition or a buyout.
 - A new firm has one workplace, unless a deal made it. It's independent, and starts in its largest
   industry with no months of leading carried over.
+- A firm's own workplaces decide its main industry, and its subsidiaries' don't. An industry leads only
+  if it has more of their employees than any other, so a tied month starts the count again.
 - A firm's last workplace closes only with the firm. A spin-off takes from one workplace to half of
-  them, so a firm with one can't split. Subsidiaries stay behind.
-- When a firm ends, its subsidiaries pass to its successor. If it died, they pass to its parent, or
-  become independent.
-- A firm's own end gives it no `ParentChanged` or `ParentDeclared`. Its record keeps the `Parent` that
-  it had then, whatever becomes of that parent.
+  them, so a firm with one can't split.
+- Subsidiaries stay behind in a spin-off. When a firm ends, they pass to its successor. If it died,
+  they pass to its parent, or become independent.
+- A firm's own end gives it no `ParentChanged` or `ParentDeclared`.
+- Whether a firm died with one workplace goes by the moment of its death, so a branch that it lost or
+  gained earlier in that month counts as lost or gained.
+
+### Workplaces
+- A workplace never changes its industry or address.
 - The sizes of starting firms, and the staff that a workplace opens with, are drawn from geometric
   distributions. Staff is capped at its industry's maximum and still has the mean that was set, so
   the nearer that is to the maximum, the more workplaces open at the maximum.
-- A workplace never changes its industry or address.
 - What the limits on staff add or take away is shared among the industry's workplaces that have room,
   in proportion to their staff.
-- By the chance `AddressReuse`, a new workplace takes one of the vacant addresses that its industry
-  vacated, each equally likely, however long it has been vacant. If there's none, it gets a new one.
-- An address can be reused from the month after it's vacated, by a reopening too. It isn't held for a
-  firm that might reopen.
+- An address is vacant from the month after its workplace closes, and goes to the first new workplace
+  or reopening that takes it. It isn't held for a firm that might reopen, and of two dead firms that had
+  it, the first to reopen gets it. By the chance `AddressReuse`, a new workplace takes one of the vacant
+  addresses that its industry vacated, each equally likely, however long it has been vacant. If there's
+  none, it gets a new one.
+
+### Notices
+- The office sees firms' true identifiers, as it would company numbers, but only registration numbers
+  for workplaces. It's never told of a firm's successor.
 - The starting firms have events and notices in month 0, but don't count as births or openings.
 - The office learns of growth only from a workplace's later notices. Employment returns are filed by
   all open workplaces together, in each month that's a multiple of the `ReturnMonths` in force.
   That's counted from month 0, and not from a reform.
-- Each notice is delayed and garbled on its own, so a closure can arrive before its opening.
-  Identifiers and addresses are never wrong. A duplicate repeats its original's industry and staff,
-  but has its own delay, and may have another date. With one industry, nothing is miscoded.
+- Each notice is delayed and garbled on its own, so a closure can arrive before its opening. A
+  duplicate repeats its original's industry and staff, but has its own delay, and may have another
+  date. With one industry, nothing is miscoded.
 - A noisy staff figure is rounded, and is at least 1, so strong noise overstates the smallest
   workplaces on average.
 - In a backlog, every copy that's due in the same month has the same chance of each place in the
-  queue. If a duplicate draws a place ahead of its original, the two change places.
+  queue. If a duplicate draws a place ahead of its original, the two change places. Under a `Capacity`
+  that's never reached, nothing queues, and each report is just as with no limit, even in its order.
+
+### Settings and runs
 - A negative `Capacity` is refused even under `Stopped`.
-- A limit that's never reached changes nothing, not even a report's order.
 - A shock with no `Rate` is refused, as `shocks[0].rate`. One with an unknown industry is refused as
   `shocks[0].industries`, without the position in that list.
 - Across all runs, 256 calls go on at once, or two per processor if that's more. Others wait their turn.

@@ -1,49 +1,11 @@
 package firmsim
 
 import (
-	"errors"
 	"reflect"
-	"regexp"
 	"slices"
-	"strings"
 	"sync"
 	"testing"
 )
-
-// busy returns settings in which every kind of event is common.
-func busy() Settings {
-	industry := Industry{
-		Firms: 60, MeanWorkplaces: 2, MeanEmployees: 5, MeanNewEmployees: 3, MaxEmployees: 90,
-		Volatility: 0.3, Birth: 0.05, Death: 0.03, Merger: 0.04, Acquisition: 0.1, Buyout: 0.03,
-		SpinOff: 0.06, BranchOpening: 0.04, BranchClosure: 0.06, Diversification: 0.5,
-		AddressReuse: 0.5,
-	}
-	return Settings{Seed: 7, Industries: []Industry{industry, industry}, MainIndustryMonths: 3}
-}
-
-func must[T any](value T, err error) T {
-	if err != nil {
-		panic(err)
-	}
-	return value
-}
-
-func run(t *testing.T, settings Settings, months int) (*Simulation, []Report) {
-	simulation := must(New(settings))
-	t.Cleanup(simulation.Close)
-	reports := make([]Report, months)
-	for i := range reports {
-		reports[i] = must(simulation.NextMonth())
-	}
-	return simulation, reports
-}
-
-func expectEqual(t *testing.T, got, want any) {
-	t.Helper()
-	if !reflect.DeepEqual(got, want) {
-		t.Fatalf("got %+v, want %+v", got, want)
-	}
-}
 
 // Events, counts and records each cross the boundary by their own code, and have to agree.
 func TestEventsRebuildTheRecordsAndCounts(t *testing.T) {
@@ -143,34 +105,6 @@ func TestEachDealHasItsName(t *testing.T) {
 			}
 		}
 		expectEqual(t, deals, map[Deal]bool{deal: true})
-	}
-}
-
-// expectFieldsChecked spoils each number of a part of the settings in turn. The name in the error
-// shows that it reached the library's field of that name.
-func expectFieldsChecked(t *testing.T, prefix string, part func(*Settings) any) {
-	sample := busy()
-	for i := range reflect.TypeOf(part(&sample)).Elem().NumField() {
-		settings := busy()
-		fields := reflect.ValueOf(part(&settings)).Elem()
-		if !fields.Field(i).CanInt() && !fields.Field(i).CanFloat() {
-			continue
-		}
-		fields.Field(i).Set(reflect.ValueOf(-2).Convert(fields.Field(i).Type()))
-		expectRefused(t, settings, prefix+snakeCase(fields.Type().Field(i).Name))
-	}
-}
-
-// snakeCase gives the library's name for a Go field.
-func snakeCase(name string) string {
-	return strings.ToLower(regexp.MustCompile(`\B[A-Z]`).ReplaceAllString(name, "_$0"))
-}
-
-func expectRefused(t *testing.T, settings Settings, name string) {
-	t.Helper()
-	var refusal *SettingError
-	if _, err := New(settings); !errors.As(err, &refusal) || refusal.Name != name {
-		t.Errorf("got %v, want an error about %s", err, name)
 	}
 }
 

@@ -5,27 +5,6 @@ import (
 	"testing"
 )
 
-// shops returns an industry of 50,000 firms with one workplace each, in which only staff changes.
-func shops(mean float64, most int64, growth, volatility float64) Industry {
-	return Industry{
-		Firms: 50_000, MeanWorkplaces: 1, MeanEmployees: mean, MeanNewEmployees: 1, MaxEmployees: most,
-		Growth: growth, Volatility: volatility,
-	}
-}
-
-func economyOf(industries ...Industry) Settings {
-	return Settings{Seed: 1, Industries: industries, MainIndustryMonths: 1}
-}
-
-// watch shows each report from month 0 to the last. Unlike run, it doesn't keep them.
-func watch(settings Settings, last Month, see func(Report)) {
-	simulation := must(New(settings))
-	defer simulation.Close()
-	for range last + 1 {
-		see(must(simulation.NextMonth()))
-	}
-}
-
 // grow returns each industry's final employment as a share of its first, and shows each resize.
 func grow(settings Settings, last Month, see func(Month, WorkplaceResized)) []float64 {
 	var first []Counts
@@ -44,13 +23,6 @@ func grow(settings Settings, last Month, see func(Month, WorkplaceResized)) []fl
 		}
 	})
 	return shares
-}
-
-func expectBetween[T int64 | float64](t *testing.T, name string, got, low, high T) {
-	t.Helper()
-	if !(low <= got && got <= high) {
-		t.Fatalf("%s is %v, want from %v to %v", name, got, low, high)
-	}
 }
 
 func TestSmallWorkplacesKeepTheirEmploymentAtZeroGrowth(t *testing.T) {

@@ -2,15 +2,6 @@ package firmsim
 
 import "testing"
 
-// onlyIn returns shocks that make a rate 0 outside the months from first to last.
-func onlyIn(rate Rate, first, last Month) []Shock {
-	shocks := []Shock{{Rate: rate, First: last + 1, Last: 1000, Size: 0}}
-	if first > 1 {
-		shocks = append(shocks, Shock{Rate: rate, First: 1, Last: first - 1, Size: 0})
-	}
-	return shocks
-}
-
 // declaredParents returns what a report's ParentDeclared notices say.
 func declaredParents(report Report) (changes []ParentChanged) {
 	for _, notice := range report.Notices {

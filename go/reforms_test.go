@@ -2,8 +2,6 @@ package firmsim
 
 import "testing"
 
-func noticeCount(r Report) int { return len(r.Notices) }
-
 func TestEachReformHoldsUntilTheNext(t *testing.T) {
 	settings := economyOf(soleTraders(1))
 	settings.Reporting.ReturnMonths = 1

@@ -19,17 +19,6 @@ func dyingOnce(industries ...Industry) Settings {
 	return settings
 }
 
-func eventsOf[E Event](reports ...Report) (events []E) {
-	for _, report := range reports {
-		for _, event := range report.Truth.Events {
-			if e, ok := event.(E); ok {
-				events = append(events, e)
-			}
-		}
-	}
-	return events
-}
-
 func TestAReopeningLooksLikeABirthButIsNotOne(t *testing.T) {
 	simulation, reports := run(t, dyingOnce(doomed(100, 1)), 4)
 	expectEqual(t, reports[1].Truth.Total(), Counts{Deaths: 100, Closures: 100})

@@ -6,19 +6,6 @@ import (
 	"testing"
 )
 
-// soleTraders returns an industry of one-person firms, to which nothing happens.
-func soleTraders(firms int64) Industry {
-	return Industry{Firms: firms, MeanWorkplaces: 1, MeanEmployees: 1, MeanNewEmployees: 1, MaxEmployees: 1}
-}
-
-// monthly returns one figure from each report.
-func monthly[T any](reports []Report, figure func(Report) T) (figures []T) {
-	for _, report := range reports {
-		figures = append(figures, figure(report))
-	}
-	return figures
-}
-
 func TestARecessionHitsOneIndustryAndLeavesThePastAlone(t *testing.T) {
 	industry := soleTraders(50_000)
 	industry.Birth, industry.Death = 0.01, 0.01

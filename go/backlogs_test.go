@@ -7,7 +7,7 @@ func waiting(r Report) int64 { return r.Truth.Waiting }
 func TestNoticesThatDoNotFitWait(t *testing.T) {
 	settings := economyOf(soleTraders(100))
 	settings.Reporting = Reporting{ReturnMonths: 3, Capacity: 40}
-	_, reports := run(t, settings, 8)
+	_, reports := run(t, settings, 7)
 	expectEqual(t, monthly(reports, noticeCount), []int{200, 0, 0, 40, 40, 20, 40, 40})
 	expectEqual(t, monthly(reports, waiting), []int64{0, 0, 0, 60, 20, 0, 60, 20})
 }
@@ -15,7 +15,7 @@ func TestNoticesThatDoNotFitWait(t *testing.T) {
 func TestTheEarliestDueGoFirstAndAreMisdatedByTheirArrival(t *testing.T) {
 	settings := economyOf(soleTraders(100))
 	settings.Reporting = Reporting{ReturnMonths: 3, Capacity: 30, Misdating: 1}
-	_, reports := run(t, settings, 8)
+	_, reports := run(t, settings, 7)
 	expectEqual(t, monthly(reports[1:], waiting), []int64{0, 0, 70, 40, 10, 80, 50})
 	due := map[Month]int{}
 	for i, notice := range reports[6].Notices {
@@ -32,7 +32,7 @@ func TestAStoppageHoldsUpNoticesThatWereAlreadyOnTheirWay(t *testing.T) {
 		{3, Reporting{ReturnMonths: 1, Stopped: true}},
 		{5, Reporting{ReturnMonths: 1, Changes: Channel{Loss: 1}}},
 	}
-	_, reports := run(t, settings, 6)
+	_, reports := run(t, settings, 5)
 	inPost := func(r Report) int64 { return r.Truth.InPost }
 	lost := func(r Report) int { return len(r.Truth.Lost) }
 	expectEqual(t, monthly(reports[1:], noticeCount), []int{0, 0, 0, 0, 400})
@@ -44,14 +44,14 @@ func TestAStoppageHoldsUpNoticesThatWereAlreadyOnTheirWay(t *testing.T) {
 func TestMonthZeroIsWholeInAStoppedOffice(t *testing.T) {
 	settings := economyOf(soleTraders(100))
 	settings.Reporting = Reporting{ReturnMonths: 1, Capacity: 40, Stopped: true}
-	_, reports := run(t, settings, 3)
+	_, reports := run(t, settings, 2)
 	expectEqual(t, monthly(reports, noticeCount), []int{200, 0, 0})
 }
 
 func TestTheChoiceAmongNoticesDueTogetherIsRandom(t *testing.T) {
 	settings := economyOf(soleTraders(5000), soleTraders(5000))
 	settings.Reporting = Reporting{ReturnMonths: 12, Capacity: 1000}
-	_, reports := run(t, settings, 13)
+	_, reports := run(t, settings, 12)
 	var byIndustry [2]int64
 	for _, notice := range reports[12].Notices {
 		byIndustry[notice.Industry]++
@@ -64,7 +64,7 @@ func TestTheChoiceAmongNoticesDueTogetherIsRandom(t *testing.T) {
 func TestDuplicatesTakeRoomAndDoNotOvertakeTheirOriginals(t *testing.T) {
 	settings := economyOf(soleTraders(5000), soleTraders(5000))
 	settings.Reporting = Reporting{ReturnMonths: 12, Capacity: 1000, Changes: Channel{Duplication: 1}}
-	_, reports := run(t, settings, 13)
+	_, reports := run(t, settings, 12)
 	expectEqual(t, len(reports[12].Notices), 1000)
 	expectEqual(t, reports[12].Truth.Waiting, int64(19_000))
 	arrived := map[Source]bool{}

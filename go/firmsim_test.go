@@ -9,7 +9,7 @@ import (
 
 // Events, counts and records each cross the boundary by their own code, and have to agree.
 func TestEventsRebuildTheRecordsAndCounts(t *testing.T) {
-	simulation, reports := run(t, busy(), 36)
+	simulation, reports := run(t, busy(), 35)
 	var firms []Firm
 	var workplaces []Workplace
 	var total Counts
@@ -97,7 +97,7 @@ func TestEachDealHasItsName(t *testing.T) {
 			industry := &settings.Industries[i]
 			industry.Merger, industry.Buyout, industry.SpinOff = rates[0], rates[1], rates[2]
 		}
-		_, reports := run(t, settings, 2)
+		_, reports := run(t, settings, 1)
 		deals := map[Deal]bool{}
 		for _, event := range reports[1].Truth.Events {
 			if link, ok := event.(Succession); ok {
@@ -121,7 +121,7 @@ func TestBadSettingsAreNamed(t *testing.T) {
 }
 
 func TestUnknownIdentifiers(t *testing.T) {
-	simulation, _ := run(t, busy(), 1)
+	simulation, _ := run(t, busy(), 0)
 	for _, id := range []int64{None, 1 << 62} {
 		_, err := simulation.Firm(FirmID(id))
 		expectEqual(t, err, ErrUnknown)
@@ -136,7 +136,7 @@ func TestRunningOutOfMemoryClosesTheSimulation(t *testing.T) {
 	settings := busy()
 	settings.Industries[0].Birth = 1
 	settings.MemoryLimit = 8 << 20
-	simulation, _ := run(t, settings, 1)
+	simulation, _ := run(t, settings, 0)
 	var err error
 	for month := 0; month < 20 && err == nil; month++ {
 		_, err = simulation.NextMonth()
@@ -155,27 +155,27 @@ func TestReportsAndRecordsAreFreed(t *testing.T) {
 	simulation, _ := run(t, Settings{
 		Industries: []Industry{steady}, MainIndustryMonths: 1, MemoryLimit: 2 << 20,
 		Reporting: Reporting{ReturnMonths: 1},
-	}, 1000)
+	}, 999)
 	for range 50_000 {
 		must(simulation.Firm(0))
 	}
 }
 
 func TestGoroutinesShareOneRunBesideTheirOwn(t *testing.T) {
-	const goroutines, months = 4, 24
-	_, want := run(t, busy(), months)
-	shared, got := must(New(busy())), make([]Report, months)
+	const goroutines, last = 4, 23
+	_, want := run(t, busy(), last)
+	shared, got := must(New(busy())), make([]Report, len(want))
 	var group sync.WaitGroup
 	for range goroutines {
 		group.Add(1)
 		go func() {
 			defer group.Done()
-			for range months / goroutines {
+			for range len(want) / goroutines {
 				report := must(shared.NextMonth())
 				got[report.Month] = report
 				must(shared.Firm(0))
 			}
-			if _, own := run(t, busy(), months); !reflect.DeepEqual(own, want) {
+			if _, own := run(t, busy(), last); !reflect.DeepEqual(own, want) {
 				t.Error("a run in another goroutine differs")
 			}
 		}()

@@ -64,7 +64,7 @@ func TestEachIndustryGetsItsOwnGrowth(t *testing.T) {
 
 func TestGrowthGoesAsFarAsTheLimitsAllow(t *testing.T) {
 	for growth, employees := range map[float64]int64{-1: 50_000, 1: 2_500_000} {
-		_, reports := run(t, economyOf(shops(40, 50, growth, 0)), 2)
+		_, reports := run(t, economyOf(shops(40, 50, growth, 0)), 1)
 		want := Counts{Firms: 50_000, Workplaces: 50_000, Employees: employees}
 		expectEqual(t, reports[1].Truth.Total(), want)
 	}

@@ -58,10 +58,11 @@ func must[T any](value T, err error) T {
 	return value
 }
 
-func run(t *testing.T, settings Settings, months int) (*Simulation, []Report) {
+// run returns the reports from month 0 to the last, and the simulation, which is open until the test ends.
+func run(t *testing.T, settings Settings, last Month) (*Simulation, []Report) {
 	simulation := must(New(settings))
 	t.Cleanup(simulation.Close)
-	reports := make([]Report, months)
+	reports := make([]Report, last+1)
 	for i := range reports {
 		reports[i] = must(simulation.NextMonth())
 	}

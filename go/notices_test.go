@@ -6,7 +6,7 @@ import "testing"
 func TestPerfectNoticesMatchTheEvents(t *testing.T) {
 	settings := busy()
 	settings.Reporting.ReturnMonths = 6
-	_, reports := run(t, settings, 13)
+	_, reports := run(t, settings, 12)
 	open := map[WorkplaceID]Site{}
 	for _, report := range reports {
 		want, got := map[Notice]int{}, map[Notice]int{}
@@ -66,7 +66,7 @@ func TestAShopThatChangesOwnersLooksLikeAClosureAndAnOpening(t *testing.T) {
 			Openings:       Channel{Delays: []float64{0, 1}, Duplication: 1},
 			Closures:       Channel{Loss: 1},
 		},
-	}, 3)
+	}, 2)
 
 	// In truth, nothing opened or closed.
 	expectEqual(t, reports[1].Truth.Total(), Counts{Firms: 1, Workplaces: 1, Employees: 1})
@@ -96,7 +96,7 @@ func TestAShopThatChangesOwnersLooksLikeAClosureAndAnOpening(t *testing.T) {
 func TestEventsRebuildTheRegister(t *testing.T) {
 	settings := busy()
 	settings.Reporting.Reregistration = 1
-	simulation, reports := run(t, settings, 24)
+	simulation, reports := run(t, settings, 23)
 	var register []Registration
 	latest := map[WorkplaceID]int{}
 	for _, report := range reports {

@@ -25,7 +25,7 @@ func TestADyingSubsidiaryBecomesIndependentOnlyIfItsParentDiesFirst(t *testing.T
 		1: {firstToDie: 0, lastParent: None, changes: []ParentChanged{{1, None}}},
 	} {
 		settings.Seed = seed
-		simulation, reports := run(t, settings, 3)
+		simulation, reports := run(t, settings, 2)
 		expectEqual(t, eventsOf[ParentChanged](reports[1]), []ParentChanged{{1, 0}})
 		expectEqual(t, eventsOf[FirmEnded](reports[2])[0].Firm, want.firstToDie)
 		expectEqual(t, eventsOf[ParentChanged](reports[2]), want.changes)
@@ -39,7 +39,7 @@ func TestASubsidiaryThatIsBoughtOutKeepsItsLastParent(t *testing.T) {
 	industry.Acquisition, industry.Buyout = 1, 1
 	settings := economyOf(industry)
 	settings.Shocks = append(onlyIn(AcquisitionRate, 1, 1), onlyIn(BuyoutRate, 2, 2)...)
-	simulation, reports := run(t, settings, 3)
+	simulation, reports := run(t, settings, 2)
 	expectEqual(t, len(eventsOf[ParentChanged](reports[1])), 991)
 	expectEqual(t, len(eventsOf[FirmEnded](reports[2])), 1000)
 	for _, change := range append(eventsOf[ParentChanged](reports[2]), declaredParents(reports[2])...) {

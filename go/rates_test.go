@@ -49,7 +49,7 @@ func TestDiversifyingBranchesGoWhereTheWorkplacesAre(t *testing.T) {
 	large, small := soleTraders(9000), soleTraders(500)
 	large.BranchOpening, large.Diversification = 1, 1
 	small.MeanWorkplaces = 2
-	_, reports := run(t, economyOf(large, small, soleTraders(0)), 2)
+	_, reports := run(t, economyOf(large, small, soleTraders(0)), 1)
 	truth := reports[1].Truth
 	expectEqual(t, truth.Total().Openings, int64(9000))
 	expectBetween(t, "the small industry's openings", truth.Counts[1].Openings, 750, 1050)

@@ -6,7 +6,7 @@ func TestEachReformHoldsUntilTheNext(t *testing.T) {
 	settings := economyOf(soleTraders(1))
 	settings.Reporting.ReturnMonths = 1
 	settings.Reforms = []Reform{{2, Reporting{ReturnMonths: 3}}, {7, Reporting{ReturnMonths: 2}}, {From: 10}}
-	_, reports := run(t, settings, 13)
+	_, reports := run(t, settings, 12)
 	expectEqual(t, monthly(reports[1:], noticeCount), []int{1, 0, 1, 0, 0, 1, 0, 1, 0, 0, 0, 0})
 }
 

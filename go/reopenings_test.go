@@ -20,7 +20,7 @@ func dyingOnce(industries ...Industry) Settings {
 }
 
 func TestAReopeningLooksLikeABirthButIsNotOne(t *testing.T) {
-	simulation, reports := run(t, dyingOnce(doomed(100, 1)), 4)
+	simulation, reports := run(t, dyingOnce(doomed(100, 1)), 3)
 	expectEqual(t, reports[1].Truth.Total(), Counts{Deaths: 100, Closures: 100})
 	staff := reports[0].Truth.Total().Employees
 	expectEqual(t, reports[2].Truth.Total(), Counts{Firms: 100, Workplaces: 100, Employees: staff, Openings: 100})
@@ -53,7 +53,7 @@ func TestAFirmCanReopenInThe24thMonthAfterItsDeathButNoLater(t *testing.T) {
 	heldUntil := func(last Month) []Report {
 		settings := dyingOnce(doomed(100, 1))
 		settings.Shocks = append(settings.Shocks, Shock{Rate: ReopeningRate, First: 1, Last: last, Size: 0})
-		_, reports := run(t, settings, 41)
+		_, reports := run(t, settings, 40)
 		return reports
 	}
 	reports := heldUntil(24)
@@ -64,7 +64,7 @@ func TestAFirmCanReopenInThe24thMonthAfterItsDeathButNoLater(t *testing.T) {
 }
 
 func TestABusinessCanReopenAgainButAFirmOnlyOnce(t *testing.T) {
-	simulation, reports := run(t, economyOf(doomed(1, 1)), 7)
+	simulation, reports := run(t, economyOf(doomed(1, 1)), 6)
 	expectEqual(t, monthly(reports, func(r Report) int64 { return r.Truth.Total().Firms }), []int64{1, 0, 1, 0, 1, 0, 1})
 	expectEqual(t, monthly(reports, func(r Report) int64 { return r.Truth.Total().Deaths }), []int64{0, 1, 0, 1, 0, 1, 0})
 	expectEqual(t, monthly(reports, func(r Report) int64 { return r.Truth.Total().Births }), make([]int64, 7))
@@ -74,7 +74,7 @@ func TestABusinessCanReopenAgainButAFirmOnlyOnce(t *testing.T) {
 }
 
 func TestReopeningsFollowEachIndustrysRate(t *testing.T) {
-	_, reports := run(t, dyingOnce(doomed(10_000, 0.05), doomed(10_000, 0)), 41)
+	_, reports := run(t, dyingOnce(doomed(10_000, 0.05), doomed(10_000, 0)), 40)
 	expectBetween(t, "the reopenings in month 2", reports[2].Truth.Counts[0].Openings, 410, 590)
 	expectBetween(t, "the reopenings by month 25", reports[25].Truth.Counts[0].Firms, 6900, 7260)
 	expectEqual(t, len(eventsOf[Event](reports[26:]...)), 0)
@@ -84,7 +84,7 @@ func TestReopeningsFollowEachIndustrysRate(t *testing.T) {
 func TestOnlyFirmsThatDiedWithOneWorkplaceReopen(t *testing.T) {
 	industry := doomed(100, 1)
 	industry.MeanWorkplaces = 2
-	simulation, reports := run(t, dyingOnce(industry), 31)
+	simulation, reports := run(t, dyingOnce(industry), 30)
 	sizes := map[FirmID]int{}
 	for _, opened := range eventsOf[WorkplaceOpened](reports[0]) {
 		sizes[opened.Owner]++
@@ -94,7 +94,7 @@ func TestOnlyFirmsThatDiedWithOneWorkplaceReopen(t *testing.T) {
 	}
 
 	industry.Death, industry.Buyout = 0, 1
-	_, reports = run(t, dyingOnce(industry), 31)
+	_, reports = run(t, dyingOnce(industry), 30)
 	deals := map[Deal]int{}
 	for _, link := range eventsOf[Succession](reports...) {
 		deals[link.Deal]++

@@ -15,7 +15,7 @@ func TestEveryBitOfTheSeedCounts(t *testing.T) {
 	for bit := range 65 {
 		settings := busy()
 		settings.Seed = uint64(1) << bit
-		_, reports := run(t, settings, 1)
+		_, reports := run(t, settings, 0)
 		for other, start := range starts {
 			if reflect.DeepEqual(start, reports[0]) {
 				t.Fatalf("the seeds 1<<%d and 1<<%d start the same economy", other, bit)
@@ -74,7 +74,7 @@ func TestTheFirstReclassificationComesAfterThePeriod(t *testing.T) {
 	factories := Industry{Firms: 200, MeanWorkplaces: 1, MeanEmployees: 1, MeanNewEmployees: 500, MaxEmployees: 9999}
 	for _, period := range []int64{1, 2, 3, 12, 24} {
 		settings := Settings{Industries: []Industry{shops, factories}, MainIndustryMonths: period}
-		_, reports := run(t, settings, int(period)+1)
+		_, reports := run(t, settings, Month(period))
 		for _, report := range reports {
 			if converts := report.Truth.Counts[1].Firms - factories.Firms; (converts > 0) != (report.Month == Month(period)) {
 				t.Errorf("with a period of %d, month %d has %d new manufacturers", period, report.Month, converts)

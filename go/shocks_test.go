@@ -10,12 +10,12 @@ func TestARecessionHitsOneIndustryAndLeavesThePastAlone(t *testing.T) {
 	industry := soleTraders(50_000)
 	industry.Birth, industry.Death = 0.01, 0.01
 	settings := economyOf(industry, industry)
-	_, ordinary := run(t, settings, 13)
+	_, ordinary := run(t, settings, 12)
 	settings.Shocks = []Shock{
 		{Rate: DeathRate, Industries: []IndustryID{0}, First: 13, Last: 24, Size: 3},
 		{Rate: BirthRate, Industries: []IndustryID{0}, First: 13, Last: 24, Size: 0},
 	}
-	_, reports := run(t, settings, 26)
+	_, reports := run(t, settings, 25)
 	expectEqual(t, reports[:13], ordinary)
 	for month := 12; month <= 25; month++ {
 		expectEqual(t, reports[month].Truth.Counts[0].Births > 0, month == 12 || month == 25)
@@ -37,14 +37,14 @@ func TestOverlappingShocksAreCappedOnlyAtTheEnd(t *testing.T) {
 		{Rate: DeathRate, First: 1, Last: 2, Size: 8},
 		{Rate: DeathRate, First: 1, Last: 1, Size: 0.25},
 	}
-	_, reports := run(t, settings, 4)
+	_, reports := run(t, settings, 3)
 	deaths := monthly(reports, func(r Report) float64 { return r.Truth.Rates[0].Death })
 	expectEqual(t, deaths, []float64{0.25, 0.5, 1, 0.25})
 	expectEqual(t, reports[2].Truth.Total().Firms, int64(0))
 
 	settings.Shocks = slices.Repeat([]Shock{{Rate: DeathRate, First: 1, Last: 1, Size: 1000}}, 201)
 	settings.Shocks[200].Size = 0
-	_, reports = run(t, settings, 2)
+	_, reports = run(t, settings, 1)
 	expectEqual(t, reports[1].Truth.Rates[0].Death, 0.0)
 	expectEqual(t, reports[1].Truth.Total().Deaths, int64(0))
 }
@@ -56,7 +56,7 @@ func TestSeasonsRepeatOnlyAfterTheirFirstMonth(t *testing.T) {
 		{Rate: GrowthRate, First: 11, Last: 12, Every: 12, Size: 1},
 		{Rate: GrowthRate, First: 13, Last: 13, Every: 12, Size: -1},
 	}
-	_, reports := run(t, settings, 26)
+	_, reports := run(t, settings, 25)
 	year := append(slices.Repeat([]int64{100}, 10), 200, 300)
 	employment := monthly(reports, func(r Report) int64 { return r.Truth.Total().Employees })
 	expectEqual(t, employment, slices.Concat([]int64{100}, year, year, []int64{100}))
@@ -76,7 +76,7 @@ func TestEachRateNamesItsOwnFigure(t *testing.T) {
 	} {
 		settings := economyOf(i)
 		settings.Shocks = []Shock{{Rate: rate, First: 1, Last: 1, Size: 0.5}}
-		_, reports := run(t, settings, 2)
+		_, reports := run(t, settings, 1)
 		want = reports[0].Truth.Rates[0]
 		*figure = 0.5
 		expectEqual(t, reports[1].Truth.Rates[0], want)
@@ -90,7 +90,7 @@ func TestBadShocksAreNamed(t *testing.T) {
 		return settings
 	}
 	good := Shock{Rate: DeathRate, First: 1, Last: 3, Every: 3}
-	run(t, with(good, Shock{Rate: DeathRate, First: 1, Last: math.MaxInt64}), 5)
+	run(t, with(good, Shock{Rate: DeathRate, First: 1, Last: math.MaxInt64}), 4)
 	expectRefused(t, with(good, Shock{Rate: DeathRate, First: 5, Last: 4}), "shocks[1].last")
 	expectRefused(t, with(Shock{Rate: DeathRate, First: 1, Last: 3, Every: 2}), "shocks[0].every")
 	expectRefused(t, with(Shock{Rate: DeathRate, First: 1, Last: 1, Size: math.NaN()}), "shocks[0].size")

@@ -7,8 +7,8 @@ import (
 
 // openedAddresses returns every workplace's address over two years, in the order of opening.
 func openedAddresses(seed uint64, reporting Reporting) (addresses []Address) {
-	industry := shops(1, 1, 0, 0)
-	industry.Firms, industry.Birth, industry.Death = 10_000, 0.01, 0.01
+	industry := soleTraders(10_000)
+	industry.Birth, industry.Death = 0.01, 0.01
 	settings := economyOf(industry)
 	settings.Seed, settings.Reporting = seed, reporting
 	watch(settings, 24, func(report Report) {

@@ -17,14 +17,14 @@ func soleTraders(firms int64) Industry {
 	return Industry{Firms: firms, MeanWorkplaces: 1, MeanEmployees: 1, MeanNewEmployees: 1, MaxEmployees: 1}
 }
 
-// shops returns an industry of 50,000 firms with one workplace each, in which only staff changes.
-func shops(mean float64, most int64, growth, volatility float64) Industry {
-	return Industry{
-		Firms: 50_000, MeanWorkplaces: 1, MeanEmployees: mean, MeanNewEmployees: 1, MaxEmployees: most,
-		Growth: growth, Volatility: volatility,
-	}
+// shops is like soleTraders, but its workplaces start with this mean staff, and have this maximum.
+func shops(firms int64, mean float64, most int64) Industry {
+	industry := soleTraders(firms)
+	industry.MeanEmployees, industry.MaxEmployees = mean, most
+	return industry
 }
 
+// economyOf returns settings with these industries, seed 1 and perfect reporting.
 func economyOf(industries ...Industry) Settings {
 	return Settings{Seed: 1, Industries: industries, MainIndustryMonths: 1}
 }

@@ -54,9 +54,8 @@ func TestPerfectNoticesMatchTheEvents(t *testing.T) {
 }
 
 func TestAShopThatChangesOwnersLooksLikeAClosureAndAnOpening(t *testing.T) {
-	shop := Industry{
-		Firms: 1, MeanWorkplaces: 1, MeanEmployees: 1, MeanNewEmployees: 1, MaxEmployees: 1, Buyout: 1,
-	}
+	shop := soleTraders(1)
+	shop.Buyout = 1
 	simulation, reports := run(t, Settings{
 		Industries:         []Industry{shop},
 		MainIndustryMonths: 12,

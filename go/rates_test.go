@@ -3,7 +3,7 @@ package firmsim
 import "testing"
 
 func TestARateIsAChanceAmongThoseItCanHappenTo(t *testing.T) {
-	industry := shops(1, 1, 0, 0)
+	industry := soleTraders(50_000)
 	industry.MeanWorkplaces, industry.SpinOff, industry.BranchClosure = 1.3, 0.01, 0.01
 	var firms, workplaces, spinOffs, closures float64
 	sizes := map[FirmID]float64{}

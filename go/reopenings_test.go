@@ -7,15 +7,15 @@ import (
 
 // doomed returns an industry whose firms have one workplace each, and die as soon as they can.
 func doomed(firms int64, reopening float64) Industry {
-	industry := shops(5, 50, 0, 0)
-	industry.Firms, industry.Death, industry.Reopening = firms, 1, reopening
+	industry := shops(firms, 5, 50)
+	industry.Death, industry.Reopening = 1, reopening
 	return industry
 }
 
 // dyingOnce returns settings in which no firm dies after month 1.
 func dyingOnce(industries ...Industry) Settings {
 	settings := economyOf(industries...)
-	settings.Shocks = []Shock{{Rate: DeathRate, First: 2, Last: 1000, Size: 0}}
+	settings.Shocks = onlyIn(DeathRate, 1, 1)
 	return settings
 }
 

@@ -65,15 +65,13 @@ func TestRunsWithoutAddressReuseOrDiversificationKeepTheirEvents(t *testing.T) {
 	expectEqual(t, hash.Sum64(), uint64(14454141253950120236))
 }
 
-// From month 1, some one-person shops open a larger factory, which then leads for good.
+// From month 1, some sole traders open a larger factory, which then leads for good.
 func TestTheFirstReclassificationComesAfterThePeriod(t *testing.T) {
-	shops := Industry{
-		Firms: 200, MeanWorkplaces: 1, MeanEmployees: 1, MeanNewEmployees: 1, MaxEmployees: 1,
-		BranchOpening: 0.1, Diversification: 1,
-	}
-	factories := Industry{Firms: 200, MeanWorkplaces: 1, MeanEmployees: 1, MeanNewEmployees: 500, MaxEmployees: 9999}
+	traders, factories := soleTraders(200), soleTraders(200)
+	traders.BranchOpening, traders.Diversification = 0.1, 1
+	factories.MeanNewEmployees, factories.MaxEmployees = 500, 9999
 	for _, period := range []int64{1, 2, 3, 12, 24} {
-		settings := Settings{Industries: []Industry{shops, factories}, MainIndustryMonths: period}
+		settings := Settings{Industries: []Industry{traders, factories}, MainIndustryMonths: period}
 		_, reports := run(t, settings, Month(period))
 		for _, report := range reports {
 			if converts := report.Truth.Counts[1].Firms - factories.Firms; (converts > 0) != (report.Month == Month(period)) {

@@ -36,8 +36,7 @@ func descend(depth int, f func()) {
 func errorOf[T any](_ T, err error) error { return err }
 
 func TestUnknownIdentifiersInRunsSideBySide(t *testing.T) {
-	industry := shops(5, 50, 0, 0)
-	industry.Firms = 100
+	industry := shops(100, 5, 50)
 	for name, lookUp := range map[string]func(*Simulation) error{
 		"firm None":         func(s *Simulation) error { return errorOf(s.Firm(None)) },
 		"firm 100":          func(s *Simulation) error { return errorOf(s.Firm(100)) },

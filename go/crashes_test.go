@@ -1,6 +1,7 @@
 package firmsim
 
-// If one of these tests finds what it looks for, Go's runtime ends the process with a fatal error.
+// These tests check that no call brings down the harness. If one finds what it looks for, Go's runtime
+// ends the process with a fatal error.
 
 import (
 	"math"

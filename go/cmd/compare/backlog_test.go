@@ -15,24 +15,15 @@ type arrival struct {
 
 // throughMonth25 returns each month's truth, and how often each notice arrived.
 func throughMonth25(t *testing.T, settings firmsim.Settings) ([]firmsim.Truth, map[arrival]int) {
-	simulation, err := firmsim.New(settings)
-	if err != nil {
-		t.Fatal(err)
-	}
-	defer simulation.Close()
 	var truths []firmsim.Truth
 	received := map[arrival]int{}
-	for range 26 {
-		report, err := simulation.NextMonth()
-		if err != nil {
-			t.Fatal(err)
-		}
+	watch(t, settings, 25, func(report firmsim.Report) {
 		truths = append(truths, report.Truth)
 		for i, notice := range report.Notices {
 			notice.Dated = firmsim.None
 			received[arrival{notice, report.Truth.Sources[i]}]++
 		}
-	}
+	})
 	return truths, received
 }
 

@@ -70,20 +70,10 @@ func TestTheShopsDoNotSwampASmallIndustry(t *testing.T) {
 	large := economy(0, 1).Industries[0]
 	small := large
 	large.Firms, small.Firms = 100_000, 100
-	simulation, err := firmsim.New(firmsim.Settings{
-		Seed: 1, Industries: []firmsim.Industry{large, small}, MainIndustryMonths: 24,
-	})
-	if err != nil {
-		t.Fatal(err)
-	}
-	defer simulation.Close()
-	var report firmsim.Report
-	for report.Month < 120 {
-		if report, err = simulation.NextMonth(); err != nil {
-			t.Fatal(err)
-		}
-	}
-	if got := report.Truth.Counts[1].Workplaces; got < 60 || got > 220 {
+	settings := firmsim.Settings{Seed: 1, Industries: []firmsim.Industry{large, small}, MainIndustryMonths: 24}
+	var got int64
+	watch(t, settings, 120, func(report firmsim.Report) { got = report.Truth.Counts[1].Workplaces })
+	if got < 60 || got > 220 {
 		t.Errorf("the small industry has %d workplaces, want from 60 to 220", got)
 	}
 }

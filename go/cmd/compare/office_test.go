@@ -24,28 +24,19 @@ func TestARepeatDatedInTheNextYearIsNotCountedAgain(t *testing.T) {
 	}
 }
 
-// run returns the notices of months 0 to 30, and each month's true number of openings.
-func run(t *testing.T, settings firmsim.Settings) (notices []firmsim.Notice, opened []int64) {
-	simulation, err := firmsim.New(settings)
-	if err != nil {
-		t.Fatal(err)
-	}
-	defer simulation.Close()
-	for range 31 {
-		report, err := simulation.NextMonth()
-		if err != nil {
-			t.Fatal(err)
-		}
+// noticesAndOpenings returns the notices of months 0 to 30, and each month's true number of openings.
+func noticesAndOpenings(t *testing.T, settings firmsim.Settings) (notices []firmsim.Notice, opened []int64) {
+	watch(t, settings, 30, func(report firmsim.Report) {
 		notices = append(notices, report.Notices...)
 		opened = append(opened, report.Truth.Total().Openings)
-	}
+	})
 	return notices, opened
 }
 
 func TestCountsAddUpWhereverAPeriodIsCut(t *testing.T) {
 	settings := economy(2000, 1)
 	settings.Reporting.Openings.Duplication = 0.5
-	notices, _ := run(t, settings)
+	notices, _ := noticesAndOpenings(t, settings)
 	whole := linkedCount(notices, 1, 30)
 	for cut := firmsim.Month(1); cut < 30; cut++ {
 		if parts := linkedCount(notices, 1, cut) + linkedCount(notices, cut+1, 30); parts != whole {
@@ -77,7 +68,7 @@ func TestLinkingIsExactIfNothingIsLostOrMisdated(t *testing.T) {
 			industry.Birth, industry.Death, industry.Buyout = 0.1, 0.1, 0.2
 			industry.BranchOpening, industry.BranchClosure = 0.1, 0.2
 		}
-		notices, opened := run(t, settings)
+		notices, opened := noticesAndOpenings(t, settings)
 		for month := firmsim.Month(1); month <= 24; month++ {
 			if count := linkedCount(notices, month, month); count != opened[month] {
 				t.Fatalf("month %d had %d openings, and linking found %d", month, opened[month], count)

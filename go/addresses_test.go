@@ -101,6 +101,18 @@ func TestABirthTakesAnOlderVacancyAsReadilyAsANewerOne(t *testing.T) {
 	expectBetween(t, "the share that was vacated in month 1", waits[2]/(waits[1]+waits[2]), 0.51, 0.64)
 }
 
+func TestAnAddressCanBeReusedHoweverLongItHasBeenVacant(t *testing.T) {
+	industry := soleTraders(1000)
+	industry.Death, industry.Birth, industry.AddressReuse = 0.5, 0.5, 1
+	settings := economyOf(industry)
+	settings.Shocks = append(onlyIn(DeathRate, 1, 1), onlyIn(BirthRate, 40, 40)...)
+	waits := waitsOfBirths(settings, 40)
+	expectBetween(t, "the number of births at month 1's addresses", waits[39], 195, 305)
+
+	// A birth at a new address, or at one that another had just taken, would count under None.
+	expectEqual(t, len(waits), 1)
+}
+
 func TestTheWaitAtAnAddressDoesNotGiveReopeningsAway(t *testing.T) {
 	industry := soleTraders(20_000)
 	industry.Birth, industry.Death, industry.Reopening, industry.AddressReuse = 0.009, 0.008, 0.02, 0.3

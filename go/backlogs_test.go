@@ -82,3 +82,12 @@ func TestANegativeCapacityIsRefused(t *testing.T) {
 	settings.Reporting.Capacity = -1
 	expectRefused(t, settings, "reporting.capacity")
 }
+
+func TestANegativeCapacityIsRefusedEvenInAStoppedOffice(t *testing.T) {
+	bad := Reporting{Capacity: -1, Stopped: true}
+	settings := economyOf(soleTraders(1))
+	settings.Reporting = bad
+	expectRefused(t, settings, "reporting.capacity")
+	settings.Reporting, settings.Reforms = Reporting{}, []Reform{{1, bad}}
+	expectRefused(t, settings, "reforms[0].reporting.capacity")
+}

@@ -34,8 +34,6 @@ func descend(depth int, f func()) {
 	}
 }
 
-func errorOf[T any](_ T, err error) error { return err }
-
 func TestUnknownIdentifiersInRunsSideBySide(t *testing.T) {
 	industry := shops(100, 5, 50)
 	for name, lookUp := range map[string]func(*Simulation) error{

@@ -120,16 +120,32 @@ func TestBadSettingsAreNamed(t *testing.T) {
 	expectFieldsChecked(t, "reporting.changes.", func(s *Settings) any { return &s.Reporting.Changes })
 }
 
+// expectLookups looks up an identifier as a firm's, as a workplace's and as a registration number.
+func expectLookups(t *testing.T, simulation *Simulation, id int64, want error) {
+	t.Helper()
+	expectEqual(t, errorOf(simulation.Firm(FirmID(id))), want)
+	expectEqual(t, errorOf(simulation.Workplace(WorkplaceID(id))), want)
+	expectEqual(t, errorOf(simulation.Registration(RegistrationID(id))), want)
+}
+
 func TestUnknownIdentifiers(t *testing.T) {
 	simulation, _ := run(t, busy(), 0)
-	for _, id := range []int64{None, 1 << 62} {
-		_, err := simulation.Firm(FirmID(id))
-		expectEqual(t, err, ErrUnknown)
-		_, err = simulation.Workplace(WorkplaceID(id))
-		expectEqual(t, err, ErrUnknown)
-		_, err = simulation.Registration(RegistrationID(id))
-		expectEqual(t, err, ErrUnknown)
-	}
+	expectLookups(t, simulation, None, ErrUnknown)
+	expectLookups(t, simulation, 1<<62, ErrUnknown)
+}
+
+func TestLookupsGiveRecordsFromMonthZeroUntilClose(t *testing.T) {
+	simulation := must(New(economyOf(soleTraders(1))))
+	expectLookups(t, simulation, 0, ErrUnknown)
+
+	site := eventsOf[WorkplaceOpened](must(simulation.NextMonth()))[0].Site
+	expectEqual(t, must(simulation.Firm(0)), Firm{Ended: None, Parent: None, Workplaces: []WorkplaceID{0}})
+	expectEqual(t, must(simulation.Workplace(0)), Workplace{Site: site, Closed: None})
+	expectEqual(t, must(simulation.Registration(0)), Registration{Withdrawn: None, Successor: None})
+
+	simulation.Close()
+	expectLookups(t, simulation, 0, ErrClosed)
+	expectLookups(t, simulation, None, ErrClosed)
 }
 
 func TestRunningOutOfMemoryClosesTheSimulation(t *testing.T) {

@@ -58,6 +58,8 @@ func must[T any](value T, err error) T {
 	return value
 }
 
+func errorOf[T any](_ T, err error) error { return err }
+
 // run returns the reports from month 0 to the last, and the simulation, which is open until the test ends.
 func run(t *testing.T, settings Settings, last Month) (*Simulation, []Report) {
 	simulation := must(New(settings))

@@ -120,3 +120,20 @@ func TestEventsRebuildTheRegister(t *testing.T) {
 		expectEqual(t, must(simulation.Registration(RegistrationID(id))), want)
 	}
 }
+
+func TestANoisyStaffFigureIsAtLeastOneButCanExceedTheMaximum(t *testing.T) {
+	settings := economyOf(soleTraders(10_000))
+	settings.Reporting = Reporting{ReturnMonths: 1, StaffNoise: 1}
+	_, reports := run(t, settings, 1)
+	expectEqual(t, len(reports[1].Notices), 10_000)
+	var overstated int64
+	for i, notice := range reports[1].Notices {
+		expectEqual(t, notice.Kind, EmploymentReturn)
+		expectEqual(t, notice.Employees >= 1, true)
+		expectEqual(t, reports[1].Truth.Sources[i].Accurate.Employees, int64(1))
+		if notice.Employees > 1 {
+			overstated++
+		}
+	}
+	expectBetween(t, "the number of returns above the maximum", overstated, 1670, 1980)
+}

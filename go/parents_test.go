@@ -61,3 +61,19 @@ func TestASubsidiaryThatIsBoughtOutKeepsItsLastParent(t *testing.T) {
 	expectEqual(t, len(recorded), 991)
 	expectEqual(t, recorded, latest)
 }
+
+func TestAParentAndItsSubsidiaryBothReopenAsIndependentFirms(t *testing.T) {
+	industry := soleTraders(2)
+	industry.Acquisition, industry.Death, industry.Reopening = 1, 1, 1
+	settings := economyOf(industry)
+	settings.Seed = 2
+	settings.Shocks = append(onlyIn(AcquisitionRate, 1, 1), onlyIn(DeathRate, 2, 2)...)
+	simulation, reports := run(t, settings, 3)
+	expectEqual(t, reports[3].Truth.Total(), Counts{Firms: 2, Workplaces: 2, Employees: 2, Openings: 2})
+	expectEqual(t, len(eventsOf[Succession](reports[3])), 2)
+	expectEqual(t, len(eventsOf[ParentChanged](reports[3])), 0)
+	expectEqual(t, len(declaredParents(reports[3])), 0)
+	for id, parent := range []FirmID{None, 0, None, None} {
+		expectEqual(t, must(simulation.Firm(FirmID(id))).Parent, parent)
+	}
+}

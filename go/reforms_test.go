@@ -25,3 +25,33 @@ func TestBadReformsAreNamed(t *testing.T) {
 		return &s.Reforms[1].Reporting
 	})
 }
+
+func TestAWorkplaceGetsANewNumberOnlyWhileReregistrationIsInForce(t *testing.T) {
+	industry := soleTraders(1)
+	industry.Buyout = 1
+	settings := economyOf(industry)
+	settings.Reforms = []Reform{{2, Reporting{Reregistration: 1}}, {From: 3}}
+	simulation, reports := run(t, settings, 3)
+
+	type filing struct {
+		month  Month
+		kind   Kind
+		number RegistrationID
+		owner  FirmID
+	}
+	got := map[filing]int{}
+	for _, report := range reports[1:] {
+		for _, notice := range report.Notices {
+			if notice.Registration != None {
+				got[filing{report.Month, notice.Kind, notice.Registration, notice.Firm}]++
+			}
+		}
+	}
+	expectEqual(t, got, map[filing]int{
+		{month: 1, kind: WorkplaceTransferred, number: 0, owner: 1}:  1,
+		{month: 2, kind: WorkplaceDeregistered, number: 0, owner: 1}: 1,
+		{month: 2, kind: WorkplaceRegistered, number: 1, owner: 2}:   1,
+		{month: 3, kind: WorkplaceTransferred, number: 1, owner: 3}:  1,
+	})
+	expectEqual(t, must(simulation.Registration(0)), Registration{Withdrawn: 2, Successor: 1})
+}

@@ -133,7 +133,11 @@ var kinds = [...]Kind{
 }
 
 func fromNotice(notice *C.firmsim_Notice) Notice {
-	n := Notice{kinds[notice.filing.kind], Month(notice.dated), None, None, None, None, None, None}
+	// A field stays None unless this kind of notice has it.
+	n := Notice{
+		Kind: kinds[notice.filing.kind], Dated: Month(notice.dated),
+		Firm: None, Parent: None, Registration: None, Industry: None, Address: None, Employees: None,
+	}
 	union := unsafe.Pointer(&notice.filing.anon0)
 	switch n.Kind {
 	case FirmRegistered, FirmDeregistered, FirmReclassified:

@@ -21,7 +21,6 @@ package firmsim
 import "C"
 
 import (
-	"cmp"
 	_ "embed"
 	"errors"
 	"fmt"
@@ -120,45 +119,58 @@ func (s *Simulation) NextMonth() (report Report, err error) {
 
 // Firm returns the truth about a firm, open or not.
 func (s *Simulation) Firm(id FirmID) (firm Firm, err error) {
-	unknown := ErrUnknown
-	err = s.call(func(state *C.State) C.firmsim_TryStatus {
+	err = s.lookUp(func(state *C.State) (C.firmsim_TryStatus, bool) {
 		result := &state.firm
 		status := C.firmsim_try_Simulation_firm(&state.heap, &state.handle, C.int64_t(id), result)
 		if status != C.firmsim_RETURNED || !result.is_some {
-			return status
+			return status, false
 		}
-		firm, unknown = fromFirm(&result.value), nil
-		return C.firmsim_try_drop_FirmRecordOrNone(&state.heap, result)
+		firm = fromFirm(&result.value)
+		return C.firmsim_try_drop_FirmRecordOrNone(&state.heap, result), true
 	})
-	return firm, cmp.Or(err, unknown)
+	return firm, err
 }
 
 // Workplace returns the truth about a workplace, open or not.
 func (s *Simulation) Workplace(id WorkplaceID) (workplace Workplace, err error) {
-	unknown := ErrUnknown
-	err = s.call(func(state *C.State) C.firmsim_TryStatus {
+	err = s.lookUp(func(state *C.State) (C.firmsim_TryStatus, bool) {
 		result := &state.workplace
 		status := C.firmsim_try_Simulation_workplace(&state.heap, &state.handle, C.int64_t(id), result)
-		if status == C.firmsim_RETURNED && result.is_some {
-			workplace, unknown = fromWorkplace(id, &result.value), nil
+		if status != C.firmsim_RETURNED || !result.is_some {
+			return status, false
 		}
-		return status
+		workplace = fromWorkplace(id, &result.value)
+		return status, true
 	})
-	return workplace, cmp.Or(err, unknown)
+	return workplace, err
 }
 
 // Registration returns the truth about a registration number.
 func (s *Simulation) Registration(id RegistrationID) (registration Registration, err error) {
-	unknown := ErrUnknown
-	err = s.call(func(state *C.State) C.firmsim_TryStatus {
+	err = s.lookUp(func(state *C.State) (C.firmsim_TryStatus, bool) {
 		result := &state.registration
 		status := C.firmsim_try_Simulation_registration(&state.heap, &state.handle, C.int64_t(id), result)
-		if status == C.firmsim_RETURNED && result.is_some {
-			registration, unknown = fromRegistration(&result.value), nil
+		if status != C.firmsim_RETURNED || !result.is_some {
+			return status, false
 		}
+		registration = fromRegistration(&result.value)
+		return status, true
+	})
+	return registration, err
+}
+
+// lookUp is like call, but gives ErrUnknown if the library answers that there's no such record. A
+// simulation that's closed, or a call that's stopped, finds nothing either, but keeps its own error.
+func (s *Simulation) lookUp(find func(*C.State) (status C.firmsim_TryStatus, found bool)) error {
+	var found bool
+	err := s.call(func(state *C.State) (status C.firmsim_TryStatus) {
+		status, found = find(state)
 		return status
 	})
-	return registration, cmp.Or(err, unknown)
+	if err == nil && !found {
+		return ErrUnknown
+	}
+	return err
 }
 
 // Close frees the simulation's memory. It's safe to call it again.

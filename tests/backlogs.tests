@@ -1,9 +1,10 @@
 // Sets whole runs with a backlog beside the same runs without one.
 
-import /firmsim { Report, Simulation, Truth }
+import /firmsim { Report, Truth }
 import /model/settings { Channel, Industry, Reform, Reporting, Settings }
 import /office/notices { Filing }
 import /office/post { Source }
+import ./runs { reports }
 import ./scenarios { Scenario }
 
 // Nothing is on time, so a misdated notice always shows.
@@ -40,11 +41,6 @@ fn arrivals(report: Report) -> List<Arrival> {
   })
 }
 
-fn reports(settings: Settings, months: Size = 10) -> List<Report> {
-  var simulation = Simulation.new(settings)
-  List.filled_by(months, _ => simulation.next_month())
-}
-
 // Each of months 1 to 8 has its own limit, and month 9 has none.
 fn limited(settings: Settings, limits: [Limit; 8]) -> Settings {
   reforms = List.filled_by(9, at => {
@@ -60,9 +56,9 @@ test "a backlog only delays, fills each report and takes the earliest due first"
   scenario: Scenario,
   limits: [Limit; 8],
 ) {
-  free = reports(Settings { ..scenario.settings(), reporting: flawed })
+  free = reports(Settings { ..scenario.settings(), reporting: flawed }, last: 9)
   var waiting = List<Arrival>()
-  for month, report in reports(limited(scenario.settings(), limits)) {
+  for month, report in reports(limited(scenario.settings(), limits), last: 9) {
     waiting.append(arrivals(free[month]))
     limit = limits.get(month - 1) else Limit.absent
     expect report.notices.size == min(waiting.size, limit.room)
@@ -83,7 +79,7 @@ test "a backlog never lets a duplicate arrive before its original" (
   limits: [Limit; 8],
 ) {
   var unrepeated = Map<(Int, Filing), Int>()
-  for report in reports(limited(scenario.settings(), limits)) {
+  for report in reports(limited(scenario.settings(), limits), last: 9) {
     for each in arrivals(report) {
       step = if each.source.is_duplicate { -1 } else { 1 }
       unrepeated.get_or_insert((each.source.accurate.dated, each.filing), 0) += step
@@ -94,10 +90,12 @@ test "a backlog never lets a duplicate arrive before its original" (
 }
 
 test "a limit that holds nothing up changes nothing" {
-  free = reports(Settings { ..scenarios.busy(1), reporting: flawed })
+  free = reports(Settings { ..scenarios.busy(1), reporting: flawed }, last: 9)
   capacity = free[1..].map(report => report.notices.size).max() else panic("there are reports")
-  expect reports(Settings { ..scenarios.busy(1), reporting: Reporting { ..flawed, capacity } })
-    == free
+  expect reports(
+    Settings { ..scenarios.busy(1), reporting: Reporting { ..flawed, capacity } },
+    last: 9,
+  ) == free
 }
 
 test "a notice's place in a report shows neither its age nor that it's a duplicate" {
@@ -111,7 +109,7 @@ test "a notice's place in a report shows neither its age nor that it's a duplica
   }
 
   // The margin is about four standard deviations.
-  first_half = reports(settings, 3)[2].truth.sources[..2000]
+  first_half = reports(settings, last: 2)[2].truth.sources[..2000]
   expect 935 < first_half.count(source => source.due == 1) < 1065
   expect 935 < first_half.count(source => source.is_duplicate) < 1065
 }

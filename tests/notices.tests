@@ -4,6 +4,7 @@ import /firmsim { Report, Simulation }
 import /model/settings { Channel, Industry, Reform, Reporting, Settings }
 import /model/units { RegistrationId }
 import /office/notices { Notice, WorkplaceForm }
+import ./runs { reports }
 import ./scenarios { Scenario }
 
 const longest_delay = 3
@@ -20,9 +21,8 @@ const flawed = Reporting {
   staff_noise: 0.3,
 }
 
-fn reports(settings: Settings, reporting: Reporting) -> List<Report> {
-  var simulation = Simulation.new(Settings { ..settings, reporting })
-  List.filled_by(9, _ => simulation.next_month())
+fn reports_with(settings: Settings, reporting: Reporting) -> List<Report> {
+  reports(Settings { ..settings, reporting })
 }
 
 fn tally(all: [Notice]) -> Map<Notice, Int> {
@@ -33,14 +33,14 @@ fn tally(all: [Notice]) -> Map<Notice, Int> {
 
 test "reporting never changes the true economy" (scenario: Scenario) {
   truths = [Reporting {}, flawed].map(
-    reporting => reports(scenario.settings(), reporting)
+    reporting => reports_with(scenario.settings(), reporting)
       .map(report => (report.truth.events, report.truth.counts))
   )
   expect truths[0] == truths[1]
 }
 
 test "a seed repeats its notices" {
-  expect reports(scenarios.busy(1), flawed) == reports(scenarios.busy(1), flawed)
+  expect reports_with(scenarios.busy(1), flawed) == reports_with(scenarios.busy(1), flawed)
 }
 
 // One shop is sold. The economy, the register and the post each decide one thing, at even odds.
@@ -66,13 +66,13 @@ test "the seed decides the economy, the numbers and the post, independently of e
 }
 
 test "month 0 is exact and on time, whatever the flaws" {
-  expect reports(scenarios.busy(1), flawed)[0] == reports(scenarios.busy(1), prompt)[0]
+  expect reports_with(scenarios.busy(1), flawed)[0] == reports_with(scenarios.busy(1), prompt)[0]
 }
 
 test "every filing either arrives once, within its delays, or is listed as lost" (
   scenario: Scenario,
 ) {
-  run = reports(scenario.settings(), flawed)
+  run = reports_with(scenario.settings(), flawed)
   var accounted_for = List<Notice>()
   for report in run {
     expect report.truth.lost.all(notice => notice.dated == report.month)
@@ -88,13 +88,13 @@ test "every filing either arrives once, within its delays, or is listed as lost"
 
   // The notices of the last few months may still be on their way.
   settled = run.size - longest_delay
-  filed = reports(scenario.settings(), prompt)[..settled].flat_map(report => report.notices)
+  filed = reports_with(scenario.settings(), prompt)[..settled].flat_map(report => report.notices)
   expect tally(accounted_for.filter(notice => notice.dated < settled)) == tally(filed)
 }
 
 test "prompt notices give the true numbers of open firms and workplaces" (scenario: Scenario) {
   var firms = 0, workplaces = 0
-  for report in reports(scenario.settings(), prompt) {
+  for report in reports_with(scenario.settings(), prompt) {
     var returns = List<WorkplaceForm>()
     for notice in report.notices {
       match notice.filing {
@@ -144,7 +144,10 @@ test "every number leads through its successors to the workplace's last" (scenar
 
 test "a whole run can miscode a notice as any other of its industries" {
   var codes = Set<(Int, Int)>()
-  for report in reports(scenarios.busy(1), Reporting { miscoding: 1.0, return_months: 1 })[1..] {
+  for report in reports_with(scenarios.busy(1), Reporting {
+    miscoding: 1.0,
+    return_months: 1,
+  })[1..] {
     for at, notice in report.notices {
       :employment_return(filed) = notice.filing else continue
       :employment_return(truth) =
@@ -175,22 +178,24 @@ test "returns are filed in every month that's a multiple of their interval" {
 test "a reform changes neither the economy nor an earlier report" (scenario: Scenario, start: u8) {
   from = 1 + Int(start) % 8
   reforms: List<Reform> = [Reform { from, reporting: Reporting { return_months: 1 } }]
-  plain = reports(scenario.settings(), flawed)
-  reformed = reports(Settings { ..scenario.settings(), reforms }, flawed)
+  plain = reports_with(scenario.settings(), flawed)
+  reformed = reports_with(Settings { ..scenario.settings(), reforms }, flawed)
   expect reformed[..from] == plain[..from]
   expect reformed.map(report => report.truth.events) == plain.map(report => report.truth.events)
 }
 
 test "a reform that repeats the reporting changes nothing" {
   reforms: List<Reform> = [Reform { from: each(1, 4), reporting: flawed }]
-  expect reports(Settings { ..scenarios.busy(1), reforms }, flawed)
-    == reports(scenarios.busy(1), flawed)
+  expect reports_with(Settings { ..scenarios.busy(1), reforms }, flawed)
+    == reports_with(scenarios.busy(1), flawed)
 }
 
 test "a reform replaces the whole reporting" {
   (first, reporting) = each((flawed, Reporting {}), (Reporting {}, flawed))
-  expect reports(Settings { ..scenarios.busy(1), reforms: [Reform { from: 1, reporting }] }, first)
-    == reports(scenarios.busy(1), reporting)
+  expect reports_with(
+    Settings { ..scenarios.busy(1), reforms: [Reform { from: 1, reporting }] },
+    first,
+  ) == reports_with(scenarios.busy(1), reporting)
 }
 
 fn sent_before(month: Int, report: Report) -> Map<Notice, Int> {
@@ -204,16 +209,16 @@ fn sent_before(month: Int, report: Report) -> Map<Notice, Int> {
 
 test "notices that are on their way at a reform keep their delays and flaws" {
   reporting = each(Reporting {}, Reporting { misdating: 1.0, miscoding: 1.0, staff_noise: 1.0 })
-  plain = reports(scenarios.busy(1), flawed)
+  plain = reports_with(scenarios.busy(1), flawed)
   reformed =
-    reports(Settings { ..scenarios.busy(1), reforms: [Reform { from: 5, reporting }] }, flawed)
+    reports_with(Settings { ..scenarios.busy(1), reforms: [Reform { from: 5, reporting }] }, flawed)
   expect not sent_before(5, plain[7]).is_empty()
   expect reformed.map(report => sent_before(5, report))
     == plain.map(report => sent_before(5, report))
 }
 
 test "what's counted as in the post is just what falls due later" (scenario: Scenario) {
-  run = reports(scenario.settings(), flawed)
+  run = reports_with(scenario.settings(), flawed)
   sources = run.flat_map(report => report.truth.sources)
   for report in run[..run.size - longest_delay] {
     expect report.truth.sources.all(source => source.due == report.month)

@@ -1,13 +1,8 @@
 // Sets whole runs with shocks beside the runs that they should match.
 
-import /firmsim { Report, Simulation }
 import /model/settings { Industry, Rate, Settings, Shock }
+import ./runs { reports }
 import ./scenarios { Scenario }
-
-fn reports(settings: Settings) -> List<Report> {
-  var simulation = Simulation.new(settings)
-  List.filled_by(9, _ => simulation.next_month())
-}
 
 // Returns the settings that a shock of 0.5 amounts to.
 fn shocked(take industry: Industry, rate: Rate) -> Industry {

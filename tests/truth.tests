@@ -5,6 +5,7 @@ import /model/counts { Counts }
 import /model/history { Event, Site, Succession }
 import /model/settings { InvalidSetting, Settings }
 import /model/units { FirmId, IndustryId, WorkplaceId }
+import ./runs { reports }
 import ./scenarios { Extreme, Scenario }
 
 type ReplayedFirm {
@@ -211,11 +212,6 @@ fn check_run(settings: Settings, months: Int) {
   replay.check_records(simulation)
 }
 
-fn reports(settings: Settings) -> List<Report> {
-  var simulation = Simulation.new(settings)
-  List.filled_by(12, _ => simulation.next_month())
-}
-
 test "the history is complete and keeps the rules, at any rates" (scenario: Scenario) {
   check_run(scenario.settings(), 6)
 }
@@ -242,14 +238,14 @@ test "deals alone never change employment" (scenario: Scenario) {
     branch_closure: :zero,
   }
 
-  totals =
-    reports(only_deals.settings()).map(report => report.truth.counts.map(each => each.employees))
+  totals = reports(only_deals.settings(), last: 11)
+    .map(report => report.truth.counts.map(each => each.employees))
   expect totals.all(total => total == totals[0])
 }
 
 test "a seed repeats its run, and another seed doesn't" {
-  expect reports(scenarios.busy(1)) == reports(scenarios.busy(1))
-  expect reports(scenarios.busy(1)) != reports(scenarios.busy(2))
+  expect reports(scenarios.busy(1), last: 11) == reports(scenarios.busy(1), last: 11)
+  expect reports(scenarios.busy(1), last: 11) != reports(scenarios.busy(2), last: 11)
 }
 
 test "a simulation doesn't start with a bad setting" {

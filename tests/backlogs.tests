@@ -10,7 +10,8 @@ import ./scenarios { Scenario }
 // Nothing is on time, so a misdated notice always shows.
 const late = Channel { delays: [0.0, 2.0, 1.0], loss: 0.1, duplication: 0.5 }
 
-const flawed = Reporting {
+// Every flaw is common, and frequent returns and duplicates keep a backlog full.
+const heavy_mail = Reporting {
   openings: late,
   closures: late,
   changes: late,
@@ -45,7 +46,7 @@ fn arrivals(report: Report) -> List<Arrival> {
 fn limited(settings: Settings, limits: [Limit; 8]) -> Settings {
   reforms = List.filled_by(9, at => {
     limit = limits.get(at) else Limit.absent
-    reporting = Reporting { ..flawed, capacity: limit.capacity, stopped: limit.stopped }
+    reporting = Reporting { ..heavy_mail, capacity: limit.capacity, stopped: limit.stopped }
     Reform { from: 1 + at, reporting }
   })
 
@@ -56,7 +57,7 @@ test "a backlog only delays, fills each report and takes the earliest due first"
   scenario: Scenario,
   limits: [Limit; 8],
 ) {
-  free = reports(Settings { ..scenario.settings(), reporting: flawed }, last: 9)
+  free = reports(Settings { ..scenario.settings(), reporting: heavy_mail }, last: 9)
   var waiting = List<Arrival>()
   for month, report in reports(limited(scenario.settings(), limits), last: 9) {
     waiting.append(arrivals(free[month]))
@@ -90,10 +91,10 @@ test "a backlog never lets a duplicate arrive before its original" (
 }
 
 test "a limit that holds nothing up changes nothing" {
-  free = reports(Settings { ..scenarios.busy(1), reporting: flawed }, last: 9)
+  free = reports(Settings { ..scenarios.busy(1), reporting: heavy_mail }, last: 9)
   capacity = free[1..].map(report => report.notices.size).max() else panic("there are reports")
   expect reports(
-    Settings { ..scenarios.busy(1), reporting: Reporting { ..flawed, capacity } },
+    Settings { ..scenarios.busy(1), reporting: Reporting { ..heavy_mail, capacity } },
     last: 9,
   ) == free
 }

@@ -2,30 +2,31 @@
 
 import /model/settings { Industry, Settings }
 
-pub type Rate = zero | low | high | certain
+// Picks one of four values for a setting, whether that's a chance, a size or a period.
+pub type Level = zero | low | high | highest
 
 // Generated tests draw one of these. Rates of 0 and 1 reach the corners that real ones seldom do.
 pub data Scenario {
   seed: u64,
-  period: Rate,
-  volatility: Rate,
-  birth: Rate,
-  death: Rate,
-  merger: Rate,
-  acquisition: Rate,
-  buyout: Rate,
-  spin_off: Rate,
-  branch_opening: Rate,
-  branch_closure: Rate,
-  reopening: Rate,
-  diversification: Rate,
+  period: Level,
+  volatility: Level,
+  birth: Level,
+  death: Level,
+  merger: Level,
+  acquisition: Level,
+  buyout: Level,
+  spin_off: Level,
+  branch_opening: Level,
+  branch_closure: Level,
+  reopening: Level,
+  diversification: Level,
 }
 
-table chance(rate: Rate) -> F64 {
+table chance(level: Level) -> F64 {
   :zero    => 0.0
   :low     => 0.05
   :high    => 0.3
-  :certain => 1.0
+  :highest => 1.0
 }
 
 pub fn Scenario.settings(self) -> Settings {
@@ -84,18 +85,18 @@ pub fn busy(seed: u64) -> Settings {
 
 // An industry whose sizes and growth reach the ends of their ranges too.
 pub data Extreme {
-  rates: Scenario,
-  firms: Rate,
-  max_employees: Rate,
-  mean_employees: Rate,
-  mean_new_employees: Rate,
-  growth: Rate,
+  scenario: Scenario,
+  firms: Level,
+  max_employees: Level,
+  mean_employees: Level,
+  mean_new_employees: Level,
+  growth: Level,
 }
 
 pub fn Extreme.industry(self) -> Industry {
   max_employees = [1, 2, 9, 1_000_000_000][Int(@max_employees)]
   Industry {
-    ..@rates.settings().industries[0],
+    ..@scenario.settings().industries[0],
     firms: Int(@firms),
     max_employees,
     mean_employees: 1.0 + chance(@mean_employees) * F64(max_employees - 1),

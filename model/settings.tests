@@ -1,11 +1,14 @@
 const shops = Industry { firms: 10, max_employees: 50 }
+const slump = Shock { rate: :death, first: 4, last: 6, size: 2.0 }
 
-// Returns the name of the setting that's refused, when this is the second industry.
-fn refused(industry: Industry, months: Int = 12) -> Text? {
+// Returns the name of the setting that's refused. The industry and the shock are each the second of
+// two.
+fn refused(industry: Industry = shops, shock: Shock = slump, months: Int = 12) -> Text? {
   Settings {
     seed: 1,
     industries: [shops, industry],
     main_industry_months: months,
+    shocks: [slump, shock],
   }.validate() catch e {
     return e.name
   }
@@ -14,7 +17,8 @@ fn refused(industry: Industry, months: Int = 12) -> Text? {
 }
 
 test "the ends of each range are allowed" {
-  expect refused(Industry { ..shops, firms: 0, birth: 1.0, growth: each(-1.0, 1.0) }, 1) is none
+  expect refused(Industry { ..shops, firms: 0, birth: 1.0, growth: each(-1.0, 1.0) }, months: 1)
+    is none
   expect refused(Industry { ..shops, mean_employees: 1e9, max_employees: 1_000_000_000 }) is none
 }
 
@@ -62,42 +66,26 @@ test "a chance can't be above 1, or a mean size below it" {
   }
 }
 
-const slump = Shock { rate: :death, first: 4, last: 6, size: 2.0 }
-
-// Returns the name of the setting that's refused, when this is the second shock to two industries.
-fn refused_shock(shock: Shock) -> Text? {
-  Settings {
-    seed: 1,
-    industries: [shops, shops],
-    main_industry_months: 1,
-    shocks: [slump, shock],
-  }.validate() catch e {
-    return e.name
-  }
-
-  none
-}
-
 test "a shock needs a span that starts after month 0, and doesn't overlap its own repeats" {
-  expect refused_shock(Shock { ..slump, first: each(0, Int.min_value()) }) == "shocks[1].first"
-  expect refused_shock(Shock { ..slump, last: each(3, Int.min_value()) }) == "shocks[1].last"
-  expect refused_shock(Shock { ..slump, every: each(-3, 1, 2) }) == "shocks[1].every"
-  expect refused_shock(Shock { ..slump, every: each(0, 3) }) is none
-  expect refused_shock(Shock { ..slump, first: 1, last: 1, every: 1 }) is none
+  expect refused(shock: Shock { ..slump, first: each(0, Int.min_value()) }) == "shocks[1].first"
+  expect refused(shock: Shock { ..slump, last: each(3, Int.min_value()) }) == "shocks[1].last"
+  expect refused(shock: Shock { ..slump, every: each(-3, 1, 2) }) == "shocks[1].every"
+  expect refused(shock: Shock { ..slump, every: each(0, 3) }) is none
+  expect refused(shock: Shock { ..slump, first: 1, last: 1, every: 1 }) is none
   endless = Shock { ..slump, first: 1, last: Int.max_value() }
-  expect refused_shock(Shock { ..endless, every: each(0, Int.max_value()) }) is none
+  expect refused(shock: Shock { ..endless, every: each(0, Int.max_value()) }) is none
 }
 
 test "a shock's industries have to exist" {
-  expect refused_shock(Shock { ..slump, industries: [IndustryId(1), IndustryId(1)] }) is none
-  expect refused_shock(Shock { ..slump, industries: [IndustryId(0), IndustryId(each(-1, 2))] })
+  expect refused(shock: Shock { ..slump, industries: [IndustryId(1), IndustryId(1)] }) is none
+  expect refused(shock: Shock { ..slump, industries: [IndustryId(0), IndustryId(each(-1, 2))] })
     == "shocks[1].industries"
 }
 
 test "the range of a shock's size depends on its rate" {
   rate = each(Rate.all)
   (low, high) = if rate is :growth { (-1.0, 1.0) } else { (0.0, 1000.0) }
-  expect refused_shock(Shock { ..slump, rate, size: each(low, high) }) is none
+  expect refused(shock: Shock { ..slump, rate, size: each(low, high) }) is none
   size = each(low - 0.01, high + 0.01, F64.nan(), F64.infinity())
-  expect refused_shock(Shock { ..slump, rate, size }) == "shocks[1].size"
+  expect refused(shock: Shock { ..slump, rate, size }) == "shocks[1].size"
 }

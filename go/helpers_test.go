@@ -10,7 +10,7 @@ import (
 	"testing"
 )
 
-// Settings
+// ---- Settings ----
 
 // soleTraders returns an industry of one-person firms, to which nothing happens.
 func soleTraders(firms int64) Industry {
@@ -49,7 +49,7 @@ func onlyIn(rate Rate, first, last Month) []Shock {
 	return shocks
 }
 
-// Runs and their reports
+// ---- Runs and their reports ----
 
 func must[T any](value T, err error) T {
 	if err != nil {
@@ -101,7 +101,7 @@ func monthly[T any](reports []Report, figure func(Report) T) (figures []T) {
 
 func noticeCount(r Report) int { return len(r.Notices) }
 
-// Checks
+// ---- Checks ----
 
 func expectEqual(t *testing.T, got, want any) {
 	t.Helper()

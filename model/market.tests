@@ -82,6 +82,8 @@ fn next_month(edit economy: Economy, industries: [Industry]) -> List<Event> {
   market.run_month(edit economy, unshocked(industries))
 }
 
+// ---- Starting sizes and new staff ----
+
 test "the first firms have the sizes that were asked for" {
   (economy, _) = run([chains], 0)
   expect economy.firms.size == 4000
@@ -110,7 +112,92 @@ test "every kind of opening has its mean staff, wherever that lies from 1 to the
   expect error.abs() <= 4.0 * (variance / 2000.0).sqrt()
 }
 
+test "a workplace that opens later has its own industry's mean for new staff" {
+  (birth, branch_opening) = each((1.0, 0.0), (0.0, 0.7))
+  rates = Industry { ..chains, birth, branch_opening, diversification: 1.0 }
+  (_, events) = run(
+    [Industry { ..rates, mean_new_employees: 4.0 }, Industry { ..rates, mean_new_employees: 90.0 }],
+    1,
+  )
+  expect 3.8 < mean_staff(in_industry(opened(events), 0)) < 4.2
+  expect 84.0 < mean_staff(in_industry(opened(events), 1)) < 96.0
+}
+
+// ---- The course of a month ----
+
 test "with no rates, nothing happens" { expect run([chains], 1).1.is_empty() }
+
+test "growth comes first in a month, and reclassifications last" {
+  rates = Industry { ..chains, firms: 200, volatility: 0.5, merger: 0.1, diversification: 1.0 }
+  stages = run([rates, rates], 4).1.map(event => match event {
+    :workplace_resized(_) => 0
+    :industry_changed(_) => 2
+    else => 1
+  })
+
+  expect stages.is_sorted() and Set.of(stages).size == 3
+}
+
+test "events are drawn for just the firms that were open when the month began" {
+  (economy, events) = run([Industry { ..chains, firms: 100, birth: 1.0, death: 1.0 }], 3)
+  expect opened(events).size == 100 and economy.firms.size == 400
+  expect economy.firms[..300].all(firm => firm.ended == firm.started + 1)
+  expect economy.firms[300..].all(firm => firm.ended is none and firm.workplaces.size == 1)
+}
+
+test "when a firm is drawn for two events, either is as likely to come first" {
+  var economy = firms_of([0], 4000)
+  events = next_month(edit economy, [Industry { ..chains, death: 1.0, buyout: 1.0 }])
+  expect is_about(links(events).size, 2000.0) and links(events).size + closed(events).size == 4000
+}
+
+test "an older firm's events are as likely to come late in the month as early" {
+  var economy = firms_of([0], 4000)
+  closures = closed(next_month(edit economy, [Industry { ..chains, death: 1.0 }]))
+  expect is_about(closures[..2000].count(site => Int(site.owner) < 2000), 1000.0)
+}
+
+// ---- Growth ----
+
+test "a workplace grows at its own industry's rate, up to that industry's maximum" {
+  var economy = firms_of([0, 1, 2], 10)
+  doubling = Industry { ..chains, growth: 1.0 }
+  _ = next_month(edit economy, [chains, doubling, Industry { ..doubling, max_employees: 1 }])
+  expect economy.workplaces.all(each => each.employees == [1000, 2, 1][Int(each.industry)])
+}
+
+test "staff stays between 1 and the industry's maximum" {
+  (growth, expected) = each((1.0, 30), (-1.0, 1))
+  (economy, _) = run([Industry { ..chains, firms: 50, max_employees: 30, growth }], 5)
+  expect economy.workplaces.all(workplace => workplace.employees == expected)
+}
+
+test "a one-person shop grows as fast as any, on average" {
+  shops = Industry { firms: 4000, max_employees: 9, growth: 0.1 }
+  expect is_about(run([shops], 1).1.size, 400.0)
+}
+
+test "volatility is the standard deviation of the logarithm of growth" {
+  var economy = firms_of([0], 4000)
+  _ = next_month(edit economy, [Industry { ..chains, volatility: 0.2 }])
+  logarithms = economy.workplaces.map(each => (F64(each.employees) / 1000.0).ln())
+  mean = logarithms.sum() / 4000.0
+  expect 0.19 < (logarithms.sum(each => (each - mean).powi(2)) / 4000.0).sqrt() < 0.21
+}
+
+test "volatility leaves mean growth alone" {
+  before = staff(run([chains], 0).0)
+  (economy, _) = run([Industry { ..chains, growth: 0.02, volatility: each(0.0, 0.15) }], 1)
+  expect 1.012 < F64(staff(economy)) / F64(before) < 1.028
+}
+
+test "even a high volatility leaves mean growth alone" {
+  var economy = firms_of([0], 4000)
+  _ = next_month(edit economy, [Industry { ..chains, max_employees: 99_999, volatility: 0.8 }])
+  expect 940 * 4000 < staff(economy) < 1060 * 4000
+}
+
+// ---- Births, deaths and whose rates apply ----
 
 test "births and deaths follow each industry's own rate" {
   (_, events) = run([Industry { ..chains, birth: 0.1 }, Industry { ..chains, death: 0.2 }], 1)
@@ -120,6 +207,43 @@ test "births and deaths follow each industry's own rate" {
   expect is_about(born.size, 400.0) and born.all(industry => industry == IndustryId(0))
   expect is_about(dead.size, 800.0) and dead.all(industry => industry == IndustryId(1))
 }
+
+test "a firm's births, deaths and deals follow its main industry's rates alone" {
+  var economy = firms_of([1, 0], 50)
+  eventful = Industry {
+    ..chains,
+    birth: 1.0,
+    death: 1.0,
+    merger: 1.0,
+    acquisition: 1.0,
+    buyout: 1.0,
+    spin_off: 1.0,
+  }
+
+  expect next_month(edit economy, [eventful, chains]).is_empty()
+
+  // The firms' second workplaces overtake, and three months later their main industry changes.
+  for at in 0..50 { economy.resize(WorkplaceId(2 * at + 1), 2000) }
+  for _ in 0..3 { economy.end_month(3) }
+  _ = economy.take_events()
+  expect next_month(edit economy, [chains, eventful]).is_empty()
+}
+
+test "a firm's chance of ending doesn't depend on its age or size" {
+  (death, merger, buyout) = each((0.05, 0.0, 0.0), (0.0, 0.05, 0.0), (0.0, 0.0, 0.05))
+  var economy = firms_of([0, 0, 0, 0], 4000)
+  for _ in 0..24 { economy.end_month(3) }
+  for at in 0..4000 {
+    _ = economy.found_firm(Opening { industry: IndustryId(0), address: Address(at), employees: 1 })
+  }
+
+  _ = next_month(edit economy, [Industry { ..chains, death, merger, buyout }])
+  for firms in economy.firms[..8000].chunks(4000) {
+    expect is_about(firms.count(firm => firm.ended is not none), 200.0)
+  }
+}
+
+// ---- Deals ----
 
 test "each kind of deal follows its rate" {
   rates = Industry { ..chains, firms: 20_000, merger: 0.01, buyout: 0.02, spin_off: 0.06 }
@@ -135,6 +259,45 @@ test "each kind of deal follows its rate" {
   expect is_about(events.size, 400.0) and events.all(event => event is :parent_changed(_))
 }
 
+test "the firm that a merger's rate picks is the one that ends" {
+  targets = Industry { firms: 200, max_employees: 1, merger: 0.5, diversification: 1.0 }
+  deals = links(run([Industry { firms: 200, max_employees: 1 }, targets], 1).1)
+  expect deals.all(link => Int(link.predecessor) >= 200)
+  expect deals.any(link => Int(link.successor) < 200)
+}
+
+test "a buyer is any firm that was open when the month began" {
+  var economy = firms_of([0], 4000)
+  deals = links(next_month(edit economy, [Industry { ..chains, birth: 1.0, merger: 0.1 }]))
+  expect deals.all(link => Int(link.successor) < 4000)
+  expect is_about(deals.count(link => Int(link.successor) < 2000), F64(deals.size) / 2.0)
+  expect is_about(deals.count(link => link.successor < link.predecessor), F64(deals.size) / 2.0)
+}
+
+test "a buyer comes from the whole economy by the chance of its target's industry" {
+  targets = Industry { firms: 4000, max_employees: 1, acquisition: 0.5, diversification: 0.4 }
+  (economy, events) = run([Industry { firms: 4000, max_employees: 1 }, targets], 1)
+  expect events.all(event => event is :parent_changed(change) and Int(change.firm) >= 4000)
+
+  // Half of the whole economy is in the other industry.
+  expect is_about(economy.ownership.members[..4000].sum(each => each.subsidiaries.size), 400.0)
+}
+
+test "a spin-off takes any number of workplaces from one to half, and any of them" {
+  size = each(1..=7)
+  var economy = firms_of(List.filled(size, 0), 200)
+  _ = next_month(edit economy, [Industry { ..chains, spin_off: 1.0 }])
+  offshoots = economy.firms[200..]
+  expect offshoots.size == if size == 1 { 0 } else { 200 }
+  expect Set.of(offshoots.map(firm => firm.workplaces.size))
+    == Set.of(List.filled_by(size / 2, n => n + 1))
+
+  positions = Set.of(offshoots.flat_map(firm => firm.workplaces).map(id => Int(id) % size))
+  expect size == 1 or positions.size == size
+}
+
+// ---- Branches and diversifying ----
+
 test "branches open and close at their rates, and never close a firm" {
   (_, events) = run([Industry { ..chains, branch_opening: 0.05 }], 1)
   expect is_about(events.size, 600.0) and events.all(event => event is :workplace_opened(_))
@@ -142,16 +305,14 @@ test "branches open and close at their rates, and never close a firm" {
   expect economy.firms.all(firm => firm.ended is none and firm.workplaces.size == 1)
 }
 
-test "volatility leaves mean growth alone" {
-  before = staff(run([chains], 0).0)
-  (economy, _) = run([Industry { ..chains, growth: 0.02, volatility: each(0.0, 0.15) }], 1)
-  expect 1.012 < F64(staff(economy)) / F64(before) < 1.028
-}
-
-test "staff stays between 1 and the industry's maximum" {
-  (growth, expected) = each((1.0, 30), (-1.0, 1))
-  (economy, _) = run([Industry { ..chains, firms: 50, max_employees: 30, growth }], 5)
-  expect economy.workplaces.all(workplace => workplace.employees == expected)
+test "branches open and close at their own industry's rates, and not their firm's" {
+  var economy = firms_of([0, 1], 2000)
+  (branch_opening, branch_closure) = each((0.2, 0.0), (0.0, 0.2))
+  main = Industry { ..chains, diversification: 1.0 }
+  events = next_month(edit economy, [main, Industry { ..chains, branch_opening, branch_closure }])
+  expect is_about(in_industry(opened(events), 1).size, 2000.0 * branch_opening)
+  expect is_about(in_industry(closed(events), 1).size, 2000.0 * branch_closure)
+  expect in_industry(opened(events) + closed(events), 0).is_empty()
 }
 
 test "firms reach into other industries only by diversifying" {
@@ -163,26 +324,6 @@ test "firms reach into other industries only by diversifying" {
     firm => firm.workplaces.any(id => economy.workplace(id).industry != firm.main_industry.current)
   )
   expect is_mixed == (diversification > 0.0)
-}
-
-test "a vacant address can be reused, but open workplaces never share one" {
-  address_reuse = each(0.0, 0.5)
-  (economy, _) = run([Industry { ..chains, firms: 100, birth: 0.2, death: 0.2, address_reuse }], 9)
-  open = economy.workplaces.filter(workplace => workplace.closed is none)
-  expect Set.of(open.map(workplace => workplace.address)).size == open.size
-  addresses = Set.of(economy.workplaces.map(workplace => workplace.address))
-  expect (addresses.size < economy.workplaces.size) == (address_reuse > 0.0)
-}
-
-test "a workplace that opens later has its own industry's mean for new staff" {
-  (birth, branch_opening) = each((1.0, 0.0), (0.0, 0.7))
-  rates = Industry { ..chains, birth, branch_opening, diversification: 1.0 }
-  (_, events) = run(
-    [Industry { ..rates, mean_new_employees: 4.0 }, Industry { ..rates, mean_new_employees: 90.0 }],
-    1,
-  )
-  expect 3.8 < mean_staff(in_industry(opened(events), 0)) < 4.2
-  expect 84.0 < mean_staff(in_industry(opened(events), 1)) < 96.0
 }
 
 test "a diversifying branch takes any industry, and that industry's size" {
@@ -227,135 +368,15 @@ test "industries share diversifying branches by their open workplaces when the m
   }
 }
 
-test "branches open and close at their own industry's rates, and not their firm's" {
-  var economy = firms_of([0, 1], 2000)
-  (branch_opening, branch_closure) = each((0.2, 0.0), (0.0, 0.2))
-  main = Industry { ..chains, diversification: 1.0 }
-  events = next_month(edit economy, [main, Industry { ..chains, branch_opening, branch_closure }])
-  expect is_about(in_industry(opened(events), 1).size, 2000.0 * branch_opening)
-  expect is_about(in_industry(closed(events), 1).size, 2000.0 * branch_closure)
-  expect in_industry(opened(events) + closed(events), 0).is_empty()
-}
+// ---- Addresses ----
 
-test "a workplace grows at its own industry's rate, up to that industry's maximum" {
-  var economy = firms_of([0, 1, 2], 10)
-  doubling = Industry { ..chains, growth: 1.0 }
-  _ = next_month(edit economy, [chains, doubling, Industry { ..doubling, max_employees: 1 }])
-  expect economy.workplaces.all(each => each.employees == [1000, 2, 1][Int(each.industry)])
-}
-
-test "a firm's births, deaths and deals follow its main industry's rates alone" {
-  var economy = firms_of([1, 0], 50)
-  eventful = Industry {
-    ..chains,
-    birth: 1.0,
-    death: 1.0,
-    merger: 1.0,
-    acquisition: 1.0,
-    buyout: 1.0,
-    spin_off: 1.0,
-  }
-
-  expect next_month(edit economy, [eventful, chains]).is_empty()
-
-  // The firms' second workplaces overtake, and three months later their main industry changes.
-  for at in 0..50 { economy.resize(WorkplaceId(2 * at + 1), 2000) }
-  for _ in 0..3 { economy.end_month(3) }
-  _ = economy.take_events()
-  expect next_month(edit economy, [chains, eventful]).is_empty()
-}
-
-test "a spin-off takes any number of workplaces from one to half, and any of them" {
-  size = each(1..=7)
-  var economy = firms_of(List.filled(size, 0), 200)
-  _ = next_month(edit economy, [Industry { ..chains, spin_off: 1.0 }])
-  offshoots = economy.firms[200..]
-  expect offshoots.size == if size == 1 { 0 } else { 200 }
-  expect Set.of(offshoots.map(firm => firm.workplaces.size))
-    == Set.of(List.filled_by(size / 2, n => n + 1))
-
-  positions = Set.of(offshoots.flat_map(firm => firm.workplaces).map(id => Int(id) % size))
-  expect size == 1 or positions.size == size
-}
-
-test "volatility is the standard deviation of the logarithm of growth" {
-  var economy = firms_of([0], 4000)
-  _ = next_month(edit economy, [Industry { ..chains, volatility: 0.2 }])
-  logarithms = economy.workplaces.map(each => (F64(each.employees) / 1000.0).ln())
-  mean = logarithms.sum() / 4000.0
-  expect 0.19 < (logarithms.sum(each => (each - mean).powi(2)) / 4000.0).sqrt() < 0.21
-}
-
-test "even a high volatility leaves mean growth alone" {
-  var economy = firms_of([0], 4000)
-  _ = next_month(edit economy, [Industry { ..chains, max_employees: 99_999, volatility: 0.8 }])
-  expect 940 * 4000 < staff(economy) < 1060 * 4000
-}
-
-test "a one-person shop grows as fast as any, on average" {
-  shops = Industry { firms: 4000, max_employees: 9, growth: 0.1 }
-  expect is_about(run([shops], 1).1.size, 400.0)
-}
-
-test "growth comes first in a month, and reclassifications last" {
-  rates = Industry { ..chains, firms: 200, volatility: 0.5, merger: 0.1, diversification: 1.0 }
-  stages = run([rates, rates], 4).1.map(event => match event {
-    :workplace_resized(_) => 0
-    :industry_changed(_) => 2
-    else => 1
-  })
-
-  expect stages.is_sorted() and Set.of(stages).size == 3
-}
-
-test "when a firm is drawn for two events, either is as likely to come first" {
-  var economy = firms_of([0], 4000)
-  events = next_month(edit economy, [Industry { ..chains, death: 1.0, buyout: 1.0 }])
-  expect is_about(links(events).size, 2000.0) and links(events).size + closed(events).size == 4000
-}
-
-test "an older firm's events are as likely to come late in the month as early" {
-  var economy = firms_of([0], 4000)
-  closures = closed(next_month(edit economy, [Industry { ..chains, death: 1.0 }]))
-  expect is_about(closures[..2000].count(site => Int(site.owner) < 2000), 1000.0)
-}
-
-test "a firm's chance of ending doesn't depend on its age or size" {
-  (death, merger, buyout) = each((0.05, 0.0, 0.0), (0.0, 0.05, 0.0), (0.0, 0.0, 0.05))
-  var economy = firms_of([0, 0, 0, 0], 4000)
-  for _ in 0..24 { economy.end_month(3) }
-  for at in 0..4000 {
-    _ = economy.found_firm(Opening { industry: IndustryId(0), address: Address(at), employees: 1 })
-  }
-
-  _ = next_month(edit economy, [Industry { ..chains, death, merger, buyout }])
-  for firms in economy.firms[..8000].chunks(4000) {
-    expect is_about(firms.count(firm => firm.ended is not none), 200.0)
-  }
-}
-
-test "events are drawn for just the firms that were open when the month began" {
-  (economy, events) = run([Industry { ..chains, firms: 100, birth: 1.0, death: 1.0 }], 3)
-  expect opened(events).size == 100 and economy.firms.size == 400
-  expect economy.firms[..300].all(firm => firm.ended == firm.started + 1)
-  expect economy.firms[300..].all(firm => firm.ended is none and firm.workplaces.size == 1)
-}
-
-test "a buyer is any firm that was open when the month began" {
-  var economy = firms_of([0], 4000)
-  deals = links(next_month(edit economy, [Industry { ..chains, birth: 1.0, merger: 0.1 }]))
-  expect deals.all(link => Int(link.successor) < 4000)
-  expect is_about(deals.count(link => Int(link.successor) < 2000), F64(deals.size) / 2.0)
-  expect is_about(deals.count(link => link.successor < link.predecessor), F64(deals.size) / 2.0)
-}
-
-test "a buyer comes from the whole economy by the chance of its target's industry" {
-  targets = Industry { firms: 4000, max_employees: 1, acquisition: 0.5, diversification: 0.4 }
-  (economy, events) = run([Industry { firms: 4000, max_employees: 1 }, targets], 1)
-  expect events.all(event => event is :parent_changed(change) and Int(change.firm) >= 4000)
-
-  // Half of the whole economy is in the other industry.
-  expect is_about(economy.ownership.members[..4000].sum(each => each.subsidiaries.size), 400.0)
+test "a vacant address can be reused, but open workplaces never share one" {
+  address_reuse = each(0.0, 0.5)
+  (economy, _) = run([Industry { ..chains, firms: 100, birth: 0.2, death: 0.2, address_reuse }], 9)
+  open = economy.workplaces.filter(workplace => workplace.closed is none)
+  expect Set.of(open.map(workplace => workplace.address)).size == open.size
+  addresses = Set.of(economy.workplaces.map(workplace => workplace.address))
+  expect (addresses.size < economy.workplaces.size) == (address_reuse > 0.0)
 }
 
 test "a new workplace takes an address that its industry vacated before this month" {
@@ -377,12 +398,7 @@ test "addresses are reused at their industry's rate" {
   expect in_industry(reused, 0).is_empty() and is_about(reused.size, 600.0)
 }
 
-test "the firm that a merger's rate picks is the one that ends" {
-  targets = Industry { firms: 200, max_employees: 1, merger: 0.5, diversification: 1.0 }
-  deals = links(run([Industry { firms: 200, max_employees: 1 }, targets], 1).1)
-  expect deals.all(link => Int(link.predecessor) >= 200)
-  expect deals.any(link => Int(link.successor) < 200)
-}
+// ---- Reopenings ----
 
 test "a firm reopens at its workplace's industry's rate, and not its main industry's" {
   var economy = Economy.new()
@@ -439,6 +455,8 @@ test "a reopening and a birth that want one address take their turns, and only t
   late = links(returns).count(link => economy.firm(link.predecessor).ended == 1)
   expect is_about(late, F64(dead.size - links(events).size) / 2.0)
 }
+
+// ---- Large months ----
 
 // A search of the vacant addresses for each one would take more steps than a test may.
 test "600,000 firms can reopen in a month" {

@@ -1,22 +1,25 @@
 // Draws a month's growth for the open workplaces of one industry.
 
 import random { Rng }
-import ./settings { Industry }
 import ./units { Employees }
 
 // Returns each workplace's staff after the month's growth, in the same order.
-pub fn next_staff(staff: [Employees], rates: Industry, edit rng: Rng) -> List<Int> {
-  claim result.size == staff.size and every size in result { 1 <= size <= rates.max_employees }
+pub fn next_staff(
+  staff: [Employees],
+  growth: F64,
+  volatility: F64,
+  most: Employees,
+  edit rng: Rng,
+) -> List<Int> {
+  claim result.size == staff.size and every size in result { 1 <= size <= most }
 
-  var sizes = staff.map(employees => draw_size(employees, rates, edit rng))
-  fit(edit sizes, rates.max_employees, edit rng)
+  var sizes = staff.map(employees => draw_size(employees, growth, volatility, edit rng))
+  fit(edit sizes, most, edit rng)
   sizes
 }
 
 // Returns the staff that a workplace would have if it had no limits.
-fn draw_size(employees: Employees, rates: Industry, edit rng: Rng) -> Int {
-  Industry { growth, volatility, .. } = rates
-
+fn draw_size(employees: Employees, growth: F64, volatility: F64, edit rng: Rng) -> Int {
   // The shock's mean is 1. Rounding at random keeps the mean too, and lets a small shop grow.
   shock = (volatility * rng.normal() - volatility * volatility / 2.0).exp()
   exact = F64(employees) * (1.0 + growth) * shock

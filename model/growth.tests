@@ -29,9 +29,11 @@ test "the largest workplaces can pass on more than an Int could multiply" {
 
 test "an industry's only workplace can leave either limit" {
   employees: Employees = each(1, 50)
-  rates = Industry { firms: 1, max_employees: 50, volatility: 0.3 }
   var rng = random.new(1)
-  months = List.filled_by(100, _ => next_staff([employees], rates, edit rng))
+  months = List.filled_by(
+    100,
+    _ => next_staff([employees], growth: 0.0, volatility: 0.3, most: 50, edit rng),
+  )
   expect months.any(staff => staff[0] != employees)
 }
 

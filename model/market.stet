@@ -26,9 +26,9 @@ pub type Market {
   pub readonly premises: Premises,
 }
   claim @first_staffing.size == @industries.size and @new_staffing.size == @industries.size
-  claim every at, rates in @industries {
-    @first_staffing[at].most == rates.max_employees
-      and @new_staffing[at].most == rates.max_employees
+  claim every at, industry in @industries {
+    @first_staffing[at].most == industry.max_employees
+      and @new_staffing[at].most == industry.max_employees
   }
   claim every method { identical(@industries, old @industries) }
 
@@ -187,8 +187,10 @@ fn Market.grow(edit self, edit economy: Economy, rates: [Rates]) {
   for industry, payroll in @payrolls(economy) {
     invariant keeps_limits(old economy, economy, @industries)
 
-    in_force = Industry { ..@industries[industry], growth: rates[industry].growth }
-    for at, employees in growth.next_staff(payroll.staff, in_force, edit @rng) {
+    Industry { volatility, max_employees, .. } = @industries[industry]
+    staff =
+      growth.next_staff(payroll.staff, rates[industry].growth, volatility, max_employees, edit @rng)
+    for at, employees in staff {
       // Most workplaces don't change, and this saves fetching their records again.
       if employees != payroll.staff[at] { economy.resize(payroll.ids[at], employees) }
     }

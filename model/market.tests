@@ -100,7 +100,7 @@ test "every kind of opening has its mean staff, wherever that lies from 1 to the
   max_employees = each(1, 2, 9, 249, 1_000_000_000)
   mean = 1.0 + each(0.0, 0.01, 0.4, 0.9, 1.0) * F64(max_employees - 1)
   shops = Industry { firms: 2000, max_employees }
-  (rates, month) = each(
+  (industry, month) = each(
     (Industry { ..shops, mean_employees: mean }, 0),
     (Industry { ..shops, mean_new_employees: mean, birth: 1.0 }, 1),
     (Industry { ..shops, mean_new_employees: mean, branch_opening: 1.0 }, 1),
@@ -108,15 +108,18 @@ test "every kind of opening has its mean staff, wherever that lies from 1 to the
 
   // No distribution with this mean and these bounds has a greater variance.
   variance = (mean - 1.0) * (F64(max_employees) - mean)
-  error = mean_staff(opened(run([rates], month).1)) - mean
+  error = mean_staff(opened(run([industry], month).1)) - mean
   expect error.abs() <= 4.0 * (variance / 2000.0).sqrt()
 }
 
 test "a workplace that opens later has its own industry's mean for new staff" {
   (birth, branch_opening) = each((1.0, 0.0), (0.0, 0.7))
-  rates = Industry { ..chains, birth, branch_opening, diversification: 1.0 }
+  industry = Industry { ..chains, birth, branch_opening, diversification: 1.0 }
   (_, events) = run(
-    [Industry { ..rates, mean_new_employees: 4.0 }, Industry { ..rates, mean_new_employees: 90.0 }],
+    [
+      Industry { ..industry, mean_new_employees: 4.0 },
+      Industry { ..industry, mean_new_employees: 90.0 },
+    ],
     1,
   )
   expect 3.8 < mean_staff(in_industry(opened(events), 0)) < 4.2
@@ -128,8 +131,8 @@ test "a workplace that opens later has its own industry's mean for new staff" {
 test "with no rates, nothing happens" { expect run([chains], 1).1.is_empty() }
 
 test "growth comes first in a month, and reclassifications last" {
-  rates = Industry { ..chains, firms: 200, volatility: 0.5, merger: 0.1, diversification: 1.0 }
-  stages = run([rates, rates], 4).1.map(event => match event {
+  industry = Industry { ..chains, firms: 200, volatility: 0.5, merger: 0.1, diversification: 1.0 }
+  stages = run([industry, industry], 4).1.map(event => match event {
     :workplace_resized(_) => 0
     :industry_changed(_) => 2
     else => 1
@@ -246,8 +249,8 @@ test "a firm's chance of ending doesn't depend on its age or size" {
 // ---- Deals ----
 
 test "each kind of deal follows its rate" {
-  rates = Industry { ..chains, firms: 20_000, merger: 0.01, buyout: 0.02, spin_off: 0.06 }
-  deals = run([rates], 1).1
+  industry = Industry { ..chains, firms: 20_000, merger: 0.01, buyout: 0.02, spin_off: 0.06 }
+  deals = run([industry], 1).1
     .filter_map(event => if event is :firm_succeeded(link) { link.deal } else { none })
   expect is_about(deals.count(deal => deal is :merger), 200.0)
   expect is_about(deals.count(deal => deal is :buyout), 400.0)
@@ -318,8 +321,8 @@ test "branches open and close at their own industry's rates, and not their firm'
 test "firms reach into other industries only by diversifying" {
   diversification = each(0.0, 0.5)
   (merger, branch_opening) = each((0.1, 0.0), (0.0, 0.1))
-  rates = Industry { ..chains, firms: 100, merger, branch_opening, diversification }
-  (economy, _) = run([rates, rates], 2)
+  industry = Industry { ..chains, firms: 100, merger, branch_opening, diversification }
+  (economy, _) = run([industry, industry], 2)
   is_mixed = economy.firms.any(
     firm => firm.workplaces.any(id => economy.workplace(id).industry != firm.main_industry.current)
   )
@@ -380,19 +383,19 @@ test "a vacant address can be reused, but open workplaces never share one" {
 }
 
 test "a new workplace takes an address that its industry vacated before this month" {
-  rates = Industry { firms: 20, max_employees: 1, birth: 1.0, death: 1.0, address_reuse: 1.0 }
+  shops = Industry { firms: 20, max_employees: 1, birth: 1.0, death: 1.0, address_reuse: 1.0 }
   industry = each(0, 1)
-  (_, first) = run([rates, rates], 1)
-  (_, second) = run([rates, rates], 2)
-  starting = starting_addresses([rates, rates])
+  (_, first) = run([shops, shops], 1)
+  (_, second) = run([shops, shops], 2)
+  starting = starting_addresses([shops, shops])
   expect opened(first).all(site => not starting.has(site.address))
   expect in_industry(opened(second), industry).map(site => site.address).sorted()
     == in_industry(closed(first), industry).map(site => site.address).sorted()
 }
 
 test "addresses are reused at their industry's rate" {
-  rates = Industry { firms: 2000, max_employees: 1, birth: 1.0, death: 1.0 }
-  industries = [rates, Industry { ..rates, address_reuse: 0.3 }]
+  shops = Industry { firms: 2000, max_employees: 1, birth: 1.0, death: 1.0 }
+  industries = [shops, Industry { ..shops, address_reuse: 0.3 }]
   starting = starting_addresses(industries)
   reused = opened(run(industries, 2).1).filter(site => starting.has(site.address))
   expect in_industry(reused, 0).is_empty() and is_about(reused.size, 600.0)

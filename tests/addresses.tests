@@ -18,10 +18,10 @@ fn is_spread_evenly(fractions: [F64]) -> Bool {
 
 test "addresses, and the gaps between them, are spread evenly at any time and in any number" {
   (birth, branch_opening) = each((1.0, 0.0), (0.0, 1.0))
-  rates = Industry { firms: each(100, 1000), max_employees: 1, birth, branch_opening }
+  shops = Industry { firms: each(100, 1000), max_employees: 1, birth, branch_opening }
   seed = each(u64(0), 1, 1 << 63)
   var simulation =
-    Simulation.new(Settings { seed, industries: [rates, rates], main_industry_months: 1 })
+    Simulation.new(Settings { seed, industries: [shops, shops], main_industry_months: 1 })
 
   var all = List<F64>()
   for _ in 0..3 {

@@ -24,14 +24,14 @@ fn net_hires(events: [Event], industry: Int) -> Int {
 }
 
 // `staff` is that of the workplaces that began the month.
-fn check_growth(rates: Industry, staff: [F64], hires: Int) {
-  factor = 1.0 + rates.growth
+fn check_growth(industry: Industry, staff: [F64], hires: Int) {
+  factor = 1.0 + industry.growth
   count = F64(staff.size)
 
   // The margin is five standard deviations of the workplaces' own shocks and rounding.
-  shocks = staff.sum(each => (each * factor).powi(2)) * rates.volatility.powi(2).expm1()
+  shocks = staff.sum(each => (each * factor).powi(2)) * industry.volatility.powi(2).expm1()
   margin = 5.0 * (shocks + count / 4.0).sqrt()
-  capacity = count * F64(rates.max_employees)
+  capacity = count * F64(industry.max_employees)
   low = (staff.sum() * factor - margin).clamp(count, capacity)
   high = (staff.sum() * factor + margin).clamp(count, capacity)
   expect low <= staff.sum() + F64(hires) <= high
@@ -69,9 +69,9 @@ test "each industry grows as it's set to, as far as its limits allow, whatever i
   for _ in 0..3 {
     before = List.filled_by(2, at => open_staff(simulation, at))
     events = simulation.next_month().truth.events
-    for at, rates in settings.industries {
-      check_growth(rates, before[at], net_hires(events, at))
-      expect open_staff(simulation, at).all(each => 1.0 <= each <= F64(rates.max_employees))
+    for at, industry in settings.industries {
+      check_growth(industry, before[at], net_hires(events, at))
+      expect open_staff(simulation, at).all(each => 1.0 <= each <= F64(industry.max_employees))
     }
   }
 }

@@ -43,8 +43,14 @@ type Action =
   | branch_closure(WorkplaceId)
   | reopening(FirmId)
 
-// The firms that were open when the month began.
-type Buyers { all: List<FirmId>, by_industry: List<List<FirmId>> }
+// What was open when the month began. The month's actions, buyers and diversifying branches are all
+// drawn from this, whatever has opened or closed since.
+type Census {
+  firms: List<FirmId>,
+  firms_by_industry: List<List<FirmId>>,
+  // The industry of each workplace, so a draw from this is in proportion to open workplaces.
+  workplace_industries: List<IndustryId>,
+}
 
 // One industry's open workplaces, and the staff of each.
 type Payroll { ids: List<WorkplaceId> = [], staff: List<Employees> = [] }
@@ -92,15 +98,14 @@ pub fn Market.run_month(edit self, edit economy: Economy, rates: [Rates]) -> Lis
     @populate(edit economy)
   } else {
     @grow(edit economy, rates)
-    buyers = @buyers(economy)
-    mix = industry_mix(economy)
-    for action in @draw_actions(economy, buyers.all, rates) {
+    census = @census(economy)
+    for action in @draw_actions(economy, census, rates) {
       // Each action keeps this, and `later_still` chains the actions together.
       invariant is_later_in_month(old economy, economy)
       invariant takes_free_addresses(old economy, economy, old @premises, @premises)
 
       spec before = economy
-      @carry_out(edit economy, action, buyers, mix)
+      @carry_out(edit economy, action, census)
       proof later_still(old economy, before, economy)
     }
   }
@@ -215,31 +220,28 @@ fn Market.payrolls(self, economy: Economy) -> List<Payroll> {
   payrolls
 }
 
-fn Market.buyers(self, economy: Economy) -> Buyers {
-  var buyers = Buyers { all: [], by_industry: @industries.map(_ => List<FirmId>()) }
+fn Market.census(self, economy: Economy) -> Census {
+  var firms = List<FirmId>(), firms_by_industry = @industries.map(_ => List<FirmId>())
   for at, firm in economy.firms {
     if firm.ended is not none { continue }
-    buyers.all.push(FirmId(at))
-    buyers.by_industry[Int(firm.main_industry.current)].push(FirmId(at))
+    firms.push(FirmId(at))
+    firms_by_industry[Int(firm.main_industry.current)].push(FirmId(at))
   }
 
-  buyers
-}
-
-// Lists each industry once for each of its open workplaces.
-fn industry_mix(economy: Economy) -> List<IndustryId> {
-  economy.workplaces.filter_map(each => if each.closed is none { each.industry } else { none })
+  workplace_industries =
+    economy.workplaces.filter_map(each => if each.closed is none { each.industry } else { none })
+  Census { firms, firms_by_industry, workplace_industries }
 }
 
 // The actions are shuffled, so that no kind of action and no age of firm always goes first.
 fn Market.draw_actions(
   edit self,
   economy: Economy,
-  firms: [FirmId],
+  census: Census,
   rates: [Rates],
 ) -> List<Action> {
   var actions = List<Action>()
-  for firm in firms {
+  for firm in census.firms {
     industry = economy.firm(firm).main_industry.current
     own = rates[Int(industry)]
     if @rng.chance(own.birth) { actions.push(:birth(industry)) }
@@ -277,13 +279,7 @@ fn Market.draw_reopenings(edit self, economy: Economy, rates: [Rates]) -> List<A
 
 // An action falls through if its subject has closed earlier in the month, or the economy refuses
 // it.
-fn Market.carry_out(
-  edit self,
-  edit economy: Economy,
-  action: Action,
-  buyers: Buyers,
-  mix: [IndustryId],
-) {
+fn Market.carry_out(edit self, edit economy: Economy, action: Action, census: Census) {
   claim is_later_in_month(old economy, economy)
   claim keeps_limits(old economy, economy, @industries)
   claim takes_free_addresses(old economy, economy, old @premises, @premises)
@@ -304,14 +300,14 @@ fn Market.carry_out(
     :birth(industry) => _ = economy.found_firm(@draw_new_workplace(industry))
     :death(firm) => economy.close_firm(firm)
     :merger(target) => {
-      if @draw_buyer(economy, target, buyers) is some(buyer) { _ = economy.merge(buyer, target) }
+      if @draw_buyer(economy, target, census) is some(buyer) { _ = economy.merge(buyer, target) }
     }
     :acquisition(target) => {
-      if @draw_buyer(economy, target, buyers) is some(buyer) { _ = economy.acquire(buyer, target) }
+      if @draw_buyer(economy, target, census) is some(buyer) { _ = economy.acquire(buyer, target) }
     }
     :buyout(target) => _ = economy.buy_out(target)
     :spin_off(firm) => @spin_off(edit economy, firm)
-    :branch_opening(id) => @open_branch(edit economy, id, mix)
+    :branch_opening(id) => @open_branch(edit economy, id, census)
     :branch_closure(id) => _ = economy.close_branch(id)
     :reopening(firm) => @reopen(edit economy, firm)
   }
@@ -328,10 +324,15 @@ fn Market.draw_new_workplace(edit self, industry: IndustryId) -> Opening {
 }
 
 // Returns none if the firm that was drawn has ended earlier in the month.
-fn Market.draw_buyer(edit self, economy: Economy, target: FirmId, buyers: Buyers) -> FirmId? {
+fn Market.draw_buyer(edit self, economy: Economy, target: FirmId, census: Census) -> FirmId? {
   industry = economy.firm(target).main_industry.current
   is_from_anywhere = @rng.chance(@industry(industry).diversification)
-  candidates = if is_from_anywhere { buyers.all[..] } else { buyers.by_industry[Int(industry)][..] }
+  candidates = if is_from_anywhere {
+    census.firms[..]
+  } else {
+    census.firms_by_industry[Int(industry)][..]
+  }
+
   buyer = @rng.choice(candidates) else panic("the target itself is a candidate")
   if economy.has_open_firm(buyer) { buyer } else { none }
 }
@@ -348,14 +349,14 @@ fn Market.spin_off(edit self, edit economy: Economy, firm: FirmId) {
   _ = economy.spin_off(firm, @rng.sample(economy.firm(firm).workplaces, count))
 }
 
-// `mix` is what `industry_mix` gave when the month began.
-fn Market.open_branch(edit self, edit economy: Economy, beside: WorkplaceId, mix: [IndustryId]) {
+fn Market.open_branch(edit self, edit economy: Economy, beside: WorkplaceId, census: Census) {
   proved require economy.has_open_workplace(beside)
 
   workplace = economy.workplace(beside)
   is_from_anywhere = @rng.chance(@industry(workplace.industry).diversification)
   industry = if is_from_anywhere {
-    @rng.choice(mix) else panic("this workplace was open when the month began")
+    @rng.choice(census.workplace_industries)
+      else panic("this workplace was open when the month began")
   } else {
     workplace.industry
   }

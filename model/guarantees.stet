@@ -50,3 +50,42 @@ spec fn takes_free_addresses(
         and every i in was.workplaces.size..j { now.workplaces[i].address != address }
     }
 }
+
+// Each of these events' closures is at a different address, which is still taken.
+spec fn can_vacate(premises: Premises, events: [Event]) -> Bool {
+  every j, event in events {
+    if event is :workplace_closed(site) {
+      premises.is_taken(site.address) and every i in 0..j { not vacates(events[i], site.address) }
+    }
+  }
+}
+
+// If a month has taken only free addresses, none is shared. So vacating those of its closures
+// leaves every open workplace its own.
+proof fn vacating_is_safe(
+  was: Economy,
+  now: Economy,
+  before: Premises,
+  after: Premises,
+  events: [Event],
+) {
+  require has_no_shared_address(was) and is_housed(was, before)
+  require keeps_identities(was, now) and takes_free_addresses(was, now, before, after)
+  require history.closures_are_final(events)
+  require every event in events {
+    if event is :workplace_closed(site) {
+      now.has_closed(site.workplace)
+        and not was.has_closed(site.workplace)
+        and now.workplaces[Int(site.workplace)].address == site.address
+    }
+  }
+
+  claim has_no_shared_address(now) and is_housed(now, after) and can_vacate(after, events)
+  claim every each in now.workplaces {
+    each.closed is not none or every event in events { not vacates(event, each.address) }
+  }
+
+  prove every at, each in now.workplaces {
+    was.has_closed(WorkplaceId(at)) or after.is_taken(each.address)
+  }
+}

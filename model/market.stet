@@ -98,50 +98,20 @@ pub fn Market.run_month(edit self, edit economy: Economy, rates: [Rates]) -> Lis
     @populate(edit economy)
   } else {
     @grow(edit economy, rates)
-    census = @census(economy)
-    for action in @draw_actions(economy, census, rates) {
-      // Each action keeps this, and `later_still` chains the actions together.
-      invariant is_later_in_month(old economy, economy)
-      invariant takes_free_addresses(old economy, economy, old @premises, @premises)
-
-      spec before = economy
-      @carry_out(edit economy, action, census)
-      proof later_still(old economy, before, economy)
-    }
+    @run_actions(edit economy, rates)
   }
 
   prove is_later_in_month(old economy, economy)
   economy.end_month(@period)
   prove tells_changes(old economy, economy, economy.events)
-
-  // The addresses of this month's closures are still taken, and no open workplace has one of them.
-  prove every at, each in economy.workplaces {
-    (old economy).has_closed(WorkplaceId(at)) or @premises.is_taken(each.address)
-  }
-
-  prove every event in economy.events {
-    if event is :workplace_closed(site) { not (old economy).has_closed(site.workplace) }
-  }
-
   events = economy.take_events()
-
-  // No address is shared, so vacating the closures' addresses leaves every open workplace its own.
-  prove has_no_shared_address(economy)
-  prove every each in economy.workplaces {
-    each.closed is not none or every event in events { not vacates(event, each.address) }
-  }
-
+  proof vacating_is_safe(old economy, economy, old @premises, @premises, events)
   @vacate(events)
   events
 }
 
 fn Market.vacate(edit self, events: [Event]) {
-  proved require every j, event in events {
-    if event is :workplace_closed(site) {
-      @premises.is_taken(site.address) and every i in 0..j { not vacates(events[i], site.address) }
-    }
-  }
-
+  proved require can_vacate(@premises, events)
   claim every address: Address {
     if (old @premises).is_taken(address) {
       @premises.is_taken(address) or any event in events { vacates(event, address) }
@@ -218,6 +188,23 @@ fn Market.payrolls(self, economy: Economy) -> List<Payroll> {
   }
 
   payrolls
+}
+
+fn Market.run_actions(edit self, edit economy: Economy, rates: [Rates]) {
+  claim is_later_in_month(old economy, economy)
+  claim keeps_limits(old economy, economy, @industries)
+  claim takes_free_addresses(old economy, economy, old @premises, @premises)
+
+  census = @census(economy)
+  for action in @draw_actions(economy, census, rates) {
+    // Each action keeps this, and `later_still` chains the actions together.
+    invariant is_later_in_month(old economy, economy)
+    invariant takes_free_addresses(old economy, economy, old @premises, @premises)
+
+    spec before = economy
+    @carry_out(edit economy, action, census)
+    proof later_still(old economy, before, economy)
+  }
 }
 
 fn Market.census(self, economy: Economy) -> Census {

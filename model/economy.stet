@@ -29,7 +29,7 @@ pub data Firm {
   workplaces: List<WorkplaceId> = [],
   successors: List<Succession> = [],
   // The workplace that it died with, if it had just one. A firm that ends through a deal has none.
-  last_workplace: WorkplaceId? = none,
+  sole_workplace: WorkplaceId? = none,
 }
 
 // What it takes to open a workplace.
@@ -81,7 +81,7 @@ pub type Economy {
     }
   }
   claim every firm in @firms { reopens_once_and_in_time(firm) }
-  claim every firm in @firms { firm.last_workplace is none or firm.ended is not none }
+  claim every firm in @firms { firm.sole_workplace is none or firm.ended is not none }
   // A closure in the history is real, and is the last word on its workplace.
   claim every event in @events {
     if event is :workplace_closed(site) {
@@ -97,7 +97,7 @@ pub type Economy {
   claim every method except [merge, buy_out, spin_off, reopen, absorb, hand_over] {
     adds_no_link(old self, self, apart_from: none)
   }
-  claim every method except [close_firm] { keeps_last_workplaces(old self, self) }
+  claim every method except [close_firm] { keeps_sole_workplaces(old self, self) }
   claim every pub method { links_every_move(old self, self) }
   claim every method { keeps_last_parents(old self, self) }
   claim every pub method { tells_only_real_independence(old self, self) }
@@ -192,7 +192,7 @@ pub fn Economy.close_firm(edit self, firm: FirmId) {
   proved require @has_open_firm(firm)
   claim spares_other_firms(old self, self, firm) and not @has_open_firm(firm)
   claim every id: WorkplaceId {
-    (@firms[Int(firm)].last_workplace == id) == ((old @firms)[Int(firm)].workplaces == [id])
+    (@firms[Int(firm)].sole_workplace == id) == ((old @firms)[Int(firm)].workplaces == [id])
   }
 
   sole: WorkplaceId? = if @firm(firm).workplaces is [only] { only } else { none }
@@ -205,7 +205,7 @@ pub fn Economy.close_firm(edit self, firm: FirmId) {
 
   @pass_on_subsidiaries(firm, @ownership.parent(firm))
   @end_firm(firm, successor: none)
-  @firms[Int(firm)].last_workplace = sole
+  @firms[Int(firm)].sole_workplace = sole
 }
 
 // Reviews the main industry of every open firm, and moves on to the next month.

@@ -10,7 +10,7 @@ spec fn reopens_once_and_in_time(firm: Firm) -> Bool {
   every at, link in firm.successors {
     if link.deal is :reopening {
       at == firm.successors.size - 1
-        and firm.last_workplace is not none
+        and firm.sole_workplace is not none
         and firm.ended is some(death)
         and death < link.month <= death + 24
     }
@@ -18,9 +18,9 @@ spec fn reopens_once_and_in_time(firm: Firm) -> Bool {
 }
 
 // No firm has gained or lost a workplace that it could reopen with.
-spec fn keeps_last_workplaces(was: Economy, now: Economy) -> Bool {
+spec fn keeps_sole_workplaces(was: Economy, now: Economy) -> Bool {
   every at, firm in now.firms {
-    firm.last_workplace == if at < was.firms.size { was.firms[at].last_workplace } else { none }
+    firm.sole_workplace == if at < was.firms.size { was.firms[at].sole_workplace } else { none }
   }
 }
 
@@ -29,19 +29,19 @@ pub fn Economy.dormant_workplace(self, id: FirmId) -> Workplace? {
   require 0 <= Int(id) < @firms.size
   spec record = @firms[Int(id)]
   claim (result is not none)
-    == (record.last_workplace is not none
+    == (record.sole_workplace is not none
       and record.ended is some(death)
       and death < @month <= death + 24
       and every link in record.successors { link.deal is not :reopening })
   claim if result is some(workplace) {
-    record.last_workplace is some(last) and workplace == @workplaces[Int(last)]
+    record.sole_workplace is some(sole) and workplace == @workplaces[Int(sole)]
   }
 
   firm = @firm(id)
   ended = try firm.ended
   if not 1 <= @month - ended <= reopening_months { return none }
   if firm.successors.any(link => link.deal is :reopening) { return none }
-  @workplace(try firm.last_workplace)
+  @workplace(try firm.sole_workplace)
 }
 
 // Brings a dead firm's business back as a new, independent firm, and returns that. The caller sees

@@ -215,14 +215,14 @@ func fromEvent(event *C.firmsim_Event) Event {
 }
 
 var deals = [...]Deal{
-	C.firmsim_Deal_merger:    Merger,
-	C.firmsim_Deal_buyout:    Buyout,
-	C.firmsim_Deal_spin_off:  SpinOff,
-	C.firmsim_Deal_reopening: Reopening,
+	C.firmsim_LinkKind_merger:    Merger,
+	C.firmsim_LinkKind_buyout:    Buyout,
+	C.firmsim_LinkKind_spin_off:  SpinOff,
+	C.firmsim_LinkKind_reopening: Reopening,
 }
 
 func fromSuccession(s *C.firmsim_Succession) Succession {
-	return Succession{Month(s.month), deals[s.deal], FirmID(s.predecessor), FirmID(s.successor)}
+	return Succession{Month(s.month), deals[s.kind], FirmID(s.predecessor), FirmID(s.successor)}
 }
 
 func fromSite(s *C.firmsim_Site) Site {

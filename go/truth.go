@@ -126,7 +126,8 @@ func (WorkplaceClosed) isEvent()  {}
 func (WorkplaceResized) isEvent() {}
 func (WorkplaceMoved) isEvent()   {}
 
-// Deal is how a firm came to have a successor.
+// Deal is how a firm came to have a successor. So it includes Reopening, which these comments don't
+// count as a deal, and leaves out an acquisition, which gives only a ParentChanged.
 type Deal string
 
 const (

@@ -48,9 +48,9 @@ pub spec fn keeps_identities(was: Economy, now: Economy) -> Bool {
 // The record has gained its first reopening, and nothing else in it has changed.
 spec fn only_reopened(was: Firm, now: Firm) -> Bool {
   identical(now, Firm { ..was, successors: now.successors })
-    and every earlier in was.successors { earlier.deal is not :reopening }
+    and every earlier in was.successors { earlier.kind is not :reopening }
     and now.successors.last() is some(link)
-    and link.deal is :reopening
+    and link.kind is :reopening
     and now.successors == was.successors + [link]
 }
 

@@ -1,4 +1,5 @@
-// Takeovers and splits. They change who owns a workplace, and nothing else about it.
+// The deals, which are acquisitions, mergers, buyouts and spin-offs. They change who owns a firm or
+// a workplace, and nothing else about a workplace.
 
 part of economy
 
@@ -32,13 +33,13 @@ spec fn has_shifted(was: Economy, now: Economy, count: Int, from: FirmId, to: Fi
 spec fn is_linked(
   was: Economy,
   now: Economy,
-  deal: Deal,
+  kind: LinkKind,
   predecessor: FirmId,
   successor: FirmId,
 ) -> Bool {
   now.firms[Int(predecessor)].successors
       == was.firms[Int(predecessor)].successors
-        + [Succession { month: was.month, deal, predecessor, successor }]
+        + [Succession { month: was.month, kind, predecessor, successor }]
     and adds_no_link(was, now, apart_from: predecessor)
 }
 
@@ -103,12 +104,12 @@ pub fn Economy.spin_off(edit self, firm: FirmId, ids: [WorkplaceId]) -> FirmId {
   offshoot
 }
 
-fn Economy.absorb(edit self, buyer: FirmId, target: FirmId, deal: Deal) {
+fn Economy.absorb(edit self, buyer: FirmId, target: FirmId, kind: LinkKind) {
   proved require @has_open_firm(buyer) and @has_open_firm(target)
-  proved require buyer != target and deal is not :reopening
+  proved require buyer != target and kind is not :reopening
   claim @employment() == (old self).employment()
   claim only_moved(old self, self, (old self).firm(target).workplaces, buyer)
-  claim is_linked(old self, self, deal, target, buyer)
+  claim is_linked(old self, self, kind, target, buyer)
   claim not @has_open_firm(target)
   claim every at in (old @events.size)..@events.size {
     if @events[at] is :parent_changed(change) { change.parent == buyer }
@@ -119,18 +120,18 @@ fn Economy.absorb(edit self, buyer: FirmId, target: FirmId, deal: Deal) {
     at == Int(buyer) or at == Int(target) or identical(@firms[at], firm)
   }
 
-  @hand_over(@firm(target).workplaces, target, buyer, deal)
+  @hand_over(@firm(target).workplaces, target, buyer, kind)
   @pass_on_subsidiaries(target, buyer)
   @end_firm(target, successor: buyer)
 }
 
 // This is the only way for workplaces to change owners, so none does without a link.
-fn Economy.hand_over(edit self, ids: [WorkplaceId], from: FirmId, to: FirmId, deal: Deal) {
+fn Economy.hand_over(edit self, ids: [WorkplaceId], from: FirmId, to: FirmId, kind: LinkKind) {
   proved require @has_open_firm(from) and @has_open_firm(to)
-  proved require from != to and @can_sell(from, ids) and deal is not :reopening
+  proved require from != to and @can_sell(from, ids) and kind is not :reopening
   claim @employment() == (old self).employment()
   claim only_moved(old self, self, ids, to)
-  claim is_linked(old self, self, deal, from, to)
+  claim is_linked(old self, self, kind, from, to)
   claim @has_open_firm(from) and has_shifted(old self, self, ids.size, from, to)
   claim links_every_move(old self, self)
 
@@ -142,7 +143,7 @@ fn Economy.hand_over(edit self, ids: [WorkplaceId], from: FirmId, to: FirmId, de
     @move_workplace(id, from, to)
   }
 
-  link = Succession { month: @month, deal, predecessor: from, successor: to }
+  link = Succession { month: @month, kind, predecessor: from, successor: to }
   @firms[Int(from)].successors.push(link)
   @events.push(:firm_succeeded(link))
 }

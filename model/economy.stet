@@ -5,7 +5,7 @@
 part changes, deals, reopenings
 
 import ./history {
-  Deal, Event, FirmEnd, FirmStart, IndustryChange, Move, ParentChange, Resize, Site, Succession,
+  Event, FirmEnd, FirmStart, IndustryChange, LinkKind, Move, ParentChange, Resize, Site, Succession,
 }
 import ./main_industry { Jobs, MainIndustry, Period }
 import ./ownership { Ownership }

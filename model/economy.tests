@@ -118,7 +118,7 @@ test "a merger moves the target's workplaces and subsidiaries, and links it to t
   _ = economy.take_events()
   expect economy.merge(buyer, middle)
 
-  link = Succession { month: 0, deal: :merger, predecessor: middle, successor: buyer }
+  link = Succession { month: 0, kind: :merger, predecessor: middle, successor: buyer }
   expect economy.take_events() == [
     :workplace_moved(Move { site: shop(1, buyer, 2), from: middle }),
     :firm_succeeded(link),
@@ -176,7 +176,7 @@ test "a dead subsidiary reopens as an independent firm, with its last staff" {
   before = economy
   firm = economy.reopen(dead)
 
-  link = Succession { month: 1, deal: :reopening, predecessor: dead, successor: firm }
+  link = Succession { month: 1, kind: :reopening, predecessor: dead, successor: firm }
   expect economy.take_events() == [
     :firm_started(FirmStart { firm, industry: retail, predecessor: dead }),
     :workplace_opened(shop(3, firm, 8)),

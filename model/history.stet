@@ -19,14 +19,16 @@ pub data FirmStart { firm: FirmId, industry: IndustryId, predecessor: FirmId? = 
 // With no successor, it's a true death.
 pub data FirmEnd { firm: FirmId, industry: IndustryId, successor: FirmId? = none }
 
-pub type Deal =
+// How a firm came to have a successor. These aren't quite the deals: an acquisition is a deal that
+// makes no link, and a reopening makes a link but isn't a deal.
+pub type LinkKind =
   | merger     // An existing firm absorbed the predecessor.
   | buyout     // A new firm replaced the predecessor, as when a shop changes owners.
   | spin_off   // A new firm took some of the predecessor's workplaces, and both carry on.
   | reopening  // The predecessor had died, and its business came back as a new firm.
 
 // Links a firm to one that took over some or all of its workplaces, or reopened its business.
-pub data Succession { month: Month, deal: Deal, predecessor: FirmId, successor: FirmId }
+pub data Succession { month: Month, kind: LinkKind, predecessor: FirmId, successor: FirmId }
 
 pub data IndustryChange { firm: FirmId, from: IndustryId, to: IndustryId }
 

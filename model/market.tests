@@ -250,13 +250,12 @@ test "a firm's chance of ending doesn't depend on its age or size" {
 
 test "each kind of deal follows its rate" {
   industry = Industry { ..chains, firms: 20_000, merger: 0.01, buyout: 0.02, spin_off: 0.06 }
-  deals = run([industry], 1).1
-    .filter_map(event => if event is :firm_succeeded(link) { link.deal } else { none })
-  expect is_about(deals.count(deal => deal is :merger), 200.0)
-  expect is_about(deals.count(deal => deal is :buyout), 400.0)
+  deals = links(run([industry], 1).1)
+  expect is_about(deals.count(link => link.kind is :merger), 200.0)
+  expect is_about(deals.count(link => link.kind is :buyout), 400.0)
 
   // A third of these firms have only one workplace.
-  expect is_about(deals.count(deal => deal is :spin_off), 800.0)
+  expect is_about(deals.count(link => link.kind is :spin_off), 800.0)
 
   (_, events) = run([Industry { ..chains, acquisition: 0.1 }], 1)
   expect is_about(events.size, 400.0) and events.all(event => event is :parent_changed(_))

@@ -8,7 +8,7 @@ const reopening_months = 24
 // A reopening is a firm's last link, and came in the 24 months after it died with one workplace.
 spec fn reopens_once_and_in_time(firm: Firm) -> Bool {
   every at, link in firm.successors {
-    if link.deal is :reopening {
+    if link.kind is :reopening {
       at == firm.successors.size - 1
         and firm.sole_workplace is not none
         and firm.ended is some(death)
@@ -32,7 +32,7 @@ pub fn Economy.dormant_workplace(self, id: FirmId) -> Workplace? {
     == (record.sole_workplace is not none
       and record.ended is some(death)
       and death < @month <= death + 24
-      and every link in record.successors { link.deal is not :reopening })
+      and every link in record.successors { link.kind is not :reopening })
   claim if result is some(workplace) {
     record.sole_workplace is some(sole) and workplace == @workplaces[Int(sole)]
   }
@@ -40,7 +40,7 @@ pub fn Economy.dormant_workplace(self, id: FirmId) -> Workplace? {
   firm = @firm(id)
   ended = try firm.ended
   if not 1 <= @month - ended <= reopening_months { return none }
-  if firm.successors.any(link => link.deal is :reopening) { return none }
+  if firm.successors.any(link => link.kind is :reopening) { return none }
   @workplace(try firm.sole_workplace)
 }
 
@@ -63,7 +63,7 @@ pub fn Economy.reopen(edit self, dead: FirmId) -> FirmId {
   firm = @start_firm([Jobs { industry, employees }], predecessor: dead)
   _ = @open_workplace(firm, Opening { industry, address, employees })
 
-  link = Succession { month: @month, deal: :reopening, predecessor: dead, successor: firm }
+  link = Succession { month: @month, kind: :reopening, predecessor: dead, successor: firm }
   @firms[Int(dead)].successors.push(link)
   @events.push(:firm_succeeded(link))
   firm

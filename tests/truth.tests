@@ -42,7 +42,7 @@ fn Replay.apply(edit self, event: Event, month: Int) {
       edit firm = @firm(end.firm)
       expect firm.is_open and firm.industry == end.industry
       expect end.successor
-        == firm.successors.first_where(link => link.deal is not :spin_off)?.successor
+        == firm.successors.first_where(link => link.kind is not :spin_off)?.successor
       firm.is_open = false
       if end.successor is none { firm.died = month }
 
@@ -50,11 +50,11 @@ fn Replay.apply(edit self, event: Event, month: Int) {
       expect @deserted.all(former => former == end.firm and is_independent_death)
       @deserted.clear()
     }
-    :firm_succeeded(link) if link.deal is :reopening => @apply_reopening(link, month)
+    :firm_succeeded(link) if link.kind is :reopening => @apply_reopening(link, month)
     :firm_succeeded(link) => {
       expect link.month == month and not @unexplained.is_empty()
       expect @unexplained.all(move => move == (link.predecessor, link.successor))
-      expect link.deal is :merger or @firm(link.successor).predecessor == link.predecessor
+      expect link.kind is :merger or @firm(link.successor).predecessor == link.predecessor
       @unexplained.clear()
       @firm(link.predecessor).successors.push(link)
     }
@@ -96,7 +96,7 @@ fn Replay.apply(edit self, event: Event, month: Int) {
 fn Replay.apply_reopening(edit self, link: Succession, month: Int) {
   dead = @firm(link.predecessor)
   expect link.month == month and dead.died is some(died) and died < month <= died + 24
-  expect dead.successors.all(earlier => earlier.deal is :spin_off)
+  expect dead.successors.all(earlier => earlier.kind is :spin_off)
 
   // The newest firm and workplace are the business that came back.
   former = dead.last_closure else panic("a dead firm has closed a workplace")

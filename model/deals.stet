@@ -151,7 +151,7 @@ fn Economy.hand_over(edit self, ids: [WorkplaceId], from: FirmId, to: FirmId, ki
 fn Economy.move_workplace(edit self, id: WorkplaceId, from: FirmId, to: FirmId) {
   proved require @has_open_workplace(id) and @workplace(id).owner == from and @has_open_firm(to)
 
-  unlist(edit @firms[Int(from)].workplaces, edit @positions, id)
+  rosters.remove_by_position(edit @firms[Int(from)].workplaces, edit @positions, id)
   @positions[Int(id)] = @firms[Int(to)].workplaces.size
   @firms[Int(to)].workplaces.push(id)
   @workplaces[Int(id)].owner = to

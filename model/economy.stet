@@ -9,7 +9,7 @@ import ./history {
 }
 import ./main_industry { Jobs, MainIndustry, Period }
 import ./ownership { Ownership }
-import ./rosters { has_no_repeats }
+import ./rosters { has_no_repeats, is_indexed }
 import ./units { Address, Employees, FirmId, IndustryId, Month, WorkplaceId }
 
 // Once it has closed, it keeps its last owner and staff.
@@ -284,26 +284,7 @@ fn Economy.pass_on_subsidiaries(edit self, firm: FirmId, heir: FirmId?) {
 fn Economy.close_workplace(edit self, id: WorkplaceId) {
   proved require @has_open_workplace(id)
 
-  unlist(edit @firms[Int(@workplace(id).owner)].workplaces, edit @positions, id)
+  rosters.remove_by_position(edit @firms[Int(@workplace(id).owner)].workplaces, edit @positions, id)
   @workplaces[Int(id)].closed = @month
   @events.push(:workplace_closed(@site(id)))
-}
-
-// Each of these workplaces is where `positions` says that it is.
-spec fn is_indexed(ids: [WorkplaceId], positions: [Int]) -> Bool {
-  every at, id in ids { 0 <= Int(id) < positions.size and positions[Int(id)] == at }
-}
-
-// Takes a workplace off its owner's list, and moves the last one into the gap.
-fn unlist(edit ids: List<WorkplaceId>, edit positions: List<Int>, id: WorkplaceId) {
-  proved require is_indexed(ids, positions) and ids.has(id)
-  claim is_indexed(ids, positions) and ids.size == old ids.size - 1
-  claim every other: WorkplaceId { ids.has(other) == (other != id and (old ids).has(other)) }
-  claim positions.size == old positions.size and every at, position in old positions {
-    positions[at] == position or ids.has(WorkplaceId(at))
-  }
-
-  gap = positions[Int(id)]
-  ids.swap_remove(gap)
-  if gap < ids.size { positions[Int(ids[gap])] = gap }
 }

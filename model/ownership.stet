@@ -99,7 +99,7 @@ pub fn Ownership.set_parent(edit self, firm: FirmId, parent: FirmId?) -> Bool {
   }
 
   if @members[Int(firm)].parent is some(former) {
-    rosters.remove(edit @members[Int(former)].subsidiaries, firm)
+    rosters.remove_by_search(edit @members[Int(former)].subsidiaries, firm)
   }
 
   if parent is some(owner) { @members[Int(owner)].subsidiaries.push(firm) }
@@ -111,7 +111,7 @@ pub fn Ownership.end_firm(edit self, firm: FirmId) {
   require 0 <= Int(firm) < @members.size
 
   if @parent(firm) is some(parent) {
-    rosters.remove(edit @members[Int(parent)].subsidiaries, firm)
+    rosters.remove_by_search(edit @members[Int(parent)].subsidiaries, firm)
   }
 
   @members[Int(firm)].has_ended = true

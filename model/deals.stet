@@ -134,6 +134,7 @@ fn Economy.hand_over(edit self, ids: [WorkplaceId], from: FirmId, to: FirmId, ki
   claim is_linked(old self, self, kind, from, to)
   claim @has_open_firm(from) and has_shifted(old self, self, ids.size, from, to)
   claim links_every_move(old self, self)
+  claim every at in (old @events.size)..@events.size { @events[at] is not :parent_changed(_) }
 
   for at, id in reverse ids {
     invariant keeps_identities(old self, self) and @has_open_firm(from) and @has_open_firm(to)
@@ -143,9 +144,7 @@ fn Economy.hand_over(edit self, ids: [WorkplaceId], from: FirmId, to: FirmId, ki
     @move_workplace(id, from, to)
   }
 
-  link = Succession { month: @month, kind, predecessor: from, successor: to }
-  @firms[Int(from)].successors.push(link)
-  @events.push(:firm_succeeded(link))
+  @add_link(kind, from, to)
 }
 
 fn Economy.move_workplace(edit self, id: WorkplaceId, from: FirmId, to: FirmId) {

@@ -94,7 +94,7 @@ pub type Economy {
   claim every method { spares_the_closed(old self, self) }
   claim every method { keeps_identities(old self, self) }
   claim every method { keeps_links(old self, self) }
-  claim every method except [merge, buy_out, spin_off, reopen, absorb, hand_over] {
+  claim every method except [merge, buy_out, spin_off, reopen, absorb, hand_over, add_link] {
     adds_no_link(old self, self, apart_from: none)
   }
   claim every method except [close_firm] { keeps_sole_workplaces(old self, self) }
@@ -259,6 +259,22 @@ fn Economy.end_firm(edit self, firm: FirmId, successor: FirmId?) {
     industry: @firm(firm).main_industry.current,
     successor,
   }))
+}
+
+fn Economy.add_link(edit self, kind: LinkKind, predecessor: FirmId, successor: FirmId) {
+  proved require 0 <= Int(predecessor) < @firms.size
+  proved require @has_open_firm(successor) and successor != predecessor
+  proved require if kind is :reopening {
+    @dormant_workplace(predecessor) is not none
+  } else {
+    @has_open_firm(predecessor)
+  }
+
+  claim is_linked(old self, self, kind, predecessor, successor)
+
+  link = Succession { month: @month, kind, predecessor, successor }
+  @firms[Int(predecessor)].successors.push(link)
+  @events.push(:firm_succeeded(link))
 }
 
 // Returns false, and changes nothing, if that would make a loop.

@@ -62,9 +62,6 @@ pub fn Economy.reopen(edit self, dead: FirmId) -> FirmId {
     @dormant_workplace(dead) else panic("only a dormant firm reopens")
   firm = @start_firm([Jobs { industry, employees }], predecessor: dead)
   _ = @open_workplace(firm, Opening { industry, address, employees })
-
-  link = Succession { month: @month, kind: :reopening, predecessor: dead, successor: firm }
-  @firms[Int(dead)].successors.push(link)
-  @events.push(:firm_succeeded(link))
+  @add_link(:reopening, dead, firm)
   firm
 }

@@ -2,6 +2,8 @@
 
 part of economy
 
+// ---- Firms and workplaces ----
+
 pub spec fn Economy.has_closed(self, id: WorkplaceId) -> Bool {
   0 <= Int(id) < @workplaces.size and @workplaces[Int(id)].closed is not none
 }
@@ -9,19 +11,6 @@ pub spec fn Economy.has_closed(self, id: WorkplaceId) -> Bool {
 // Partway through a deal or a closure, an open firm may have no workplaces.
 pub spec fn Economy.has_no_empty_firm(self) -> Bool {
   every firm in @firms { firm.ended is not none or firm.workplaces.size > 0 }
-}
-
-spec fn keeps_events(was: Economy, now: Economy) -> Bool {
-  was.events.size <= now.events.size and every at, event in was.events { now.events[at] == event }
-}
-
-// No new event moves or closes a workplace that had closed already.
-spec fn spares_the_closed(was: Economy, now: Economy) -> Bool {
-  every at in was.events.size..now.events.size {
-    every id: WorkplaceId {
-      if history.moves_or_closes(now.events[at], id) { not was.has_closed(id) }
-    }
-  }
 }
 
 // Every identifier still names the same firm or workplace, and what had closed stays just as it
@@ -60,6 +49,22 @@ spec fn spares_other_firms(was: Economy, now: Economy, id: FirmId) -> Bool {
     and every at, firm in was.firms { at == Int(id) or identical(now.firms[at], firm) }
 }
 
+// No workplace has opened, and nothing about one has changed but its owner.
+pub spec fn changes_only_owners(was: Economy, now: Economy) -> Bool {
+  now.workplaces.size == was.workplaces.size and every at, workplace in was.workplaces {
+    now.workplaces[at] == Workplace { ..workplace, owner: now.workplaces[at].owner }
+  }
+}
+
+// This one workplace has opened, and no other has changed.
+spec fn only_opened(was: Economy, now: Economy, owner: FirmId, opening: Opening) -> Bool {
+  Opening { industry, address, employees } = opening
+  now.workplaces
+    == was.workplaces + [Workplace { owner, industry, address, employees, opened: was.month }]
+}
+
+// ---- Links ----
+
 // Every link that had been made is still there, unaltered and in its place.
 pub spec fn keeps_links(was: Economy, now: Economy) -> Bool {
   was.firms.size <= now.firms.size and every at, firm in was.firms {
@@ -75,6 +80,32 @@ spec fn adds_no_link(was: Economy, now: Economy, apart_from: FirmId?) -> Bool {
       or firm.successors.size == if at < was.firms.size { was.firms[at].successors.size } else { 0 }
   }
 }
+
+// The predecessor's record has gained just this link, and no other firm's has gained any.
+spec fn is_linked(
+  was: Economy,
+  now: Economy,
+  kind: LinkKind,
+  predecessor: FirmId,
+  successor: FirmId,
+) -> Bool {
+  now.firms[Int(predecessor)].successors
+      == was.firms[Int(predecessor)].successors
+        + [Succession { month: was.month, kind, predecessor, successor }]
+    and adds_no_link(was, now, apart_from: predecessor)
+}
+
+// If a workplace has changed owners, the old one has gained a link to the new one.
+spec fn links_every_move(was: Economy, now: Economy) -> Bool {
+  every at, workplace in was.workplaces {
+    owner = now.workplaces[at].owner
+    seller = Int(workplace.owner)
+    owner == workplace.owner
+      or now.firms[seller].successors.get(was.firms[seller].successors.size)?.successor == owner
+  }
+}
+
+// ---- Parents ----
 
 // A firm's end doesn't change its parent, and nor does anything that happens later.
 spec fn keeps_last_parents(was: Economy, now: Economy) -> Bool {
@@ -120,27 +151,18 @@ spec fn only_passed_on(was: Economy, now: Economy, firm: FirmId, heir: FirmId?) 
     }
 }
 
-// No workplace has opened, and nothing about one has changed but its owner.
-pub spec fn changes_only_owners(was: Economy, now: Economy) -> Bool {
-  now.workplaces.size == was.workplaces.size and every at, workplace in was.workplaces {
-    now.workplaces[at] == Workplace { ..workplace, owner: now.workplaces[at].owner }
-  }
+// ---- Events ----
+
+spec fn keeps_events(was: Economy, now: Economy) -> Bool {
+  was.events.size <= now.events.size and every at, event in was.events { now.events[at] == event }
 }
 
-// This one workplace has opened, and no other has changed.
-spec fn only_opened(was: Economy, now: Economy, owner: FirmId, opening: Opening) -> Bool {
-  Opening { industry, address, employees } = opening
-  now.workplaces
-    == was.workplaces + [Workplace { owner, industry, address, employees, opened: was.month }]
-}
-
-// If a workplace has changed owners, the old one has gained a link to the new one.
-spec fn links_every_move(was: Economy, now: Economy) -> Bool {
-  every at, workplace in was.workplaces {
-    owner = now.workplaces[at].owner
-    seller = Int(workplace.owner)
-    owner == workplace.owner
-      or now.firms[seller].successors.get(was.firms[seller].successors.size)?.successor == owner
+// No new event moves or closes a workplace that had closed already.
+spec fn spares_the_closed(was: Economy, now: Economy) -> Bool {
+  every at in was.events.size..now.events.size {
+    every id: WorkplaceId {
+      if history.moves_or_closes(now.events[at], id) { not was.has_closed(id) }
+    }
   }
 }
 
@@ -185,6 +207,8 @@ spec fn tells_of_links(was: Economy, now: Economy, events: [Event]) -> Bool {
   }
 }
 
+// ---- Main industries ----
+
 // No firm's main industry has changed, and nor has its record of which industries have led. A new
 // firm's record is empty.
 spec fn keeps_industries(was: Economy, now: Economy) -> Bool {
@@ -197,21 +221,16 @@ spec fn keeps_industries(was: Economy, now: Economy) -> Bool {
   }
 }
 
-// What holds between any two points of one month, before its review.
-pub spec fn is_later_in_month(was: Economy, now: Economy) -> Bool {
-  now.month == was.month
-    and keeps_identities(was, now)
-    and keeps_links(was, now)
-    and keeps_industries(was, now)
-    and keeps_events(was, now)
-    and tells_changes(was, now, now.events)
-    and spares_the_closed(was, now)
-    and (not was.has_no_empty_firm() or now.has_no_empty_firm())
-}
-
-pub proof fn later_still(first: Economy, second: Economy, third: Economy) {
-  require is_later_in_month(first, second) and is_later_in_month(second, third)
-  claim is_later_in_month(first, third)
+spec fn was_reviewed(was: Economy, now: Economy, at: Int, period: Int) -> Bool {
+  firm = was.firms[at]
+  if firm.ended is not none { return identical(now.firms[at], firm) }
+  identical(now.firms[at], Firm { ..firm, main_industry: now.firms[at].main_industry })
+    and main_industry.follows(
+      firm.main_industry,
+      now.firms[at].main_industry,
+      jobs_of(was, at),
+      period,
+    )
 }
 
 // One month has passed. Each older firm that's still open has had one review, on the workplaces
@@ -245,14 +264,21 @@ spec fn jobs_of(economy: Economy, at: Int) -> [Jobs] {
   })
 }
 
-spec fn was_reviewed(was: Economy, now: Economy, at: Int, period: Int) -> Bool {
-  firm = was.firms[at]
-  if firm.ended is not none { return identical(now.firms[at], firm) }
-  identical(now.firms[at], Firm { ..firm, main_industry: now.firms[at].main_industry })
-    and main_industry.follows(
-      firm.main_industry,
-      now.firms[at].main_industry,
-      jobs_of(was, at),
-      period,
-    )
+// ---- Within a month ----
+
+// What holds between any two points of one month, before its review.
+pub spec fn is_later_in_month(was: Economy, now: Economy) -> Bool {
+  now.month == was.month
+    and keeps_identities(was, now)
+    and keeps_links(was, now)
+    and keeps_industries(was, now)
+    and keeps_events(was, now)
+    and tells_changes(was, now, now.events)
+    and spares_the_closed(was, now)
+    and (not was.has_no_empty_firm() or now.has_no_empty_firm())
+}
+
+pub proof fn later_still(first: Economy, second: Economy, third: Economy) {
+  require is_later_in_month(first, second) and is_later_in_month(second, third)
+  claim is_later_in_month(first, third)
 }

@@ -29,20 +29,6 @@ spec fn has_shifted(was: Economy, now: Economy, count: Int, from: FirmId, to: Fi
   }
 }
 
-// The predecessor's record has gained just this link, and no other firm's has gained any.
-spec fn is_linked(
-  was: Economy,
-  now: Economy,
-  kind: LinkKind,
-  predecessor: FirmId,
-  successor: FirmId,
-) -> Bool {
-  now.firms[Int(predecessor)].successors
-      == was.firms[Int(predecessor)].successors
-        + [Succession { month: was.month, kind, predecessor, successor }]
-    and adds_no_link(was, now, apart_from: predecessor)
-}
-
 // Makes the target a subsidiary of the buyer. Returns false, and changes nothing, if it already is
 // one, or if the buyer is the target or is owned by it.
 pub fn Economy.acquire(edit self, buyer: FirmId, target: FirmId) -> Bool {

@@ -14,7 +14,7 @@ pub spec fn Economy.has_no_empty_firm(self) -> Bool {
 }
 
 // Every identifier still names the same firm or workplace, and what had closed stays just as it
-// was, but for the link of a firm that has reopened.
+// was, but for the link of a firm that has reopened. So a firm that had ended keeps its parent.
 pub spec fn keeps_identities(was: Economy, now: Economy) -> Bool {
   was.firms.size <= now.firms.size
     and was.workplaces.size <= now.workplaces.size
@@ -107,10 +107,13 @@ spec fn links_every_move(was: Economy, now: Economy) -> Bool {
 
 // ---- Parents ----
 
-// A firm's end doesn't change its parent, and nor does anything that happens later.
-spec fn keeps_last_parents(was: Economy, now: Economy) -> Bool {
+// The step in which a firm ends doesn't change its parent. From then on, `keeps_identities` covers
+// it. Unlike that, this isn't true of a whole month, in which a firm can be acquired and then end.
+spec fn ends_under_same_parent(was: Economy, now: Economy) -> Bool {
   every at, member in was.ownership.members {
-    now.has_open_firm(FirmId(at)) or now.ownership.members[at].parent == member.parent
+    if was.has_open_firm(FirmId(at)) and not now.has_open_firm(FirmId(at)) {
+      now.ownership.members[at].parent == member.parent
+    }
   }
 }
 

@@ -99,7 +99,7 @@ pub type Economy {
   }
   claim every method except [close_firm] { keeps_sole_workplaces(old self, self) }
   claim every pub method { links_every_move(old self, self) }
-  claim every method { keeps_last_parents(old self, self) }
+  claim every method { ends_under_same_parent(old self, self) }
   claim every pub method { tells_only_real_independence(old self, self) }
   // Only opening, growth and closure change employment. This covers a deal that's added later.
   claim every pub method except [

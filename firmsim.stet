@@ -175,9 +175,12 @@ export fn Simulation.next_month(edit self) -> Report uses nothing {
   // The starting firms were already there, so they aren't births.
   flows = if month == 0 { events[..0] } else { events[..] }
   industry_counts = counts.by_industry(@economy, flows, @industry_count)
-  reporting = reforms.in_force(@reporting, @reforms, month)
-  Mail { notices, sources, lost, waiting, in_post } =
-    @office.run_month(month, events, @economy, reporting)
+  Mail { notices, sources, lost, waiting, in_post } = if month == 0 {
+    @office.start_register(events)
+  } else {
+    @office.run_month(month, events, @economy, reforms.in_force(@reporting, @reforms, month))
+  }
+
   Report {
     month,
     notices,

@@ -6,7 +6,7 @@ import /model/history { Event }
 import /model/settings { Reporting }
 import /model/units { Month, WorkplaceId }
 import ./backlog { Backlog }
-import ./notices { Notice }
+import ./notices { Filing, Notice }
 import ./post { Post, Source, is_traced }
 import ./register { Register, keeps_numbers, strikes_off_closures }
 
@@ -19,6 +19,11 @@ pub data Mail {
   lost: List<Notice> = [],
   waiting: Int = 0,
   in_post: Int = 0,
+}
+
+spec fn Mail.is_all_traced(self, month: Month) -> Bool {
+  @sources.size == @notices.size
+    and every at, notice in @notices { is_traced(notice, @sources[at], month) }
 }
 
 // The post has its own generator, so that its flaws don't change which numbers are issued. So
@@ -49,7 +54,24 @@ pub spec fn is_filled(reporting: Reporting, count: Int, waiting: Int) -> Bool {
     and (waiting == 0 or (reporting.capacity != 0 and count >= reporting.capacity))
 }
 
-// Takes a month's events, the economy as they left it, and the reporting that's in force.
+// Takes month 0's events. The office starts with a perfect register, so that any later error is its
+// method's own.
+pub fn Office.start_register(edit self, events: [Event]) -> Mail {
+  proved require @register.can_record(events)
+  claim keeps_numbers(old @register, @register)
+  claim strikes_off_closures(old @register, @register, events)
+  claim result.is_all_traced(0)
+  claim identical((@post, @backlog), (old @post, old @backlog))
+  claim Post.deliver never called and Backlog.admit never called
+
+  // No workplace changes owners in month 0.
+  filings = @register.record(events, 0, reregistration: 0.0)
+  exact = filings.map(filing => Notice { dated: 0, filing })
+  sources = exact.map(accurate => Source { accurate, is_duplicate: false, due: 0 })
+  Mail { notices: exact, sources }
+}
+
+// Takes a later month's events, the economy as they left it, and the reporting that's in force.
 pub fn Office.run_month(
   edit self,
   month: Month,
@@ -62,17 +84,16 @@ pub fn Office.run_month(
   claim @backlog.is_due_by(month)
   claim keeps_numbers(old @register, @register)
   claim strikes_off_closures(old @register, @register, events)
-  claim result.sources.size == result.notices.size
-    and every at, notice in result.notices { is_traced(notice, result.sources[at], month) }
+  claim result.is_all_traced(month)
 
-  claim result.waiting == @backlog.waiting.size or month == 0
-  claim month == 0 or is_filled(reporting, result.notices.size, result.waiting)
-  claim month == 0 or every source in result.sources {
+  claim result.waiting == @backlog.waiting.size
+  claim is_filled(reporting, result.notices.size, result.waiting)
+  claim every source in result.sources {
     every letter in @backlog.waiting.items() { source.due <= letter.source.due }
   }
 
   // All that falls due goes to the backlog, and the mail is just what that lets through.
-  claim Post.deliver.calls.size == Int(month != 0) and Backlog.admit.calls.size == Int(month != 0)
+  claim Post.deliver.calls.size == 1 and Backlog.admit.calls.size == 1
   claim before Backlog.admit(queue, due, _) {
     identical(queue, old @backlog)
       and last Post.deliver(_, month) returned letters
@@ -86,26 +107,8 @@ pub fn Office.run_month(
   }
 
   var filings = @register.record(events, month, reporting.reregistration)
-  if month == 0 {
-    // The office starts with a perfect register, so that any later error is its method's own.
-    exact = filings.map(filing => Notice { dated: month, filing })
-    sources = exact.map(accurate => Source { accurate, is_duplicate: false, due: month })
-    return Mail { notices: exact, sources }
-  }
-
-  if reporting.return_months > 0 and month % reporting.return_months == 0 {
-    for at, workplace in economy.workplaces {
-      if workplace.closed is not none { continue }
-      filings.push(:employment_return(@register.form(economy.site(WorkplaceId(at)))))
-    }
-  }
-
-  var lost = List<Notice>()
-  for filing in filings {
-    notice = Notice { dated: month, filing }
-    if not @post.send(notice, reporting) { lost.push(notice) }
-  }
-
+  if are_returns_due(reporting, month) { @file_returns(economy, edit filings) }
+  lost = @send_all(filings, month, reporting)
   arrivals = @backlog.admit(@post.deliver(month), room(reporting))
   Mail {
     notices: arrivals.map(letter => letter.notice(month)),
@@ -114,4 +117,32 @@ pub fn Office.run_month(
     waiting: @backlog.waiting.size,
     in_post: @post.letter_count(),
   }
+}
+
+fn are_returns_due(reporting: Reporting, month: Month) -> Bool {
+  reporting.return_months > 0 and month % reporting.return_months == 0
+}
+
+// Adds an employment return for each open workplace.
+fn Office.file_returns(self, economy: Economy, edit filings: List<Filing>) {
+  for at, workplace in economy.workplaces {
+    if workplace.closed is not none { continue }
+    filings.push(:employment_return(@register.form(economy.site(WorkplaceId(at)))))
+  }
+}
+
+// Posts a notice of each filing, and returns those that are lost.
+fn Office.send_all(
+  edit self,
+  filings: [Filing],
+  month: Month,
+  reporting: Reporting,
+) -> List<Notice> {
+  var lost = List<Notice>()
+  for filing in filings {
+    notice = Notice { dated: month, filing }
+    if not @post.send(notice, reporting) { lost.push(notice) }
+  }
+
+  lost
 }

@@ -85,6 +85,7 @@ proof fn vacating_is_safe(
     each.closed is not none or every event in events { not vacates(event, each.address) }
   }
 
+  // The addresses of this month's closures are still taken.
   prove every at, each in now.workplaces {
     was.has_closed(WorkplaceId(at)) or after.is_taken(each.address)
   }

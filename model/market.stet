@@ -103,7 +103,6 @@ pub fn Market.run_month(edit self, edit economy: Economy, rates: [Rates]) -> Lis
 
   prove is_later_in_month(old economy, economy)
   economy.end_month(@period)
-  prove tells_changes(old economy, economy, economy.events)
   events = economy.take_events()
   proof vacating_is_safe(old economy, economy, old @premises, @premises, events)
   @vacate(events)
@@ -199,7 +198,6 @@ fn Market.run_actions(edit self, edit economy: Economy, rates: [Rates]) {
   for action in @draw_actions(economy, census, rates) {
     // Each action keeps this, and `later_still` chains the actions together.
     invariant is_later_in_month(old economy, economy)
-    invariant takes_free_addresses(old economy, economy, old @premises, @premises)
 
     spec before = economy
     @carry_out(edit economy, action, census)

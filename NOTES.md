@@ -45,7 +45,6 @@ These are the ones that neither SPEC.md nor README.md gives.
   drawn in proportion to open workplaces when the month began, so an industry with none gets none.
 
 ### Firms
-- A takeover is any of three deals: a merger, an acquisition or a buyout.
 - A new firm has one workplace, unless a deal made it. It's independent, and starts in its largest
   industry with no months of leading carried over.
 - A firm's own workplaces decide its main industry, and its subsidiaries' don't. An industry leads only
@@ -79,8 +78,8 @@ These are the ones that neither SPEC.md nor README.md gives.
   all open workplaces together, in each month that's a multiple of the `ReturnMonths` in force.
   That's counted from month 0, and not from a reform.
 - Each notice is delayed and garbled on its own, so a closure can arrive before its opening. A
-  duplicate repeats its original's industry and staff, but has its own delay, and may have another
-  date. With one industry, nothing is miscoded.
+  duplicate repeats its original's industry and staff, but may have another date. With one industry,
+  nothing is miscoded.
 - A noisy staff figure is rounded, and is at least 1, so strong noise overstates the smallest
   workplaces on average.
 - In a backlog, every copy that's due in the same month has the same chance of each place in the

@@ -80,7 +80,7 @@ pub fn Office.run_month(
   reporting: Reporting,
 ) -> Mail {
   proved require @register.can_record(events)
-  proved require @backlog.is_due_by(month)
+  proved require month != 0 and @backlog.is_due_by(month)
   claim @backlog.is_due_by(month)
   claim keeps_numbers(old @register, @register)
   claim strikes_off_closures(old @register, @register, events)

@@ -131,8 +131,9 @@ fn Office.file_returns(self, economy: Economy, edit filings: List<Filing>) {
   }
 }
 
-// Posts a notice of each filing, and returns those that are lost.
-fn Office.send_all(
+// Posts a notice of each filing, and returns those that are lost. Without `inline`, a month of
+// many deals took 0.5% more instructions.
+inline fn Office.send_all(
   edit self,
   filings: [Filing],
   month: Month,
